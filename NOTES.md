@@ -1,0 +1,25 @@
+# Notes
+
+## Open questions
+SPEC.md is a brief, so these were decided here. Each moves money, and the owner should confirm it.
+
+1. **What does a notice period cost?** The obligation that the member had when it gave notice, pro
+   rata for the days from the project's start to the end of its notice. That includes what it took
+   on from earlier withdrawals, so that leaving late isn't a way out of those.
+2. **Does a departing member get anything back?** No. If it has put in more than that charge, in
+   cash and equipment, all of it stays in, up to the obligation that it had.
+3. **What is half-finished equipment worth?** The milestones that were delivered, and nothing for
+   work on one that wasn't. To credit such work, split the milestone in two.
+4. **What does a cap limit?** The rise in a member's obligation over its original share, for all
+   withdrawals together. It doesn't limit the cash that replaces a pledge the member hands over.
+5. **What if a member pays and builds more than it owes?** Its obligation doesn't rise. The excess
+   is reported as a surplus that the project owes it, and the coordinator decides when to repay it.
+
+## Rules that must always hold
+1. Credit for one piece of equipment never totals more than its agreed value, however many builders
+   it has.
+2. No member's increase exceeds its cap.
+3. Obligations plus the unfunded gap equal the project budget, in whole francs.
+4. No gap is left unfunded while a remaining member with a share could still take some of it.
+5. A departing member pays for its notice period, and never owes more for having left.
+6. Nobody is asked for cash that it has already paid, or that its equipment covers.
