@@ -1,0 +1,104 @@
+// Whole francs, and the ways to divide them without losing or inventing one.
+
+pub type Francs = Int where it >= 0
+
+type Hundredths = Decimal(2)
+type Whole = Decimal(0)
+
+// A quantity with up to two decimal places, such as 12.5 authors or 7.25 percent.
+pub type Quantity = Hundredths where it >= 0
+
+// Whether `part` is `amount * weight / whole`, rounded either up or down.
+pub spec fn is_proportional(part: Int, amount: Int, weight: Int, whole: Int) -> Bool {
+  (part - 1) * whole < amount * weight < (part + 1) * whole
+}
+
+// Divides an amount in proportion to the weights. The odd francs go to the parts that lost most in
+// rounding, and to the earlier part in a tie.
+pub fn split(amount: Francs, weights: [Int]) -> List<Int> {
+  require weights.all(weight => weight >= 0), weights.any(weight => weight > 0)
+  claim result.size == weights.size and result.sum() == amount
+  claim every part in result { part >= 0 }
+  claim every i, part in result { is_proportional(part, amount, weights[i], weights.sum()) }
+
+  parts = Whole.units(amount).split_by_weights(weights) else panic("some weight is positive")
+  prove weights.sum() > 0
+  parts.map(part => part.units)
+}
+
+// Divides an amount in proportion to the weights, but gives no part more than its limit. What one
+// part can't take goes to the others, again in proportion, and what none can take is left out.
+pub fn split_within(amount: Francs, weights: [Int], limits: [Int]) -> List<Int> {
+  require weights.size == limits.size
+  require weights.all(weight => weight >= 0), limits.all(limit => limit >= 0)
+  claim result.size == weights.size and result.sum() <= amount
+  claim every i, part in result { 0 <= part <= limits[i] and (weights[i] > 0 or part == 0) }
+  claim if result.sum() < amount {
+    every i, part in result { weights[i] == 0 or part == limits[i] }
+  }
+
+  (full, open_weights) = fill_to_limits(amount, weights, limits)
+  if open_weights.all(weight => weight == 0) { return full }
+
+  var parts = split(amount - full.sum(), open_weights)
+  spec portions = parts
+  prove every i in 0..parts.size { portions[i] <= limits[i] - full[i] }
+  for i, part in full {
+    invariant parts.size == full.size and parts.sum() == portions.sum() + full[..i].sum()
+    invariant every j in 0..parts.size {
+      parts[j] == portions[j] + if j < i { full[j] } else { 0 }
+    }
+
+    parts[i] += part
+  }
+
+  parts
+}
+
+// Each part is either full, with no weight left, or empty, with its whole weight still open.
+spec fn is_full_or_open(parts: [Int], open: [Int], weights: [Int], limits: [Int]) -> Bool {
+  parts.size == open.size == weights.size == limits.size and every i in 0..parts.size {
+    (parts[i] == 0 and open[i] == weights[i])
+      or (parts[i] == limits[i] and open[i] == 0 and weights[i] > 0)
+  }
+}
+
+// Fills each part whose portion would reach its limit. Returns those parts, and the weights of the
+// others, among which the rest of the amount can be split freely.
+fn fill_to_limits(amount: Francs, weights: [Int], limits: [Int]) -> (List<Int>, List<Int>) {
+  require weights.size == limits.size
+  require weights.all(weight => weight >= 0), limits.all(limit => limit >= 0)
+  claim is_full_or_open(result.0, result.1, weights, limits) and result.0.sum() <= amount
+  claim every i, weight in result.1 {
+    weight == 0 or (amount - result.0.sum()) * weight < limits[i] * result.1.sum()
+  }
+
+  var parts = List.filled(weights.size, 0), left: Int = amount
+  var open = copy weights, open_total = weights.sum()
+
+  // Filling one part raises the others' portions, so the passes go on until one fills nothing.
+  loop {
+    invariant is_full_or_open(parts, open, weights, limits)
+    invariant left == amount - parts.sum() and left >= 0 and open_total == open.sum()
+
+    var has_filled = false
+    for i in 0..weights.size {
+      invariant is_full_or_open(parts, open, weights, limits)
+      invariant left == amount - parts.sum() and left >= 0 and open_total == open.sum()
+      invariant has_filled
+        or every j in 0..i { open[j] == 0 or left * open[j] < limits[j] * open_total }
+
+      if open[i] > 0 and i128(left) * open[i] >= i128(limits[i]) * open_total {
+        prove open[i] <= open_total
+        prove limits[i] <= left
+        parts[i] = limits[i]
+        left -= limits[i]
+        open_total -= open[i]
+        open[i] = 0
+        has_filled = true
+      }
+    }
+
+    if not has_filled { return (parts, open) }
+  }
+}
