@@ -2,11 +2,34 @@
 
 pub type Francs = Int where it >= 0
 
-type Hundredths = Decimal(2)
+pub type Hundredths = Decimal(2)
 type Whole = Decimal(0)
 
 // A quantity with up to two decimal places, such as 12.5 authors or 7.25 percent.
 pub type Quantity = Hundredths where it >= 0
+
+// A part of a whole.
+pub type Percent = Hundredths where 0 <= it <= 100
+
+// This is in hundredths of a percent, as a Percent's `units` are.
+pub const hundred_percent = 10_000
+
+// Adds two lists, item by item.
+pub fn add_each(a: [Int], b: [Int]) -> List<Int> {
+  require a.size == b.size
+  claim result.size == a.size and result.sum() == a.sum() + b.sum()
+  claim every i, total in result { total == a[i] + b[i] }
+
+  var totals = List<Int>()
+  for i in 0..a.size {
+    invariant totals.size == i and totals.sum() == a[..i].sum() + b[..i].sum()
+    invariant every j, total in totals { total == a[j] + b[j] }
+
+    totals.push(a[i] + b[i])
+  }
+
+  totals
+}
 
 // Whether `part` is `amount * weight / whole`, rounded either up or down.
 pub spec fn is_proportional(part: Int, amount: Int, weight: Int, whole: Int) -> Bool {
@@ -40,19 +63,9 @@ pub fn split_within(amount: Francs, weights: [Int], limits: [Int]) -> List<Int> 
   (full, open_weights) = fill_to_limits(amount, weights, limits)
   if open_weights.all(weight => weight == 0) { return full }
 
-  var parts = split(amount - full.sum(), open_weights)
-  spec portions = parts
-  prove every i in 0..parts.size { portions[i] <= limits[i] - full[i] }
-  for i, part in full {
-    invariant parts.size == full.size and parts.sum() == portions.sum() + full[..i].sum()
-    invariant every j in 0..parts.size {
-      parts[j] == portions[j] + if j < i { full[j] } else { 0 }
-    }
-
-    parts[i] += part
-  }
-
-  parts
+  portions = split(amount - full.sum(), open_weights)
+  prove every i in 0..portions.size { portions[i] <= limits[i] - full[i] }
+  add_each(full, portions)
 }
 
 // Each part is either full, with no weight left, or empty, with its whole weight still open.
