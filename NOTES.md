@@ -23,3 +23,8 @@ SPEC.md is a brief, so these were decided here. Each moves money, and the owner 
 4. No gap is left unfunded while a remaining member with a share could still take some of it.
 5. A departing member pays for its notice period, and never owes more for having left.
 6. Nobody is asked for cash that it has already paid, or that its equipment covers.
+
+## Other rules
+- Where a division leaves odd francs, they go to those who lost most in rounding, and in a tie to
+  whichever member, term or milestone is listed first.
+- A milestone that's delivered on the day of a reassignment is credited to the old builder.

@@ -1,5 +1,6 @@
 // What the resource coordinator supplies: the terms of the collaboration, and what has happened.
 import json { Json }
+import time { Date }
 import ./money { Francs, Percent, Quantity }
 
 pub type Name = Text where not it.is_blank(), "can't be blank"
@@ -8,6 +9,7 @@ pub data Agreement {
   budget: Francs,  // This includes the agreed value of all the equipment.
   formula: List<Term>,
   members: List<Member>,
+  equipment: List<Piece> = [],
 }
 
 pub Agreement is Json
@@ -21,3 +23,17 @@ pub data Member {
   name: Name,
   measures: Map<Text, Quantity> = Map(),  // What the formula counts, such as authors.
 }
+
+// A piece of equipment that a member pledged to build, for credit against its share.
+pub data Piece {
+  name: Name,
+  value: Francs,
+  builder: Name,  // This is the member that first pledged it.
+  milestones: List<Milestone>,
+  reassignments: List<Reassignment> = [],
+}
+
+pub data Milestone { name: Name, percent: Percent, due: Date, delivered: Date? = none }
+
+// The unfinished part of a piece passes to another builder at the end of this day.
+pub data Reassignment { date: Date, to: Name }

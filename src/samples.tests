@@ -1,6 +1,9 @@
 // Small agreements for the tests to start from.
-import ./agreement { Agreement, Member, Term }
+import time { Date }
+import ./agreement { Agreement, Member, Milestone, Piece, Term }
 import ./money { Quantity }
+
+pub fn day(text: Str) -> Date { Date.read(text) else panic("that's a date") }
 
 pub fn member(name: Str, authors: Quantity) -> Member {
   Member { name, measures: Map.of_pairs([("authors", authors)]) }
@@ -12,5 +15,24 @@ pub fn three_members() -> Agreement {
     budget: 1000,
     formula: [Term { percent: 100, by: :measure("authors") }],
     members: [member("A", 5), member("B", 3), member("C", 2)],
+  }
+}
+
+// C pledges a magnet of 100 francs, in steps of 20, 50 and 30. It has delivered the first.
+pub fn magnet() -> Piece {
+  Piece {
+    name: "magnet",
+    value: 100,
+    builder: "C",
+    milestones: [
+      Milestone {
+        name: "design",
+        percent: 20,
+        due: day("2027-02-01"),
+        delivered: day("2027-02-03"),
+      },
+      Milestone { name: "coil", percent: 50, due: day("2027-06-01") },
+      Milestone { name: "tests", percent: 30, due: day("2027-10-01") },
+    ],
   }
 }

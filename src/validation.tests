@@ -1,4 +1,5 @@
-import ./samples { member, three_members }
+import ./agreement { Piece, Reassignment }
+import ./samples { day, magnet, member, three_members }
 
 test "a sound agreement passes" { check(three_members()) }
 
@@ -22,4 +23,29 @@ test "a measure needs a figure from every member, and one that isn't 0" {
   expect check(agreement) fails :missing_measure("B", "authors")
   agreement.members = [member("A", 0), member("B", 0)]
   expect check(agreement) fails :measure_all_zero("authors")
+}
+
+fn check_pieces(equipment: List<Piece>) { check(Agreement { ..three_members(), equipment }) }
+
+test "equipment has to fit in the budget, with no piece listed twice" {
+  check_pieces([Piece { ..magnet(), value: 1000 }])
+  expect check_pieces([Piece { ..magnet(), value: 1001 }]) fails :equipment_over_budget
+  expect check_pieces([magnet(), magnet()]) fails :repeated_piece("magnet")
+}
+
+test "milestones have to cover the whole piece, and no more" {
+  var piece = magnet()
+  piece.milestones[0].percent = each(19.99, 20.01)
+  expect check_pieces([piece]) fails :milestones_not_whole("magnet")
+}
+
+test "a piece always has one builder, which is a member" {
+  date = day("2027-03-01")
+  expect check_pieces([Piece { ..magnet(), builder: "X" }]) fails :unknown_builder("magnet", "X")
+
+  var piece = magnet()
+  piece.reassignments = [Reassignment { date, to: "X" }]
+  expect check_pieces([piece]) fails :unknown_builder("magnet", "X")
+  piece.reassignments = [Reassignment { date, to: "A" }, Reassignment { date, to: "B" }]
+  expect check_pieces([piece]) fails :reassigned_twice("magnet", date)
 }

@@ -1,0 +1,42 @@
+// Values a piece of equipment, finished or not, and says who gets the credit for each part of it.
+import time { Date }
+import ./agreement { Milestone, Piece }
+import ./money { Francs }
+
+pub data Valuation { name: Text, value: Francs, parts: List<Part> }
+
+// What one milestone is worth. It has one credit, so two builders can't both be paid for it.
+pub data Part { milestone: Text, francs: Francs, credit: Credit }
+
+pub type Credit = delivered(by: Text) | promised(by: Text)
+
+// Values a piece as it stands at the end of the day `on`.
+pub fn value(piece: Piece, on: Date) -> Valuation {
+  claim result.value == piece.value and result.parts.sum(part => part.francs) == piece.value
+
+  worths = money.split(piece.value, piece.milestones.map(milestone => milestone.percent.units))
+  var parts = List<Part>()
+  for i, milestone in piece.milestones {
+    invariant parts.sum(part => part.francs) == worths[..i].sum()
+
+    credit = credit_for(piece, milestone, on)
+    parts.push(Part { milestone: milestone.name, francs: worths[i], credit })
+  }
+
+  Valuation { name: piece.name, value: piece.value, parts }
+}
+
+fn credit_for(piece: Piece, milestone: Milestone, on: Date) -> Credit {
+  // A delivery on the day of a handover is the old builder's work.
+  if milestone.delivered is some(delivered) and delivered <= on {
+    return :delivered(builder(piece, date => date < delivered))
+  }
+
+  :promised(builder(piece, date => date <= on))
+}
+
+// Returns who holds the piece after the reassignments whose dates count.
+fn builder(piece: Piece, counts: fn(Date) -> Bool) -> Text {
+  made = piece.reassignments.filter(reassignment => counts(reassignment.date))
+  made.max_by(reassignment => reassignment.date)?.to else piece.builder
+}

@@ -1,0 +1,37 @@
+import ./agreement { Reassignment }
+import ./samples { day, magnet }
+
+fn credits(piece: Piece, on: Str) -> List<Credit> {
+  value(piece, day(on)).parts.map(part => part.credit)
+}
+
+test "a half-finished piece is worth the milestones that were delivered by that day" {
+  expect value(magnet(), day("2027-02-03")).parts == [
+    Part { milestone: "design", francs: 20, credit: :delivered("C") },
+    Part { milestone: "coil", francs: 50, credit: :promised("C") },
+    Part { milestone: "tests", francs: 30, credit: :promised("C") },
+  ]
+  expect credits(magnet(), "2027-02-02")[0] == :promised("C")
+}
+
+test "the milestones add up to a value that doesn't divide evenly" {
+  parts = value(Piece { ..magnet(), value: 9 }, day("2027-01-01")).parts
+  expect parts.map(part => part.francs) == [2, 4, 3]
+}
+
+test "each builder keeps what it delivered, in whatever order the handovers are listed" {
+  var piece = magnet()
+  piece.milestones[1].delivered = day("2027-06-01")
+  piece.reassignments = [
+    Reassignment { date: day("2027-07-01"), to: "A" },
+    Reassignment { date: day("2027-03-01"), to: "B" },
+  ]
+  if each(false, true) { piece.reassignments.reverse() }
+  expect credits(piece, "2027-06-30") == [:delivered("C"), :delivered("B"), :promised("B")]
+  expect credits(piece, "2027-07-01") == [:delivered("C"), :delivered("B"), :promised("A")]
+}
+
+test "a delivery on the day of a handover is the old builder's" {
+  piece = Piece { ..magnet(), reassignments: [Reassignment { date: day("2027-02-03"), to: "B" }] }
+  expect credits(piece, "2027-02-03") == [:delivered("C"), :promised("B"), :promised("B")]
+}
