@@ -28,3 +28,5 @@ SPEC.md is a brief, so these were decided here. Each moves money, and the owner 
 - Where a division leaves odd francs, they go to those who lost most in rounding, and in a tie to
   whichever member, term or milestone is listed first.
 - A milestone that's delivered on the day of a reassignment is credited to the old builder.
+- A gap is spread in proportion to the original shares, so a member whose share is 0 takes none.
+- A member takes none of the gap from a notice that's given on or after the day of its own.

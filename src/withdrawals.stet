@@ -1,0 +1,156 @@
+// Charges departing members for their notice periods, and spreads what they leave unpaid.
+import time { Date }
+import ./money { Francs }
+
+// What matters about a member here. The cap is the most that its obligation may rise.
+pub data Stake { share: Francs, cap: Francs, notice: Notice? = none }
+
+pub data Notice {
+  given: Date,
+  days_served: Int,  // The days of the project up to the end of the notice period.
+  project_days: Int,
+  contributed: Int,  // What the member has put in, as cash and equipment.
+} where 0 <= days_served <= project_days and project_days > 0
+
+// Where a member stands. Its increase is what it took on of other members' withdrawals.
+pub data Position { increase: Francs, obligation: Francs, is_remaining: Bool }
+
+pub data Resettlement { positions: List<Position>, unfunded: Francs }
+
+// The part of an obligation that falls before the end of the notice period, rounded down.
+pub fn Notice.charge(self, obligation: Francs) -> Francs {
+  claim result * @project_days <= obligation * @days_served < (result + 1) * @project_days
+  claim result <= obligation
+
+  obligation.mul_div(@days_served, @project_days, :floor) else never
+}
+
+// What a departing member has put in stays in, even if that's more than its charge.
+pub fn Notice.final_obligation(self, obligation: Francs) -> Francs {
+  min(obligation, max(@charge(obligation), @contributed))
+}
+
+pub spec fn is_sound(position: Position, stake: Stake) -> Bool {
+  raised = stake.share + position.increase
+  position.increase <= stake.cap
+    and if position.is_remaining {
+      position.obligation == raised
+    } else {
+      stake.notice is some(notice)
+        and position.obligation <= raised
+        and (position.obligation + 1) * notice.project_days > raised * notice.days_served
+    }
+}
+
+pub spec fn are_sound(positions: [Position], stakes: [Stake]) -> Bool {
+  positions.size == stakes.size and every i in 0..stakes.size { is_sound(positions[i], stakes[i]) }
+}
+
+// Whether nobody can take any more of a gap.
+pub spec fn are_at_caps(positions: [Position], stakes: [Stake]) -> Bool {
+  positions.size == stakes.size and every i in 0..stakes.size {
+    not positions[i].is_remaining or stakes[i].share == 0 or positions[i].increase == stakes[i].cap
+  }
+}
+
+pub spec fn total_obligation(positions: [Position]) -> Int {
+  positions.sum(position => position.obligation)
+}
+
+// Settles the withdrawals in the order that notice was given, since a member that leaves later is
+// charged on what it took on before. Those that gave notice on the same day leave together.
+pub fn resettle(stakes: [Stake]) -> Resettlement {
+  claim are_sound(result.positions, stakes)
+  claim every i, stake in stakes { result.positions[i].is_remaining == (stake.notice is none) }
+  claim total_obligation(result.positions) + result.unfunded == stakes.sum(stake => stake.share)
+  claim result.unfunded == 0 or are_at_caps(result.positions, stakes)
+
+  var positions =
+    stakes.map(stake => Position { increase: 0, obligation: stake.share, is_remaining: true })
+  var gap: Francs = 0
+  loop {
+    invariant are_sound(positions, stakes)
+    invariant total_obligation(positions) + gap == stakes.sum(stake => stake.share)
+    invariant gap == 0 or are_at_caps(positions, stakes)
+
+    day = next_notice_day(positions, stakes) else return Resettlement { positions, unfunded: gap }
+    gap += release(edit positions, stakes, day)
+    gap = spread(edit positions, stakes, gap)
+  }
+}
+
+fn next_notice_day(positions: [Position], stakes: [Stake]) -> Date? {
+  require positions.size == stakes.size
+  claim if result is none {
+    every i, stake in stakes { stake.notice is none or not positions[i].is_remaining }
+  }
+
+  var earliest: Date? = none
+  for i, stake in stakes {
+    invariant earliest is not none
+      or every j in 0..i { stakes[j].notice is none or not positions[j].is_remaining }
+
+    if positions[i].is_remaining and stake.notice is some(notice) {
+      earliest = min(earliest else notice.given, notice.given)
+    }
+  }
+
+  earliest
+}
+
+// Lowers the obligations of the members that gave notice on this day, and returns the gap that
+// this opens.
+fn release(edit positions: List<Position>, stakes: [Stake], day: Date) -> Francs {
+  proved require are_sound(positions, stakes)
+  claim are_sound(positions, stakes)
+  claim total_obligation(positions) + result == total_obligation(old positions)
+
+  var gap: Francs = 0
+  for i, stake in stakes {
+    invariant are_sound(positions, stakes)
+    invariant total_obligation(positions) + gap == total_obligation(old positions)
+
+    Position { increase, obligation, is_remaining } = positions[i]
+    if is_remaining and stake.notice is some(notice) and notice.given == day {
+      kept = notice.final_obligation(obligation)
+      positions[i] = Position { increase, obligation: kept, is_remaining: false }
+      gap += obligation - kept
+    }
+  }
+
+  gap
+}
+
+// Spreads a gap over the remaining members by their original shares, and returns what their caps
+// leave unfunded.
+fn spread(edit positions: List<Position>, stakes: [Stake], gap: Francs) -> Francs {
+  proved require are_sound(positions, stakes)
+  claim are_sound(positions, stakes)
+  claim total_obligation(positions) + result == total_obligation(old positions) + gap
+  claim result == 0 or are_at_caps(positions, stakes)
+
+  weights = List.filled_by(stakes.size, i => if positions[i].is_remaining {
+    Int(stakes[i].share)
+  } else {
+    0
+  })
+
+  limits = List.filled_by(stakes.size, i => stakes[i].cap - positions[i].increase)
+  parts = money.split_within(gap, weights, limits)
+  for i, part in parts {
+    invariant positions.size == stakes.size
+    invariant total_obligation(positions) == total_obligation(old positions) + parts[..i].sum()
+    invariant every j in 0..stakes.size {
+      before = (old positions)[j]
+      added = if j < i { parts[j] } else { 0 }
+      positions[j].increase == before.increase + added
+        and positions[j].obligation == before.obligation + added
+        and positions[j].is_remaining == before.is_remaining
+    }
+
+    positions[i].increase += part
+    positions[i].obligation += part
+  }
+
+  gap - parts.sum()
+}
