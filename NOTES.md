@@ -30,3 +30,8 @@ SPEC.md is a brief, so these were decided here. Each moves money, and the owner 
 - A milestone that's delivered on the day of a reassignment is credited to the old builder.
 - A gap is spread in proportion to the original shares, so a member whose share is 0 takes none.
 - A member takes none of the gap from a notice that's given on or after the day of its own.
+- A notice period ends on the same day of the month as it began, or on the last day of a shorter
+  month.
+- A departing builder's promise counts only for milestones that are due by its last day, and only
+  until that day. It's still credited for what it delivers later, unless the piece has passed on.
+- A piece can't be reassigned to a member that has left, or twice on one day.

@@ -4,9 +4,13 @@ import time { Date }
 import ./money { Francs, Percent, Quantity }
 
 pub type Name = Text where not it.is_blank(), "can't be blank"
+pub type Months = Int where it >= 0
 
 pub data Agreement {
   budget: Francs,  // This includes the agreed value of all the equipment.
+  start: Date,     // The project's first and last days.
+  end: Date,
+  notice_months: Months,
   formula: List<Term>,
   members: List<Member>,
   equipment: List<Piece> = [],
@@ -22,6 +26,24 @@ pub type Basis = equal_parts | measure(Name)
 pub data Member {
   name: Name,
   measures: Map<Text, Quantity> = Map(),  // What the formula counts, such as authors.
+  notice_given: Date? = none,             // The day on which it announced its withdrawal.
+}
+
+// Returns the last day of a member's notice period, or none if it hadn't given notice by `on`.
+pub fn Agreement.last_day(self, member: Member, on: Date) -> Date? {
+  given = try member.notice_given
+  if given > on { return none }
+  given.plus_months(@notice_months) else panic("validation checks that the notice period ends")
+}
+
+// Returns the last day of each member that had given notice by `on`.
+pub fn Agreement.last_days(self, on: Date) -> Map<Text, Date> {
+  var days = Map<Text, Date>()
+  for member in @members {
+    if @last_day(member, on) is some(day) { days[member.name] = day }
+  }
+
+  days
 }
 
 // A piece of equipment that a member pledged to build, for credit against its share.

@@ -8,10 +8,12 @@ pub data Valuation { name: Text, value: Francs, parts: List<Part> }
 // What one milestone is worth. It has one credit, so two builders can't both be paid for it.
 pub data Part { milestone: Text, francs: Francs, credit: Credit }
 
-pub type Credit = delivered(by: Text) | promised(by: Text)
+// A part is unassigned if its builder leaves without it, and nobody has taken it over.
+pub type Credit = delivered(by: Text) | promised(by: Text) | unassigned
 
-// Values a piece as it stands at the end of the day `on`.
-pub fn value(piece: Piece, on: Date) -> Valuation {
+// Values a piece as it stands at the end of the day `on`. `last_days` has the members that have
+// given notice.
+pub fn value(piece: Piece, on: Date, last_days: Map<Text, Date>) -> Valuation {
   claim result.value == piece.value and result.parts.sum(part => part.francs) == piece.value
 
   worths = money.split(piece.value, piece.milestones.map(milestone => milestone.percent.units))
@@ -19,20 +21,25 @@ pub fn value(piece: Piece, on: Date) -> Valuation {
   for i, milestone in piece.milestones {
     invariant parts.sum(part => part.francs) == worths[..i].sum()
 
-    credit = credit_for(piece, milestone, on)
+    credit = credit_for(piece, milestone, on, last_days)
     parts.push(Part { milestone: milestone.name, francs: worths[i], credit })
   }
 
   Valuation { name: piece.name, value: piece.value, parts }
 }
 
-fn credit_for(piece: Piece, milestone: Milestone, on: Date) -> Credit {
+fn credit_for(piece: Piece, milestone: Milestone, on: Date, last_days: Map<Text, Date>) -> Credit {
   // A delivery on the day of a handover is the old builder's work.
   if milestone.delivered is some(delivered) and delivered <= on {
     return :delivered(builder(piece, date => date < delivered))
   }
 
-  :promised(builder(piece, date => date <= on))
+  holder = builder(piece, date => date <= on)
+  if last_days.get(holder) is some(last_day) and (last_day <= on or last_day < milestone.due) {
+    return :unassigned
+  }
+
+  :promised(holder)
 }
 
 // Returns who holds the piece after the reassignments whose dates count.

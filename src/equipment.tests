@@ -1,12 +1,12 @@
 import ./agreement { Reassignment }
 import ./samples { day, magnet }
 
-fn credits(piece: Piece, on: Str) -> List<Credit> {
-  value(piece, day(on)).parts.map(part => part.credit)
+fn credits(piece: Piece, on: Str, last_days: Map<Text, Date> = Map()) -> List<Credit> {
+  value(piece, day(on), last_days).parts.map(part => part.credit)
 }
 
 test "a half-finished piece is worth the milestones that were delivered by that day" {
-  expect value(magnet(), day("2027-02-03")).parts == [
+  expect value(magnet(), day("2027-02-03"), Map()).parts == [
     Part { milestone: "design", francs: 20, credit: :delivered("C") },
     Part { milestone: "coil", francs: 50, credit: :promised("C") },
     Part { milestone: "tests", francs: 30, credit: :promised("C") },
@@ -15,7 +15,7 @@ test "a half-finished piece is worth the milestones that were delivered by that 
 }
 
 test "the milestones add up to a value that doesn't divide evenly" {
-  parts = value(Piece { ..magnet(), value: 9 }, day("2027-01-01")).parts
+  parts = value(Piece { ..magnet(), value: 9 }, day("2027-01-01"), Map()).parts
   expect parts.map(part => part.francs) == [2, 4, 3]
 }
 
@@ -34,4 +34,23 @@ test "each builder keeps what it delivered, in whatever order the handovers are 
 test "a delivery on the day of a handover is the old builder's" {
   piece = Piece { ..magnet(), reassignments: [Reassignment { date: day("2027-02-03"), to: "B" }] }
   expect credits(piece, "2027-02-03") == [:delivered("C"), :promised("B"), :promised("B")]
+}
+
+fn leaves_on(last_day: Str) -> Map<Text, Date> { Map.of_pairs([("C", day(last_day))]) }
+
+test "a departing builder still promises what's due by its last day, until it has left" {
+  expect credits(magnet(), "2027-05-31", leaves_on("2027-06-01"))
+    == [:delivered("C"), :promised("C"), :unassigned]
+  expect credits(magnet(), "2027-06-01", leaves_on("2027-06-01"))
+    == [:delivered("C"), :unassigned, :unassigned]
+}
+
+test "a builder that delivers after it has left is credited, unless the piece has passed on" {
+  var piece = magnet()
+  piece.milestones[1].delivered = day("2027-07-01")
+  expect credits(piece, "2027-08-01", leaves_on("2027-06-01"))
+    == [:delivered("C"), :delivered("C"), :unassigned]
+  piece.reassignments = [Reassignment { date: day("2027-06-15"), to: "B" }]
+  expect credits(piece, "2027-08-01", leaves_on("2027-06-01"))
+    == [:delivered("C"), :delivered("B"), :promised("B")]
 }

@@ -13,6 +13,9 @@ pub fn member(name: Str, authors: Quantity) -> Member {
 pub fn three_members() -> Agreement {
   Agreement {
     budget: 1000,
+    start: day("2027-01-01"),
+    end: day("2027-12-31"),
+    notice_months: 3,
     formula: [Term { percent: 100, by: :measure("authors") }],
     members: [member("A", 5), member("B", 3), member("C", 2)],
   }

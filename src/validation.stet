@@ -1,11 +1,13 @@
 // Refuses an agreement that contradicts itself. The other modules assume that this has passed.
 import time { Date }
-import ./agreement { Agreement, Member, Piece }
+import ./agreement { Agreement, Piece }
 import ./money { Percent }
 
 pub type Problem =
+  | ends_before_start
   | no_members
   | repeated_member(name: Text)
+  | endless_notice(member: Text)
   | formula_not_whole
   | missing_measure(member: Text, measure: Text)
   | measure_all_zero(measure: Text)
@@ -14,12 +16,15 @@ pub type Problem =
   | milestones_not_whole(piece: Text)
   | unknown_builder(piece: Text, builder: Text)
   | reassigned_twice(piece: Text, date: Date)
+  | builder_has_left(piece: Text, builder: Text)
 
 pub Problem is Shown {
   fn text(self) -> Text {
     match self {
+      :ends_before_start => "the project ends before it starts"
       :no_members => "there are no members"
       :repeated_member(name) => "two members are named {name}"
+      :endless_notice(member) => "the notice period of {member} runs past the year 9999"
       :formula_not_whole => "the formula's terms don't add up to 100 percent"
       :missing_measure(member, measure) => "{member} has no figure for the measure {measure}"
       :measure_all_zero(measure) => "the measure {measure} is 0 for every member"
@@ -28,26 +33,34 @@ pub Problem is Shown {
       :milestones_not_whole(piece) => "the milestones of {piece} don't add up to 100 percent"
       :unknown_builder(piece, builder) => "{builder} builds {piece}, but isn't a member"
       :reassigned_twice(piece, date) => "{piece} is reassigned twice on {date}"
+      :builder_has_left(piece, builder) => "{piece} is reassigned to {builder} after it has left"
     }
   }
 }
 
 pub fn check(agreement: Agreement) fails Problem {
-  members = distinct_names(agreement.members)
+  if agreement.end < agreement.start { fail :ends_before_start }
+  members = last_day_by_member(agreement)
   check_formula(agreement)
   check_equipment(agreement, members)
 }
 
-fn distinct_names(members: [Member]) -> Set<Text> fails Problem {
-  if members.is_empty() { fail :no_members }
+// Checks the members, and returns each one's last day, which is none if it never gives notice.
+fn last_day_by_member(agreement: Agreement) -> Map<Text, Date?> fails Problem {
+  if agreement.members.is_empty() { fail :no_members }
 
-  var names = Set<Text>()
-  for member in members {
-    if names.has(member.name) { fail :repeated_member(member.name) }
-    names.add(member.name)
+  var last_days = Map<Text, Date?>()
+  for member in agreement.members {
+    if last_days.has(member.name) { fail :repeated_member(member.name) }
+    var last_day: Date? = none
+    if member.notice_given is some(given) {
+      last_day = given.plus_months(agreement.notice_months) else fail :endless_notice(member.name)
+    }
+
+    last_days[member.name] = last_day
   }
 
-  names
+  last_days
 }
 
 fn is_whole(percents: [Percent]) -> Bool {
@@ -69,7 +82,7 @@ fn check_formula(agreement: Agreement) fails Problem {
   }
 }
 
-fn check_equipment(agreement: Agreement, members: Set<Text>) fails Problem {
+fn check_equipment(agreement: Agreement, members: Map<Text, Date?>) fails Problem {
   if agreement.equipment.sum(piece => i128(piece.value)) > agreement.budget {
     fail :equipment_over_budget
   }
@@ -86,12 +99,15 @@ fn check_equipment(agreement: Agreement, members: Set<Text>) fails Problem {
   }
 }
 
-fn check_builders(piece: Piece, members: Set<Text>) fails Problem {
+fn check_builders(piece: Piece, members: Map<Text, Date?>) fails Problem {
   if not members.has(piece.builder) { fail :unknown_builder(piece.name, piece.builder) }
 
   var dates = Set<Date>()
   for reassignment in piece.reassignments {
-    if not members.has(reassignment.to) { fail :unknown_builder(piece.name, reassignment.to) }
+    last_day = members.get(reassignment.to) else fail :unknown_builder(piece.name, reassignment.to)
+    if last_day is some(day) and day < reassignment.date {
+      fail :builder_has_left(piece.name, reassignment.to)
+    }
 
     // Nothing would say which of the two builders ends up with the piece.
     if dates.has(reassignment.date) { fail :reassigned_twice(piece.name, reassignment.date) }

@@ -49,3 +49,22 @@ test "a piece always has one builder, which is a member" {
   piece.reassignments = [Reassignment { date, to: "A" }, Reassignment { date, to: "B" }]
   expect check_pieces([piece]) fails :reassigned_twice("magnet", date)
 }
+
+test "the project and each notice period have to end" {
+  agreement = three_members()
+  check(Agreement { ..agreement, end: agreement.start })
+  expect check(Agreement { ..agreement, end: day("2026-12-31") }) fails :ends_before_start
+
+  var endless = Agreement { ..agreement, notice_months: Int.max_value() }
+  endless.members[0].notice_given = day("2027-03-01")
+  expect check(endless) fails :endless_notice("A")
+}
+
+test "a piece can't pass to a member that has left" {
+  var agreement = Agreement { ..three_members(), equipment: [magnet()] }
+  agreement.members[0].notice_given = day("2027-03-01")
+  agreement.equipment[0].reassignments = [Reassignment { date: day("2027-06-01"), to: "A" }]
+  check(agreement)
+  agreement.equipment[0].reassignments[0].date = day("2027-06-02")
+  expect check(agreement) fails :builder_has_left("magnet", "A")
+}
