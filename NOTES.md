@@ -35,3 +35,6 @@ SPEC.md is a brief, so these were decided here. Each moves money, and the owner 
 - A departing builder's promise counts only for milestones that are due by its last day, and only
   until that day. It's still credited for what it delivers later, unless the piece has passed on.
 - A piece can't be reassigned to a member that has left, or twice on one day.
+- A cap in percent and a notice charge are rounded down to a whole franc.
+- Amounts are 64-bit. An agreement is refused if a cap, or the budget and all payments together,
+  won't fit.

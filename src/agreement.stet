@@ -25,9 +25,17 @@ pub type Basis = equal_parts | measure(Name)
 
 pub data Member {
   name: Name,
+  cap: Cap,
   measures: Map<Text, Quantity> = Map(),  // What the formula counts, such as authors.
   notice_given: Date? = none,             // The day on which it announced its withdrawal.
+  payments: List<Payment> = [],
 }
+
+// The most that a member's obligation may rise above its original share, in all.
+pub type Cap = francs(Francs) | percent(Quantity)
+
+// A negative payment is money that the project paid back.
+pub data Payment { date: Date, francs: Int }
 
 // Returns the last day of a member's notice period, or none if it hadn't given notice by `on`.
 pub fn Agreement.last_day(self, member: Member, on: Date) -> Date? {

@@ -11,6 +11,45 @@ pub data Part { milestone: Text, francs: Francs, credit: Credit }
 // A part is unassigned if its builder leaves without it, and nobody has taken it over.
 pub type Credit = delivered(by: Text) | promised(by: Text) | unassigned
 
+// The credit that a piece gives of one kind, to one builder.
+pub spec fn Valuation.worth(self, credit: Credit) -> Int {
+  @parts.sum(part => if part.credit == credit { part.francs } else { 0 })
+}
+
+// Adds up each kind of credit for each builder, over all the pieces.
+pub fn totals(valuations: [Valuation]) -> Map<Credit, Francs> {
+  claim every credit: Credit {
+    (result.get(credit) else 0) == valuations.sum(valuation => valuation.worth(credit))
+  }
+
+  var sums = Map<Credit, Francs>()
+  for i, valuation in valuations {
+    invariant every credit: Credit {
+      (sums.get(credit) else 0) == valuations[..i].sum(done => done.worth(credit))
+    }
+
+    add_parts(edit sums, valuation)
+  }
+
+  sums
+}
+
+fn add_parts(edit sums: Map<Credit, Francs>, valuation: Valuation) {
+  claim every credit: Credit {
+    (sums.get(credit) else 0) == ((old sums).get(credit) else 0) + valuation.worth(credit)
+  }
+
+  for i, part in valuation.parts {
+    invariant every credit: Credit {
+      (sums.get(credit) else 0)
+        == ((old sums).get(credit) else 0)
+          + valuation.parts[..i].sum(done => if done.credit == credit { done.francs } else { 0 })
+    }
+
+    sums.get_or_insert(part.credit, 0) += part.francs
+  }
+}
+
 // Values a piece as it stands at the end of the day `on`. `last_days` has the members that have
 // given notice.
 pub fn value(piece: Piece, on: Date, last_days: Map<Text, Date>) -> Valuation {

@@ -6,10 +6,10 @@ import ./money { Quantity }
 pub fn day(text: Str) -> Date { Date.read(text) else panic("that's a date") }
 
 pub fn member(name: Str, authors: Quantity) -> Member {
-  Member { name, measures: Map.of_pairs([("authors", authors)]) }
+  Member { name, cap: :percent(10), measures: Map.of_pairs([("authors", authors)]) }
 }
 
-// A, B and C have shares of 500, 300 and 200 francs.
+// A, B and C have shares of 500, 300 and 200 francs, and caps of 10 percent.
 pub fn three_members() -> Agreement {
   Agreement {
     budget: 1000,

@@ -8,6 +8,8 @@ pub type Problem =
   | no_members
   | repeated_member(name: Text)
   | endless_notice(member: Text)
+  | cap_too_large(member: Text)
+  | payments_too_large
   | formula_not_whole
   | missing_measure(member: Text, measure: Text)
   | measure_all_zero(measure: Text)
@@ -25,6 +27,8 @@ pub Problem is Shown {
       :no_members => "there are no members"
       :repeated_member(name) => "two members are named {name}"
       :endless_notice(member) => "the notice period of {member} runs past the year 9999"
+      :cap_too_large(member) => "the cap of {member} is too large to work out in francs"
+      :payments_too_large => "the budget and the payments are too large to add up"
       :formula_not_whole => "the formula's terms don't add up to 100 percent"
       :missing_measure(member, measure) => "{member} has no figure for the measure {measure}"
       :measure_all_zero(measure) => "the measure {measure} is 0 for every member"
@@ -41,6 +45,7 @@ pub Problem is Shown {
 pub fn check(agreement: Agreement) fails Problem {
   if agreement.end < agreement.start { fail :ends_before_start }
   members = last_day_by_member(agreement)
+  check_payments(agreement)
   check_formula(agreement)
   check_equipment(agreement, members)
 }
@@ -61,6 +66,16 @@ fn last_day_by_member(agreement: Agreement) -> Map<Text, Date?> fails Problem {
   }
 
   last_days
+}
+
+// Every amount in a settlement, and every total of them, is within this sum.
+fn check_payments(agreement: Agreement) fails Problem {
+  var turnover = i128(agreement.budget)
+  for member in agreement.members {
+    turnover += member.payments.sum(payment => max(i128(payment.francs), -i128(payment.francs)))
+  }
+
+  if turnover > Int.max_value() { fail :payments_too_large }
 }
 
 fn is_whole(percents: [Percent]) -> Bool {

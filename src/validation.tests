@@ -1,4 +1,4 @@
-import ./agreement { Piece, Reassignment }
+import ./agreement { Payment, Piece, Reassignment }
 import ./samples { day, magnet, member, three_members }
 
 test "a sound agreement passes" { check(three_members()) }
@@ -67,4 +67,11 @@ test "a piece can't pass to a member that has left" {
   check(agreement)
   agreement.equipment[0].reassignments[0].date = day("2027-06-02")
   expect check(agreement) fails :builder_has_left("magnet", "A")
+}
+
+test "payments that would overflow are refused, in either direction" {
+  var agreement = three_members()
+  francs = each(Int.max_value() - 999, Int.min_value())
+  agreement.members[0].payments = [Payment { date: day("2027-01-01"), francs }]
+  expect check(agreement) fails :payments_too_large
 }

@@ -7,7 +7,8 @@ pub data Stake { share: Francs, cap: Francs, notice: Notice? = none }
 
 pub data Notice {
   given: Date,
-  days_served: Int,  // The days of the project up to the end of the notice period.
+  last_day: Date,
+  days_served: Int,  // The days of the project up to and including the last day.
   project_days: Int,
   contributed: Int,  // What the member has put in, as cash and equipment.
 } where 0 <= days_served <= project_days and project_days > 0

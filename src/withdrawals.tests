@@ -4,7 +4,8 @@ fn staying(share: Francs, cap: Francs) -> Stake { Stake { share, cap } }
 
 // The project lasts 100 days.
 fn leaving(share: Francs, given: Str, days_served: Int, contributed: Int = 0) -> Stake {
-  notice = Notice { given: day(given), days_served, project_days: 100, contributed }
+  last_day = day("2026-12-31").plus_days(days_served) else panic("that's in 2027")
+  notice = Notice { given: day(given), last_day, days_served, project_days: 100, contributed }
   Stake { share, cap: 1000, notice }
 }
 
