@@ -38,3 +38,5 @@ SPEC.md is a brief, so these were decided here. Each moves money, and the owner 
 - A cap in percent and a notice charge are rounded down to a whole franc.
 - Amounts are 64-bit. An agreement is refused if a cap, or the budget and all payments together,
   won't fit.
+- A request is rounded down, and the last call collects the rest. Arrears are added to the next
+  call. After the last call, or a member's last day, its balance is due on the settlement day.

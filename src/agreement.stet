@@ -12,6 +12,7 @@ pub data Agreement {
   end: Date,
   notice_months: Months,
   formula: List<Term>,
+  calls: List<Call>,
   members: List<Member>,
   equipment: List<Piece> = [],
 }
@@ -22,6 +23,9 @@ pub Agreement is Json
 pub data Term { percent: Percent, by: Basis }
 
 pub type Basis = equal_parts | measure(Name)
+
+// A day on which this much more of each member's cash falls due.
+pub data Call { due: Date, percent: Percent }
 
 pub data Member {
   name: Name,

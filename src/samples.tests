@@ -1,6 +1,6 @@
 // Small agreements for the tests to start from.
 import time { Date }
-import ./agreement { Agreement, Member, Milestone, Piece, Term }
+import ./agreement { Agreement, Call, Member, Milestone, Piece, Term }
 import ./money { Quantity }
 
 pub fn day(text: Str) -> Date { Date.read(text) else panic("that's a date") }
@@ -17,6 +17,11 @@ pub fn three_members() -> Agreement {
     end: day("2027-12-31"),
     notice_months: 3,
     formula: [Term { percent: 100, by: :measure("authors") }],
+    calls: [
+      Call { due: day("2027-01-31"), percent: 25 },
+      Call { due: day("2027-06-30"), percent: 35 },
+      Call { due: day("2027-11-30"), percent: 40 },
+    ],
     members: [member("A", 5), member("B", 3), member("C", 2)],
   }
 }

@@ -2,6 +2,7 @@
 import json { Json }
 import time { Date }
 import ./agreement { Agreement, Member }
+import ./cash { Request, Target }
 import ./equipment { Credit, Valuation }
 import ./formula
 import ./money { Francs }
@@ -25,6 +26,9 @@ pub data Account {
   obligation: Francs,
   departure: Departure?,
   contribution: Contribution,
+  cash_owed: Francs,  // What's left to pay, over all the calls.
+  surplus: Francs,    // What it contributes beyond its obligation, which the project owes back.
+  request: Request?,
 }
 
 pub data Departure { last_day: Date, obligation_at_notice: Francs, notice_charge: Francs }
@@ -46,8 +50,16 @@ pub fn settle(agreement: Agreement, on: Date) -> Settlement fails Problem {
 
   stakes = stakes_of(agreement, contributions, on)
   resettlement = withdrawals.resettle(stakes)
+  target = cash.next_target(agreement.calls, on)
   accounts = List.filled_by(stakes.size, i => {
-    account(agreement.members[i], stakes[i], resettlement.positions[i], contributions[i])
+    account(
+      agreement.members[i],
+      stakes[i],
+      resettlement.positions[i],
+      contributions[i],
+      target,
+      on,
+    )
   })
 
   Settlement {
@@ -103,6 +115,8 @@ fn account(
   stake: Stake,
   position: Position,
   contribution: Contribution,
+  next_call: Target,
+  on: Date,
 ) -> Account {
   obligation_at_notice = stake.share + position.increase
   departure = stake.notice.map(notice => Departure {
@@ -111,6 +125,13 @@ fn account(
     notice_charge: notice.charge(obligation_at_notice),
   })
 
+  target = if departure is some(leaving) {
+    next_call.for_departing(leaving.last_day, on)
+  } else {
+    next_call
+  }
+
+  cash_share = position.obligation - contribution.delivered - contribution.promised
   Account {
     member: member.name,
     share: stake.share,
@@ -118,5 +139,8 @@ fn account(
     obligation: position.obligation,
     departure,
     contribution,
+    cash_owed: max(cash_share - contribution.paid, 0),
+    surplus: max(contribution.paid - cash_share, 0),
+    request: target.request(cash_share, contribution.paid),
   }
 }

@@ -65,3 +65,28 @@ test "the largest budget settles, and a cap that's too large to hold is refused"
   agreement.members[0].cap = :percent(1000)
   expect settle(agreement, day("2027-03-01")) fails :cap_too_large("A")
 }
+
+test "the next requests follow the revised obligations, less equipment and payments" {
+  var agreement = with_withdrawal()
+  agreement.members[0].payments = [Payment { date: day("2027-01-31"), francs: 125 }]
+  agreement.equipment[0].reassignments = [Reassignment { date: day("2027-03-01"), to: "B" }]
+  accounts = settle(agreement, day("2027-03-01")).accounts
+  expect accounts.map(account => Int(account.cash_owed)) == [425, 250, 60]
+  expect accounts.filter_map(account => account.request) == [
+    Request { due: day("2027-06-30"), francs: 205 },
+    Request { due: day("2027-06-30"), francs: 150 },
+    Request { due: day("2027-05-26"), francs: 60 },
+  ]
+}
+
+test "equipment beyond an obligation is a surplus, until it's paid back" {
+  var agreement = Agreement { ..three_members(), equipment: [magnet()] }
+  agreement.equipment[0].value = 260
+  builder = settle(agreement, day("2027-03-01")).accounts[2]
+  expect (builder.obligation, builder.surplus, builder.cash_owed) == (200, 60, 0)
+  expect builder.request is none
+
+  agreement.members[2].payments = [Payment { date: day("2027-03-01"), francs: -60 }]
+  repaid = settle(agreement, day("2027-03-01")).accounts[2]
+  expect repaid.surplus == 0 and repaid.request is none
+}

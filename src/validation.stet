@@ -13,6 +13,7 @@ pub type Problem =
   | formula_not_whole
   | missing_measure(member: Text, measure: Text)
   | measure_all_zero(measure: Text)
+  | calls_not_whole
   | repeated_piece(name: Text)
   | equipment_over_budget
   | milestones_not_whole(piece: Text)
@@ -32,6 +33,7 @@ pub Problem is Shown {
       :formula_not_whole => "the formula's terms don't add up to 100 percent"
       :missing_measure(member, measure) => "{member} has no figure for the measure {measure}"
       :measure_all_zero(measure) => "the measure {measure} is 0 for every member"
+      :calls_not_whole => "the cash calls don't add up to 100 percent"
       :repeated_piece(name) => "two pieces of equipment are named {name}"
       :equipment_over_budget => "the equipment is worth more than the whole budget"
       :milestones_not_whole(piece) => "the milestones of {piece} don't add up to 100 percent"
@@ -47,6 +49,7 @@ pub fn check(agreement: Agreement) fails Problem {
   members = last_day_by_member(agreement)
   check_payments(agreement)
   check_formula(agreement)
+  if not is_whole(agreement.calls.map(call => call.percent)) { fail :calls_not_whole }
   check_equipment(agreement, members)
 }
 

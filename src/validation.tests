@@ -75,3 +75,7 @@ test "payments that would overflow are refused, in either direction" {
   agreement.members[0].payments = [Payment { date: day("2027-01-01"), francs }]
   expect check(agreement) fails :payments_too_large
 }
+
+test "the calls have to collect all of the cash" {
+  expect check(Agreement { ..three_members(), calls: [] }) fails :calls_not_whole
+}

@@ -1,0 +1,40 @@
+// Works out what to ask a member for next.
+import time { Date }
+import ./agreement { Call }
+import ./money { Francs }
+
+pub data Request { due: Date, francs: Francs }
+
+// By this day, a member should have paid this much of its cash, in hundredths of a percent.
+pub data Target { due: Date, portion: Int } where 0 <= portion <= money.hundred_percent
+
+// Returns the first call that isn't past. Once they all are, everything is due at once.
+pub fn next_target(calls: [Call], on: Date) -> Target {
+  next = calls.filter(call => call.due >= on).min_by(call => call.due)
+    else return Target { due: on, portion: money.hundred_percent }
+  portion = calls.sum(call => if call.due <= next.due { call.percent.units } else { 0 })
+  Target { due: next.due, portion }
+}
+
+// A departing member has to have paid in full by its last day.
+pub fn Target.for_departing(self, last_day: Date, on: Date) -> Target {
+  if @due < last_day { return self }
+  Target { due: max(last_day, on), portion: money.hundred_percent }
+}
+
+// Asks for what a member is short of the target, so a missed call is caught up and an early payment
+// counts. `cash_share` is its obligation less its equipment, and may be negative.
+pub fn Target.request(self, cash_share: Int, paid: Int) -> Request? {
+  claim if result is some(request) { 0 < request.francs <= cash_share - paid }
+  claim if @portion == money.hundred_percent and paid < cash_share {
+    result is some(request) and request.francs == cash_share - paid
+  }
+
+  called = if cash_share <= 0 {
+    cash_share
+  } else {
+    cash_share.mul_div(@portion, money.hundred_percent, :floor) else never
+  }
+
+  if called > paid { Request { due: @due, francs: called - paid } } else { none }
+}

@@ -1,0 +1,33 @@
+import ./samples { day, three_members }
+
+fn target(due: Str, percent: Int) -> Target { Target { due: day(due), portion: percent * 100 } }
+
+test "the target counts every call up to the next, in whatever order they're listed" {
+  var calls = three_members().calls
+  if each(false, true) { calls.reverse() }
+  expect next_target(calls, day("2027-01-31")) == target("2027-01-31", 25)
+  expect next_target(calls, day("2027-02-01")) == target("2027-06-30", 60)
+  expect next_target(calls, day("2028-03-01")) == target("2028-03-01", 100)
+}
+
+test "a departing member follows the calls, until none is left before its last day" {
+  next = target("2027-06-30", 60)
+  on = day("2027-05-01")
+  expect next.for_departing(day("2027-07-01"), on) == next
+  expect next.for_departing(day("2027-06-30"), on) == target("2027-06-30", 100)
+  expect next.for_departing(day("2027-05-26"), on) == target("2027-05-26", 100)
+  expect next.for_departing(day("2027-04-01"), on) == target("2027-05-01", 100)
+}
+
+test "a request catches up arrears, and counts early payments" {
+  next = target("2027-06-30", 60)
+  expect next.request(501, paid: 0) == Request { due: next.due, francs: 300 }
+  expect next.request(501, paid: 299) == Request { due: next.due, francs: 1 }
+  expect next.request(501, paid: each(300, 400, 600)) is none
+}
+
+test "a member whose equipment covers its share is asked only for what it was overpaid" {
+  next = target("2027-06-30", 60)
+  expect next.request(-50, paid: each(0, -50)) is none
+  expect next.request(-50, paid: -70)?.francs == 20
+}
