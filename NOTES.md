@@ -40,3 +40,4 @@ SPEC.md is a brief, so these were decided here. Each moves money, and the owner 
   won't fit.
 - A request is rounded down, and the last call collects the rest. Arrears are added to the next
   call. After the last call, or a member's last day, its balance is due on the settlement day.
+- A departing member gets its final bill as soon as the next call has nothing to ask of it.

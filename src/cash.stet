@@ -16,12 +16,6 @@ pub fn next_target(calls: [Call], on: Date) -> Target {
   Target { due: next.due, portion }
 }
 
-// A departing member has to have paid in full by its last day.
-pub fn Target.for_departing(self, last_day: Date, on: Date) -> Target {
-  if @due < last_day { return self }
-  Target { due: max(last_day, on), portion: money.hundred_percent }
-}
-
 // Asks for what a member is short of the target, so a missed call is caught up and an early payment
 // counts. `cash_share` is its obligation less its equipment, and may be negative.
 pub fn Target.request(self, cash_share: Int, paid: Int) -> Request? {
@@ -37,4 +31,20 @@ pub fn Target.request(self, cash_share: Int, paid: Int) -> Request? {
   }
 
   if called > paid { Request { due: @due, francs: called - paid } } else { none }
+}
+
+// A departing member has to have paid in full by its last day. It gets that final bill as soon as
+// the next call has nothing to ask of it, so that it never leaves owing money it wasn't asked for.
+pub fn Target.departing_request(
+  self,
+  cash_share: Int,
+  paid: Int,
+  last_day: Date,
+  on: Date,
+) -> Request? {
+  claim (result is not none) == (paid < cash_share)
+  claim if result is some(request) { 0 < request.francs <= cash_share - paid }
+
+  if @due < last_day and @request(cash_share, paid) is some(request) { return request }
+  Target { due: max(last_day, on), portion: money.hundred_percent }.request(cash_share, paid)
 }

@@ -10,13 +10,25 @@ test "the target counts every call up to the next, in whatever order they're lis
   expect next_target(calls, day("2028-03-01")) == target("2028-03-01", 100)
 }
 
+// The request on 1 May to a departing member whose cash comes to 100 francs.
+fn departing(paid: Int, last_day: Str) -> Request? {
+  target("2027-06-30", 60).departing_request(100, paid, day(last_day), on: day("2027-05-01"))
+}
+
 test "a departing member follows the calls, until none is left before its last day" {
   next = target("2027-06-30", 60)
-  on = day("2027-05-01")
-  expect next.for_departing(day("2027-07-01"), on) == next
-  expect next.for_departing(day("2027-06-30"), on) == target("2027-06-30", 100)
-  expect next.for_departing(day("2027-05-26"), on) == target("2027-05-26", 100)
-  expect next.for_departing(day("2027-04-01"), on) == target("2027-05-01", 100)
+  expect departing(paid: 0, last_day: "2027-07-01") == Request { due: next.due, francs: 60 }
+  expect departing(paid: 0, last_day: "2027-06-30") == Request { due: next.due, francs: 100 }
+  expect departing(paid: 0, last_day: "2027-05-26")
+    == Request { due: day("2027-05-26"), francs: 100 }
+  expect departing(paid: 0, last_day: "2027-04-01")
+    == Request { due: day("2027-05-01"), francs: 100 }
+}
+
+test "a departing member that's ahead of the calls gets its final bill" {
+  expect departing(paid: 70, last_day: "2027-07-01")
+    == Request { due: day("2027-07-01"), francs: 30 }
+  expect departing(paid: 100, last_day: "2027-07-01") is none
 }
 
 test "a request catches up arrears, and counts early payments" {

@@ -125,13 +125,13 @@ fn account(
     notice_charge: notice.charge(obligation_at_notice),
   })
 
-  target = if departure is some(leaving) {
-    next_call.for_departing(leaving.last_day, on)
+  cash_share = position.obligation - contribution.delivered - contribution.promised
+  request = if departure is some(leaving) {
+    next_call.departing_request(cash_share, contribution.paid, leaving.last_day, on)
   } else {
-    next_call
+    next_call.request(cash_share, contribution.paid)
   }
 
-  cash_share = position.obligation - contribution.delivered - contribution.promised
   Account {
     member: member.name,
     share: stake.share,
@@ -141,6 +141,6 @@ fn account(
     contribution,
     cash_owed: max(cash_share - contribution.paid, 0),
     surplus: max(contribution.paid - cash_share, 0),
-    request: target.request(cash_share, contribution.paid),
+    request,
   }
 }
