@@ -1,4 +1,4 @@
-// shares [FILE] --on DATE
+// shares [FILE] --on DATE [--json]
 //
 // Reads an agreement as JSON, settles it, and prints the result.
 import cli
@@ -7,15 +7,17 @@ import json
 import system
 import time { Date }
 import ./agreement { Agreement }
+import ./report
 import ./settlement
 
 // Resettles a collaboration's cost sharing. FILE is the agreement, or else standard input is.
 data Options {
   file: cli.File?,
-  on: Date,  // settle as of the end of this day, such as 2027-01-06
+  on: Date,       // settle as of the end of this day, such as 2027-01-06
+  as_json: Bool,  // print JSON in place of tables
 }
 
-Options is cli.Cli { file as "FILE", on as "--on DATE" }
+Options is cli.Cli { file as "FILE", on as "--on DATE", as_json as "--json" }
 
 fn read_input(file: cli.File?) -> List<u8> { io.reader_or_stdin(file?.path()).read_all() }
 
@@ -29,7 +31,12 @@ fn main() -> u8 {
   agreement = json.decode_strict<Agreement>(input) catch e { return report_error(1, "{e}") }
   settled = settlement.settle(agreement, options.on) catch e { return report_error(1, "{e}") }
 
-  output = json.pretty(json.encode(settled)) + "\n"
+  output = if options.as_json {
+    json.pretty(json.encode(settled)) + "\n"
+  } else {
+    report.text(settled)
+  }
+
   io.with_stdout(add => add(output)) catch e {
     return report_error(3, "the output is incomplete: {e}")
   }

@@ -2,6 +2,7 @@
 import server/scenarios { CommandResult, run_command, start_command }
 
 const example: Str = embed "../examples/detector.json"
+const example_report: Str = embed "../examples/detector.txt"
 
 fn with_tool(scene: fn()) {
   scenarios.run(main, autostart: false, files: [("in", example)], scene)
@@ -9,13 +10,19 @@ fn with_tool(scene: fn()) {
 
 test "the example settles, from a file or from standard input" with scenarios {
   with_tool(() => {
-    output = run_command("in --on 2027-01-06").stdout
-    expect run_command("--on 2027-01-06", input: example) == CommandResult { stdout: output }
+    output = run_command("in --on 2027-01-06 --json").stdout
+    expect run_command("--on 2027-01-06 --json", input: example) == CommandResult { stdout: output }
 
     settled = json.decode_strict<settlement.Settlement>(output)
     expect settled.accounts.map(account => Int(account.obligation))
       == [4_255_000, 2_750_000, 1_147_480, 1_700_000]
     expect settled.unfunded == 147_520
+  })
+}
+
+test "without --json, it prints tables" with scenarios {
+  with_tool(() => {
+    expect run_command("in --on 2027-01-06") == CommandResult { stdout: example_report }
   })
 }
 

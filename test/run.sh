@@ -20,8 +20,11 @@ expect_text() {
 
 example=$(dirname "$0")/../examples/detector.json
 
-expect_exit 0 "$PROGRAM" "$example" --on 2027-01-06
+expect_exit 0 "$PROGRAM" "$example" --on 2027-01-06 --json
 expect_text out '"unfunded": 147520'
+
+expect_exit 0 "$PROGRAM" "$example" --on 2027-01-06
+diff "${example%.json}.txt" out
 
 echo '{}' > empty.json
 expect_exit 1 "$PROGRAM" empty.json --on 2027-01-06
