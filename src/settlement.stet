@@ -1,13 +1,15 @@
 // The library's entry point: `settle` turns an agreement into what everyone owes on a given day.
+part settlement_rules
+
 import json { Json }
 import time { Date }
-import ./agreement { Agreement, Member }
+import ./agreement { Agreement, Cap, Member }
 import ./cash { Request, Target }
-import ./equipment { Credit, Valuation }
+import ./equipment { Credit, Part, Valuation }
 import ./formula
 import ./money { Francs }
 import ./validation { Problem }
-import ./withdrawals { Notice, Position, Stake }
+import ./withdrawals { Notice, Position, Resettlement, Stake }
 
 pub data Settlement {
   on: Date,
@@ -41,6 +43,13 @@ pub fn Contribution.total(self) -> Int { @delivered + @promised + @paid }
 // Settles the agreement as it stands at the end of the day `on`. A notice, a delivery, a
 // reassignment or a payment with a later date doesn't count yet.
 pub fn settle(agreement: Agreement, on: Date) -> Settlement fails Problem {
+  claim if succeeds { credits_each_piece_once(result, agreement) }
+  claim if succeeds { keeps_to_caps(result, agreement) }
+  claim if succeeds { covers_budget(result, agreement) }
+  claim if succeeds { funds_all_it_can(result, agreement, on) }
+  claim if succeeds { charges_for_notice(result, agreement, on) }
+  claim if succeeds { asks_only_for_debts(result, agreement, on) }
+
   validation.check(agreement)
 
   last_days = agreement.last_days(on)
@@ -49,26 +58,22 @@ pub fn settle(agreement: Agreement, on: Date) -> Settlement fails Problem {
   contributions = agreement.members.map(member => contribution(member, credits, on))
 
   stakes = stakes_of(agreement, contributions, on)
-  resettlement = withdrawals.resettle(stakes)
-  target = cash.next_target(agreement.calls, on)
-  accounts = List.filled_by(stakes.size, i => {
-    account(
-      agreement.members[i],
-      stakes[i],
-      resettlement.positions[i],
-      contributions[i],
-      target,
-      on,
-    )
-  })
+  Resettlement { positions, unfunded } = withdrawals.resettle(stakes)
+  next_call = cash.next_target(agreement.calls, on)
+  var accounts = List<Account>()
+  for i, member in agreement.members {
+    invariant accounts.size == i
+    invariant every j, done in accounts {
+      is_account_of(done, agreement.members[j], stakes[j], positions[j], contributions[j])
+    }
 
-  Settlement {
-    on,
-    budget: agreement.budget,
-    unfunded: resettlement.unfunded,
-    accounts,
-    equipment: valuations,
+    invariant accounts.sum(done => done.share) == stakes[..i].sum(stake => stake.share)
+    invariant accounts.sum(done => done.obligation) == withdrawals.total_obligation(positions[..i])
+
+    accounts.push(account(member, stakes[i], positions[i], contributions[i], next_call, on))
   }
+
+  Settlement { on, budget: agreement.budget, unfunded, accounts, equipment: valuations }
 }
 
 fn contribution(member: Member, credits: Map<Credit, Francs>, on: Date) -> Contribution {
@@ -81,9 +86,18 @@ fn contribution(member: Member, credits: Map<Credit, Francs>, on: Date) -> Contr
 
 fn stakes_of(agreement: Agreement, contributions: [Contribution], on: Date) -> List<Stake>
     fails Problem {
+  claim if succeeds {
+    result.size == agreement.members.size
+      and result.sum(stake => stake.share) == agreement.budget
+      and every i, stake in result { is_stake_of(stake, agreement.members[i], agreement, on) }
+  }
+
   shares = formula.shares(agreement)
   var stakes = List<Stake>()
   for i, member in agreement.members {
+    invariant stakes.size == i and stakes.sum(stake => stake.share) == shares[..i].sum()
+    invariant every j, stake in stakes { is_stake_of(stake, agreement.members[j], agreement, on) }
+
     notice = notice_of(agreement, member, contributions[i].total(), on)
     stakes.push(Stake { share: shares[i], cap: cap_in_francs(member, shares[i]), notice })
   }
@@ -93,6 +107,8 @@ fn stakes_of(agreement: Agreement, contributions: [Contribution], on: Date) -> L
 
 // A percentage is rounded down, since a cap mustn't be exceeded by even part of a franc.
 fn cap_in_francs(member: Member, share: Francs) -> Francs fails Problem {
+  claim if succeeds { is_largest_increase(result, share, member.cap) }
+
   match member.cap {
     :francs(francs) => francs
     :percent(percent) => share.mul_div(percent.units, money.hundred_percent, :floor)
@@ -101,6 +117,8 @@ fn cap_in_francs(member: Member, share: Francs) -> Francs fails Problem {
 }
 
 fn notice_of(agreement: Agreement, member: Member, contributed: Int, on: Date) -> Notice? {
+  claim is_notice_of(result, member, agreement, on)
+
   given = try member.notice_given
   last_day = try agreement.last_day(member, on)
   project_days = time.days_between(agreement.start, agreement.end) + 1
@@ -118,6 +136,8 @@ fn account(
   next_call: Target,
   on: Date,
 ) -> Account {
+  claim is_account_of(result, member, stake, position, contribution)
+
   obligation_at_notice = stake.share + position.increase
   departure = stake.notice.map(notice => Departure {
     last_day: notice.last_day,

@@ -1,6 +1,6 @@
 // Refuses an agreement that contradicts itself. The other modules assume that this has passed.
 import time { Date }
-import ./agreement { Agreement, Piece }
+import ./agreement { Agreement, Member, Piece }
 import ./money { Percent }
 
 pub type Problem =
@@ -44,7 +44,16 @@ pub Problem is Shown {
   }
 }
 
+// Credit goes by name, so two members with one name would both get it.
+pub spec fn has_distinct_names(members: [Member]) -> Bool {
+  every j in 0..members.size {
+    every i in 0..j { members[i].name != members[j].name }
+  }
+}
+
 pub fn check(agreement: Agreement) fails Problem {
+  claim if succeeds { has_distinct_names(agreement.members) }
+
   if agreement.end < agreement.start { fail :ends_before_start }
   members = last_day_by_member(agreement)
   check_payments(agreement)
@@ -55,10 +64,15 @@ pub fn check(agreement: Agreement) fails Problem {
 
 // Checks the members, and returns each one's last day, which is none if it never gives notice.
 fn last_day_by_member(agreement: Agreement) -> Map<Text, Date?> fails Problem {
+  claim if succeeds { has_distinct_names(agreement.members) }
+
   if agreement.members.is_empty() { fail :no_members }
 
   var last_days = Map<Text, Date?>()
-  for member in agreement.members {
+  for i, member in agreement.members {
+    invariant has_distinct_names(agreement.members[..i])
+    invariant every j in 0..i { last_days.has(agreement.members[j].name) }
+
     if last_days.has(member.name) { fail :repeated_member(member.name) }
     var last_day: Date? = none
     if member.notice_given is some(given) {

@@ -1,0 +1,170 @@
+// The rules in NOTES.md, as `settle` claims them. Each compares the settlement with the agreement
+// itself, and calls none of the code that worked it out.
+part of settlement
+
+// 1. A piece's parts add up to its agreed value, each is credited to one builder at most, and a
+// member's credit is just the parts that name it.
+pub spec fn credits_each_piece_once(settled: Settlement, agreement: Agreement) -> Bool {
+  settled.equipment.size == agreement.equipment.size
+    and validation.has_distinct_names(agreement.members)
+    and (every i, piece in agreement.equipment {
+      settled.equipment[i].parts.sum(part => part.francs) == piece.value
+    })
+    and every account in settled.accounts {
+      account.contribution.delivered
+          == settled.equipment.sum(piece => piece.worth(:delivered(account.member)))
+        and account.contribution.promised
+          == settled.equipment.sum(piece => piece.worth(:promised(account.member)))
+    }
+}
+
+// So all the members' credit for one piece never comes to more than that piece's parts.
+pub proof fn no_piece_is_overcredited(members: [Member], parts: [Part]) {
+  require validation.has_distinct_names(members)
+  claim members.sum(member => credit_in(parts, member.name)) <= parts.sum(part => part.francs)
+
+  prove every part in parts {
+    members.sum(member => credit_of(part, member.name)) <= part.francs
+  } by {
+    one_builder_at_most(members, part)
+  }
+
+  sum_by_rows_or_columns(
+    members,
+    parts,
+    (member, part) => credit_of(part, member.name),
+    member => credit_in(parts, member.name),
+    part => members.sum(member => credit_of(part, member.name)),
+  )
+  sum_le(parts, part => members.sum(member => credit_of(part, member.name)), part => part.francs)
+}
+
+pub spec fn credit_of(part: Part, name: Text) -> Int {
+  if part.credit == :delivered(name) or part.credit == :promised(name) { part.francs } else { 0 }
+}
+
+pub spec fn credit_in(parts: [Part], name: Text) -> Int { parts.sum(part => credit_of(part, name)) }
+
+proof fn one_builder_at_most(members: [Member], part: Part) {
+  require validation.has_distinct_names(members)
+  claim members.sum(member => credit_of(part, member.name)) <= part.francs
+
+  last = members.last() else return
+  others = members[..members.size - 1]
+  one_builder_at_most(others, part)
+  if credit_of(part, last.name) > 0 {
+    sum_bounds(others, member => credit_of(part, member.name), 0, 0)
+  }
+}
+
+pub spec fn is_within_cap(increase: Int, share: Int, cap: Cap) -> Bool {
+  match cap {
+    :francs(francs) => increase <= francs
+    :percent(percent) => increase * 10_000 <= share * percent.units
+  }
+}
+
+// 2. No member's increase exceeds its cap.
+pub spec fn keeps_to_caps(settled: Settlement, agreement: Agreement) -> Bool {
+  settled.accounts.size == agreement.members.size and every i, member in agreement.members {
+    account = settled.accounts[i]
+    account.member == member.name
+      and is_within_cap(account.obligation - account.share, account.share, member.cap)
+  }
+}
+
+// 3. Obligations plus the unfunded gap equal the budget, as the original shares did.
+pub spec fn covers_budget(settled: Settlement, agreement: Agreement) -> Bool {
+  settled.accounts.sum(account => account.obligation) + settled.unfunded == agreement.budget
+    and settled.accounts.sum(account => account.share) == agreement.budget
+}
+
+pub spec fn has_given_notice(member: Member, on: Date) -> Bool {
+  member.notice_given is some(given) and given <= on
+}
+
+// 4. If there's an unfunded gap, one more franc would break each remaining member's cap.
+pub spec fn funds_all_it_can(settled: Settlement, agreement: Agreement, on: Date) -> Bool {
+  settled.accounts.size == agreement.members.size and every i, member in agreement.members {
+    account = settled.accounts[i]
+    settled.unfunded == 0
+      or has_given_notice(member, on)
+      or account.share == 0
+      or not is_within_cap(account.obligation - account.share + 1, account.share, member.cap)
+  }
+}
+
+pub spec fn is_last_day(day: Date, member: Member, agreement: Agreement) -> Bool {
+  member.notice_given is some(given) and given.plus_months(agreement.notice_months) == day
+}
+
+// 5. A member that has given notice owes at least its part for the days up to its last, and no more
+// than it owed then. Any other member owes at least its share.
+pub spec fn charges_for_notice(settled: Settlement, agreement: Agreement, on: Date) -> Bool {
+  days = time.days_between(agreement.start, agreement.end) + 1
+  settled.accounts.size == agreement.members.size and every i, member in agreement.members {
+    account = settled.accounts[i]
+    if account.departure is some(departure) {
+      served = min(time.days_between(agreement.start, departure.last_day) + 1, days)
+      has_given_notice(member, on)
+        and is_last_day(departure.last_day, member, agreement)
+        and account.share <= departure.obligation_at_notice
+        and account.obligation <= departure.obligation_at_notice
+        and (account.obligation + 1) * days > departure.obligation_at_notice * served
+    } else {
+      not has_given_notice(member, on) and account.obligation >= account.share
+    }
+  }
+}
+
+// 6. A request never takes a member's payments and equipment past its obligation.
+pub spec fn asks_only_for_debts(settled: Settlement, agreement: Agreement, on: Date) -> Bool {
+  settled.accounts.size == agreement.members.size and every i, member in agreement.members {
+    account = settled.accounts[i]
+    paid = member.payments.sum(payment => if payment.date <= on { payment.francs } else { 0 })
+    in_kind = account.contribution.delivered + account.contribution.promised
+    if account.request is some(request) {
+      request.francs + paid + in_kind <= account.obligation
+    } else {
+      true
+    }
+  }
+}
+
+// The rest are steps toward those rules.
+
+spec fn is_largest_increase(increase: Int, share: Int, cap: Cap) -> Bool {
+  is_within_cap(increase, share, cap) and not is_within_cap(increase + 1, share, cap)
+}
+
+spec fn is_notice_of(found: Notice?, member: Member, agreement: Agreement, on: Date) -> Bool {
+  notice = found else return not has_given_notice(member, on)
+  days = time.days_between(agreement.start, agreement.end) + 1
+  has_given_notice(member, on)
+    and is_last_day(notice.last_day, member, agreement)
+    and notice.project_days == days
+    and notice.days_served >= min(time.days_between(agreement.start, notice.last_day) + 1, days)
+}
+
+spec fn is_stake_of(stake: Stake, member: Member, agreement: Agreement, on: Date) -> Bool {
+  is_largest_increase(stake.cap, stake.share, member.cap)
+    and is_notice_of(stake.notice, member, agreement, on)
+}
+
+spec fn is_account_of(
+  account: Account,
+  member: Member,
+  stake: Stake,
+  position: Position,
+  contribution: Contribution,
+) -> Bool {
+  debt = position.obligation - contribution.delivered - contribution.promised - contribution.paid
+  account.member == member.name
+    and account.contribution == contribution
+    and account.share == stake.share
+    and account.obligation == position.obligation
+    and (if account.request is some(request) { request.francs <= debt } else { true })
+    and account.departure?.last_day == stake.notice?.last_day
+    and (account.departure is not some(departure)
+      or departure.obligation_at_notice == stake.share + position.increase)
+}
