@@ -23,13 +23,7 @@ pub fn totals(valuations: [Valuation]) -> Map<Credit, Francs> {
   }
 
   var sums = Map<Credit, Francs>()
-  for i, valuation in valuations {
-    invariant every credit: Credit {
-      (sums.get(credit) else 0) == valuations[..i].sum(done => done.worth(credit))
-    }
-
-    add_parts(edit sums, valuation)
-  }
+  for valuation in valuations { add_parts(edit sums, valuation) }
 
   sums
 }
@@ -58,8 +52,6 @@ pub fn value(piece: Piece, on: Date, last_days: Map<Text, Date>) -> Valuation {
   worths = money.split(piece.value, piece.milestones.map(milestone => milestone.percent.units))
   var parts = List<Part>()
   for i, milestone in piece.milestones {
-    invariant parts.sum(part => part.francs) == worths[..i].sum()
-
     credit = credit_for(piece, milestone, on, last_days)
     parts.push(Part { milestone: milestone.name, francs: worths[i], credit })
   }

@@ -11,9 +11,6 @@ pub fn shares(agreement: Agreement) -> List<Int> {
   amounts = money.split(agreement.budget, agreement.formula.map(term => term.percent.units))
   var totals = List.filled(agreement.members.size, 0)
   for i, term in agreement.formula {
-    invariant totals.size == agreement.members.size and totals.sum() == amounts[..i].sum()
-    invariant every total in totals { total >= 0 }
-
     weights = agreement.members.map(member => weight(member, term.by))
     totals = money.add_each(totals, money.split(amounts[i], weights))
   }

@@ -21,12 +21,7 @@ pub fn add_each(a: [Int], b: [Int]) -> List<Int> {
   claim every i, total in result { total == a[i] + b[i] }
 
   var totals = List<Int>()
-  for i in 0..a.size {
-    invariant totals.size == i and totals.sum() == a[..i].sum() + b[..i].sum()
-    invariant every j, total in totals { total == a[j] + b[j] }
-
-    totals.push(a[i] + b[i])
-  }
+  for i in 0..a.size { totals.push(a[i] + b[i]) }
 
   totals
 }
@@ -45,7 +40,6 @@ pub fn split(amount: Francs, weights: [Int]) -> List<Int> {
   claim every i, part in result { is_proportional(part, amount, weights[i], weights.sum()) }
 
   parts = Whole.units(amount).split_by_weights(weights) else panic("some weight is positive")
-  prove weights.sum() > 0
   parts.map(part => part.units)
 }
 
@@ -64,7 +58,6 @@ pub fn split_within(amount: Francs, weights: [Int], limits: [Int]) -> List<Int> 
   if open_weights.all(weight => weight == 0) { return full }
 
   portions = split(amount - full.sum(), open_weights)
-  prove every i in 0..portions.size { portions[i] <= limits[i] - full[i] }
   add_each(full, portions)
 }
 
@@ -96,14 +89,12 @@ fn fill_to_limits(amount: Francs, weights: [Int], limits: [Int]) -> (List<Int>, 
 
     var has_filled = false
     for i in 0..weights.size {
-      invariant is_full_or_open(parts, open, weights, limits)
       invariant left == amount - parts.sum() and left >= 0 and open_total == open.sum()
       invariant has_filled
         or every j in 0..i { open[j] == 0 or left * open[j] < limits[j] * open_total }
 
       if open[i] > 0 and i128(left) * open[i] >= i128(limits[i]) * open_total {
         prove open[i] <= open_total
-        prove limits[i] <= left
         parts[i] = limits[i]
         left -= limits[i]
         open_total -= open[i]

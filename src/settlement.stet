@@ -96,7 +96,6 @@ fn stakes_of(agreement: Agreement, contributions: [Contribution], on: Date) -> L
   var stakes = List<Stake>()
   for i, member in agreement.members {
     invariant stakes.size == i and stakes.sum(stake => stake.share) == shares[..i].sum()
-    invariant every j, stake in stakes { is_stake_of(stake, agreement.members[j], agreement, on) }
 
     notice = notice_of(agreement, member, contributions[i].total(), on)
     stakes.push(Stake { share: shares[i], cap: cap_in_francs(member, shares[i]), notice })

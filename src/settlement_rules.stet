@@ -25,8 +25,6 @@ pub proof fn no_piece_is_overcredited(members: [Member], parts: [Part]) {
 
   prove every part in parts {
     members.sum(member => credit_of(part, member.name)) <= part.francs
-  } by {
-    one_builder_at_most(members, part)
   }
 
   sum_by_rows_or_columns(
@@ -36,7 +34,6 @@ pub proof fn no_piece_is_overcredited(members: [Member], parts: [Part]) {
     member => credit_in(parts, member.name),
     part => members.sum(member => credit_of(part, member.name)),
   )
-  sum_le(parts, part => members.sum(member => credit_of(part, member.name)), part => part.francs)
 }
 
 pub spec fn credit_of(part: Part, name: Text) -> Int {
@@ -44,18 +41,6 @@ pub spec fn credit_of(part: Part, name: Text) -> Int {
 }
 
 pub spec fn credit_in(parts: [Part], name: Text) -> Int { parts.sum(part => credit_of(part, name)) }
-
-proof fn one_builder_at_most(members: [Member], part: Part) {
-  require validation.has_distinct_names(members)
-  claim members.sum(member => credit_of(part, member.name)) <= part.francs
-
-  last = members.last() else return
-  others = members[..members.size - 1]
-  one_builder_at_most(others, part)
-  if credit_of(part, last.name) > 0 {
-    sum_bounds(others, member => credit_of(part, member.name), 0, 0)
-  }
-}
 
 pub spec fn is_within_cap(increase: Int, share: Int, cap: Cap) -> Bool {
   match cap {

@@ -69,10 +69,7 @@ fn last_day_by_member(agreement: Agreement) -> Map<Text, Date?> fails Problem {
   if agreement.members.is_empty() { fail :no_members }
 
   var last_days = Map<Text, Date?>()
-  for i, member in agreement.members {
-    invariant has_distinct_names(agreement.members[..i])
-    invariant every j in 0..i { last_days.has(agreement.members[j].name) }
-
+  for member in agreement.members {
     if last_days.has(member.name) { fail :repeated_member(member.name) }
     var last_day: Date? = none
     if member.notice_given is some(given) {

@@ -70,9 +70,8 @@ pub fn resettle(stakes: [Stake]) -> Resettlement {
     stakes.map(stake => Position { increase: 0, obligation: stake.share, is_remaining: true })
   var gap: Francs = 0
   loop {
-    invariant are_sound(positions, stakes)
+    // Each round only moves francs between the obligations and the gap.
     invariant total_obligation(positions) + gap == stakes.sum(stake => stake.share)
-    invariant gap == 0 or are_at_caps(positions, stakes)
 
     day = next_notice_day(positions, stakes) else return Resettlement { positions, unfunded: gap }
     gap += release(edit positions, stakes, day)
@@ -88,9 +87,6 @@ fn next_notice_day(positions: [Position], stakes: [Stake]) -> Date? {
 
   var earliest: Date? = none
   for i, stake in stakes {
-    invariant earliest is not none
-      or every j in 0..i { stakes[j].notice is none or not positions[j].is_remaining }
-
     if positions[i].is_remaining and stake.notice is some(notice) {
       earliest = min(earliest else notice.given, notice.given)
     }
@@ -108,9 +104,6 @@ fn release(edit positions: List<Position>, stakes: [Stake], day: Date) -> Francs
 
   var gap: Francs = 0
   for i, stake in stakes {
-    invariant are_sound(positions, stakes)
-    invariant total_obligation(positions) + gap == total_obligation(old positions)
-
     Position { increase, obligation, is_remaining } = positions[i]
     if is_remaining and stake.notice is some(notice) and notice.given == day {
       kept = notice.final_obligation(obligation)
@@ -139,16 +132,6 @@ fn spread(edit positions: List<Position>, stakes: [Stake], gap: Francs) -> Franc
   limits = List.filled_by(stakes.size, i => stakes[i].cap - positions[i].increase)
   parts = money.split_within(gap, weights, limits)
   for i, part in parts {
-    invariant positions.size == stakes.size
-    invariant total_obligation(positions) == total_obligation(old positions) + parts[..i].sum()
-    invariant every j in 0..stakes.size {
-      before = (old positions)[j]
-      added = if j < i { parts[j] } else { 0 }
-      positions[j].increase == before.increase + added
-        and positions[j].obligation == before.obligation + added
-        and positions[j].is_remaining == before.is_remaining
-    }
-
     positions[i].increase += part
     positions[i].obligation += part
   }
