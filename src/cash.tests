@@ -10,6 +10,14 @@ test "the target counts every call up to the next, in whatever order they're lis
   expect next_target(calls, day("2028-03-01")) == target("2028-03-01", 100)
 }
 
+test "calls in hundredths of a percent collect all of the cash" {
+  var calls = three_members().calls
+  calls[0].percent = 33.33
+  calls[1].percent = 33.33
+  calls[2].percent = 33.34
+  expect calls.map(call => next_target(calls, call.due).portion) == [3333, 6666, 10_000]
+}
+
 // The request on 1 May to a departing member whose cash comes to 100 francs.
 fn departing(paid: Int, last_day: Str) -> Request? {
   target("2027-06-30", 60).departing_request(100, paid, day(last_day), on: day("2027-05-01"))

@@ -19,6 +19,14 @@ test "the milestones add up to a value that doesn't divide evenly" {
   expect parts.map(part => part.francs) == [2, 4, 3]
 }
 
+test "a milestone's percent keeps its hundredths" {
+  var piece = Piece { ..magnet(), value: 10_000 }
+  piece.milestones[0].percent = 12.5
+  piece.milestones[1].percent = 57.49
+  piece.milestones[2].percent = 30.01
+  expect value(piece, day("2027-01-01"), Map()).parts.map(part => part.francs) == [1250, 5749, 3001]
+}
+
 test "each builder keeps what it delivered, in whatever order the handovers are listed" {
   var piece = magnet()
   piece.milestones[1].delivered = day("2027-06-01")

@@ -20,6 +20,44 @@ test "work that a departed builder left behind is pointed out" {
   expect report_on(agreement).contains("magnet     coil       needs a builder     50\n")
 }
 
+// A has overpaid. B leaves after C, and has paid more than its notice charge.
+test "each figure is in its own column" {
+  var agreement = Agreement { ..three_members(), budget: 100_000, equipment: [magnet()] }
+  agreement.members[0].payments = [Payment { date: day("2027-01-01"), francs: 56_234 }]
+  agreement.members[1].payments = [Payment { date: day("2027-01-01"), francs: 31_000 }]
+  agreement.members[1].notice_given = day("2027-07-01")
+  agreement.members[2].payments = [Payment { date: day("2027-01-01"), francs: -1500 }]
+  agreement.members[2].notice_given = day("2027-02-26")
+  expect report_on(agreement) == """
+    Settlement on 2027-07-01, in francs
+
+    Obligations    Share    Cap   Change  Revised
+    A             50,000  5,000   +5,000   55,000
+    B             30,000  3,000   +1,000   31,000
+    C             20,000  2,000  -12,000    8,000
+    Unfunded gap                            6,000
+    Budget                                100,000
+
+    Departures    Last day  Owed at notice  Notice charge
+    B           2027-10-01          33,000         24,772
+    C           2027-05-26          20,000          8,000
+
+    Equipment  Milestone  Credit           Value
+    magnet     design     delivered by C      20
+    magnet     coil       needs a builder     50
+    magnet     tests      needs a builder     30
+
+    Balances  Delivered  Promised    Paid  Cash owed  Surplus
+    A                 0         0  56,234          0    1,234
+    B                 0         0  31,000          0        0
+    C                20         0  -1,500      9,480        0
+
+    Next requests         Due  Amount
+    C              2027-07-01   9,480
+
+    """
+}
+
 test "a name can't forge a line of the report" {
   var agreement = three_members()
   agreement.members[0].name = "A\nBudget"

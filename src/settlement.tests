@@ -25,6 +25,15 @@ test "a departing member pays for its notice, and the others take what their cap
   expect after.accounts[2].contribution == Contribution { delivered: 20, promised: 0, paid: 0 }
 }
 
+test "a later notice is charged on the share and what the member took on before" {
+  var agreement = with_withdrawal()
+  agreement.members[1].notice_given = day("2027-07-19")  // It ends on day 292, at 80 percent.
+  settled = settle(agreement, day("2027-07-19"))
+  expect settled.accounts[1].departure
+    == Departure { last_day: day("2027-10-19"), obligation_at_notice: 330, notice_charge: 264 }
+  expect settled.obligations() == [550, 264, 80] and settled.unfunded == 106
+}
+
 test "cash and equipment that a departing member has put in narrow the gap" {
   var agreement = with_withdrawal()
   agreement.members[2].payments = [
