@@ -1,0 +1,123 @@
+// What would wrong a member, whatever the rules say. Most of these compare two settlements, which
+// the claims of `settle` don't.
+import time { Date }
+import ./agreement { Cap, Months, Payment }
+import ./money { Francs, Quantity }
+import ./plans { Day, Plan, latest_date }
+import ./samples { day }
+import ./settlement { settle }
+
+test "no member owes more for leaving than if it had stayed" (plan: Plan, today: Day) {
+  agreement = plan.agreement()
+  for i, account in settle(agreement, today.date()).accounts {
+    var stayed = copy agreement
+    stayed.members[i].notice_given = none
+    expect account.obligation <= settle(stayed, today.date()).accounts[i].obligation
+  }
+}
+
+test "a member is charged on what it would owe if the notices had stopped just before its own" (
+  plan: Plan,
+  today: Day,
+) {
+  agreement = plan.agreement()
+  settled = settle(agreement, today.date())
+  for i, account in settled.accounts {
+    departure = account.departure else continue
+    given = agreement.members[i].notice_given else panic("it has given notice")
+    var earlier = copy agreement
+    for edit member in earlier.members {
+      if member.notice_given is some(other) and other >= given { member.notice_given = none }
+    }
+
+    expect departure.obligation_at_notice == settle(earlier, today.date()).accounts[i].obligation
+  }
+}
+
+test "nothing that happens after a day changes that day's settlement" (plan: Plan, today: Day) {
+  agreement = plan.agreement()
+  on = today.date()
+  var so_far = copy agreement
+  for edit member in so_far.members {
+    if member.notice_given is some(given) and given > on { member.notice_given = none }
+    member.payments.retain(payment => payment.date <= on)
+  }
+
+  for edit piece in so_far.equipment {
+    piece.reassignments.retain(reassignment => reassignment.date <= on)
+    for edit milestone in piece.milestones {
+      if milestone.delivered is some(delivered) and delivered > on { milestone.delivered = none }
+    }
+  }
+
+  expect settle(so_far, on) == settle(agreement, on)
+}
+
+test "a builder never loses the credit for what it has delivered" (plan: Plan, today: Day) {
+  agreement = plan.agreement()
+  in_the_end = settle(agreement, latest_date()).equipment
+  for i, piece in settle(agreement, today.date()).equipment {
+    for j, part in piece.parts {
+      if part.credit is :delivered(_) { expect in_the_end[i].parts[j] == part }
+    }
+  }
+}
+
+test "a member that pays each request is never asked twice, and ends up owing nothing" (
+  plan: Plan,
+) {
+  var agreement = plan.agreement()
+  for on in agreement.calls.map(call => call.due).sorted() + [latest_date()] {
+    for i, account in settle(agreement, on).accounts {
+      if account.request is some(asked) and asked.due == on {
+        agreement.members[i].payments.push(Payment { date: on, francs: asked.francs })
+      }
+    }
+
+    expect settle(agreement, on).accounts.all(account => account.request?.due != on)
+  }
+
+  // A notice period may run past the last generated day, and its final bill is then still to come.
+  for account in settle(agreement, latest_date()).accounts {
+    expect account.cash_owed == (account.request?.francs else 0)
+  }
+}
+
+// Each of these replaces one value of an ordinary agreement with any that its type allows.
+type Extreme =
+  | budget(Francs)
+  | value(Francs)
+  | cap(Cap)
+  | measure(Quantity)
+  | payment(Int)
+  | notice_months(Months)
+  | start(Year)
+  | end(Year)
+  | notice(Year)
+
+type Year = Int where 0 <= it <= 9999
+
+fn end_of(year: Year) -> Date { Date.of(year, 12, 31) else panic("that's a date") }
+
+test "an extreme agreement is refused or settled to the franc, and never overflows" (
+  plan: Plan,
+  extremes: [Extreme; 4],
+) {
+  var agreement = plan.agreement()
+  for i, extreme in extremes {
+    match extreme {
+      :budget(francs) => agreement.budget = francs
+      :value(francs) => agreement.equipment[i % 3].value = francs
+      :cap(cap) => agreement.members[i].cap = cap
+      :measure(figure) => agreement.members[i].measures["income"] = figure
+      :payment(francs) => agreement.members[i % 2].payments[i / 2].francs = francs
+      :notice_months(months) => agreement.notice_months = months
+      :start(year) => agreement.start = end_of(year)
+      :end(year) => agreement.end = end_of(year)
+      :notice(year) => agreement.members[i].notice_given = end_of(year)
+    }
+  }
+
+  settled = settle(agreement, day("9999-12-31")) catch _ { return }
+  expect settled.accounts.sum(account => account.obligation) + settled.unfunded == agreement.budget
+}
