@@ -3,6 +3,7 @@ import server/scenarios { CommandResult, run_command, start_command }
 
 const example: Str = embed "../examples/detector.json"
 const example_report: Str = embed "../examples/detector.txt"
+const example_settlement: Str = embed "../examples/settlement.json"
 
 fn with_tool(scene: fn()) {
   scenarios.run(main, autostart: false, files: [("in", example)], scene)
@@ -17,6 +18,13 @@ test "the example settles, from a file or from standard input" with scenarios {
     expect settled.accounts.map(account => Int(account.obligation))
       == [4_255_000, 2_750_000, 1_147_480, 1_700_000]
     expect settled.unfunded == 147_520
+  })
+}
+
+// Other programs read these names, and decoding with the same types wouldn't notice a new one.
+test "the JSON keeps its field names and layout" with scenarios {
+  with_tool(() => {
+    expect run_command("in --on 2027-01-06 --json") == CommandResult { stdout: example_settlement }
   })
 }
 

@@ -1,4 +1,5 @@
 import ./agreement { Agreement, Payment }
+import ./plans { Day, Plan }
 import ./samples { day, magnet, three_members }
 
 fn report_on(agreement: Agreement) -> Text { text(settlement.settle(agreement, day("2027-07-01"))) }
@@ -62,4 +63,36 @@ test "a name can't forge a line of the report" {
   var agreement = three_members()
   agreement.members[0].name = "A\nBudget"
   expect report_on(agreement).count("\nBudget") == 1
+}
+
+// Returns the rows of the table with this heading, with one space between words and no commas.
+fn rows_of(report: Str, heading: Str) -> List<Text> {
+  section =
+    report.split_text("\n\n").first_where(section => section.starts_with(heading)) else return []
+  section.lines()[1..].map(line => line.replace(",", "").words().list().join(" "))
+}
+
+test "the tables have every member's figures, as they were settled" (plan: Plan, today: Day) {
+  settled = settlement.settle(plan.agreement(), today.date())
+  var owed = List<Text>(), leaving = List<Text>(), standing = List<Text>(), asked = List<Text>()
+  for account in settled.accounts {
+    Account { member, share, cap, obligation, contribution, cash_owed, surplus, .. } = account
+    plus = if obligation > share { "+" } else { "" }
+    owed.push("{member} {share} {cap} {plus}{obligation - share} {obligation}")
+
+    in_kind = "{contribution.delivered} {contribution.promised}"
+    standing.push("{member} {in_kind} {contribution.paid} {cash_owed} {surplus}")
+    if account.departure is some(left) {
+      leaving.push("{member} {left.last_day} {left.obligation_at_notice} {left.notice_charge}")
+    }
+
+    if account.request is some(request) { asked.push("{member} {request.due} {request.francs}") }
+  }
+
+  report = text(settled)
+  totals: List<Text> = ["Unfunded gap {settled.unfunded}", "Budget {settled.budget}"]
+  expect rows_of(report, "Obligations") == owed + totals
+  expect rows_of(report, "Departures") == leaving
+  expect rows_of(report, "Balances") == standing
+  expect rows_of(report, "Next requests") == asked
 }

@@ -79,3 +79,24 @@ test "payments that would overflow are refused, in either direction" {
 test "the calls have to collect all of the cash" {
   expect check(Agreement { ..three_members(), calls: [] }) fails :calls_not_whole
 }
+
+fn message(problem: Problem) -> Text { "{problem}" }
+
+test message {
+  :ends_before_start                             => "the project ends before it starts"
+  :no_members                                    => "there are no members"
+  :repeated_member("A")                          => "two members are named A"
+  :endless_notice("A")                           => "the notice period of A runs past the year 9999"
+  :cap_too_large("A")                            => "the cap of A is too large to work out in francs"
+  :payments_too_large                            => "the budget and the payments are too large to add up"
+  :formula_not_whole                             => "the formula's terms don't add up to 100 percent"
+  :missing_measure("A", "income")                => "A has no figure for the measure income"
+  :measure_all_zero("income")                    => "the measure income is 0 for every member"
+  :calls_not_whole                               => "the cash calls don't add up to 100 percent"
+  :repeated_piece("magnet")                      => "two pieces of equipment are named magnet"
+  :equipment_over_budget                         => "the equipment is worth more than the whole budget"
+  :milestones_not_whole("magnet")                => "the milestones of magnet don't add up to 100 percent"
+  :unknown_builder("magnet", "X")                => "X builds magnet, but isn't a member"
+  :reassigned_twice("magnet", day("2027-03-01")) => "magnet is reassigned twice on 2027-03-01"
+  :builder_has_left("magnet", "A")               => "magnet is reassigned to A after it has left"
+}

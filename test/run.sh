@@ -32,3 +32,9 @@ expect_text err budget
 
 expect_exit 2 "$PROGRAM" missing --on 2027-01-06
 expect_text err 'no such file or folder'
+
+# Output that's lost has its own exit code. Not every system has a device that's always full.
+if [ -c /dev/full ]; then
+  expect_exit 3 sh -c '"$@" > /dev/full' sh "$PROGRAM" "$example" --on 2027-01-06
+  expect_text err 'the output is incomplete'
+fi

@@ -1,0 +1,129 @@
+{
+  "on": "2027-01-06",
+  "budget": 10000000,
+  "unfunded": 147520,
+  "accounts": [
+    {
+      "member": "Aarhus",
+      "share": 3700000,
+      "cap": 555000,
+      "obligation": 4255000,
+      "contribution": {
+        "delivered": 600000,
+        "promised": 900000,
+        "paid": 880000
+      },
+      "cash_owed": 1875000,
+      "surplus": 0,
+      "request": {
+        "due": "2027-03-31",
+        "francs": 910750
+      }
+    },
+    {
+      "member": "Bologna",
+      "share": 2500000,
+      "cap": 250000,
+      "obligation": 2750000,
+      "contribution": {
+        "delivered": 0,
+        "promised": 600000,
+        "paid": 500000
+      },
+      "cash_owed": 1650000,
+      "surplus": 0,
+      "request": {
+        "due": "2027-03-31",
+        "francs": 897500
+      }
+    },
+    {
+      "member": "Coimbra",
+      "share": 2300000,
+      "cap": 230000,
+      "obligation": 1147480,
+      "departure": {
+        "last_day": "2027-06-30",
+        "obligation_at_notice": 2300000,
+        "notice_charge": 1147480
+      },
+      "contribution": {
+        "delivered": 600000,
+        "promised": 0,
+        "paid": 440000
+      },
+      "cash_owed": 107480,
+      "surplus": 0,
+      "request": {
+        "due": "2027-06-30",
+        "francs": 107480
+      }
+    },
+    {
+      "member": "Zürich",
+      "share": 1500000,
+      "cap": 200000,
+      "obligation": 1700000,
+      "contribution": {
+        "delivered": 0,
+        "promised": 0,
+        "paid": 600000
+      },
+      "cash_owed": 1100000,
+      "surplus": 0,
+      "request": {
+        "due": "2027-03-31",
+        "francs": 505000
+      }
+    }
+  ],
+  "equipment": [
+    {
+      "name": "Tracker",
+      "value": 1500000,
+      "parts": [
+        {
+          "milestone": "sensors",
+          "francs": 600000,
+          "credit": {
+            "delivered": "Aarhus"
+          }
+        },
+        {
+          "milestone": "assembly",
+          "francs": 900000,
+          "credit": {
+            "promised": "Aarhus"
+          }
+        }
+      ]
+    },
+    {
+      "name": "Magnet",
+      "value": 1200000,
+      "parts": [
+        {
+          "milestone": "design",
+          "francs": 180000,
+          "credit": {
+            "delivered": "Coimbra"
+          }
+        },
+        {
+          "milestone": "coil",
+          "francs": 420000,
+          "credit": {
+            "delivered": "Coimbra"
+          }
+        },
+        {
+          "milestone": "cryostat",
+          "francs": 600000,
+          "credit": {
+            "promised": "Bologna"
+          }
+        }
+      ]
+    }
+  ]
+}
