@@ -8,8 +8,21 @@ pub data Request { due: Date, francs: Francs }
 // By this day, a member should have paid this much of its cash, in hundredths of a percent.
 pub data Target { due: Date, portion: Int } where 0 <= portion <= money.hundred_percent
 
+// Whether a target is for the earliest call that isn't past, and counts every call up to that day.
+pub spec fn is_next_target(target: Target, calls: [Call], on: Date) -> Bool {
+  if every call in calls { call.due < on } { return target.due == on and target.portion == 10_000 }
+
+  on <= target.due
+    and (any call in calls { call.due == target.due })
+    and (every call in calls { call.due < on or target.due <= call.due })
+    and target.portion
+      == calls.sum(call => if call.due > target.due { 0 } else { call.percent.units })
+}
+
 // Returns the first call that isn't past. Once they all are, everything is due at once.
 pub fn next_target(calls: [Call], on: Date) -> Target {
+  claim is_next_target(result, calls, on)
+
   next = calls.filter(call => call.due >= on).min_by(call => call.due)
     else return Target { due: on, portion: money.hundred_percent }
   portion = calls.sum(call => if call.due <= next.due { call.percent.units } else { 0 })

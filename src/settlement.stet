@@ -49,6 +49,8 @@ pub fn settle(agreement: Agreement, on: Date) -> Settlement fails Problem {
   claim if succeeds { funds_all_it_can(result, agreement, on) }
   claim if succeeds { charges_for_notice(result, agreement, on) }
   claim if succeeds { asks_only_for_debts(result, agreement, on) }
+  claim if succeeds { states_balances(result, agreement, on) }
+  claim if succeeds { follows_calls(result, agreement, on) }
 
   validation.check(agreement)
 
@@ -65,6 +67,10 @@ pub fn settle(agreement: Agreement, on: Date) -> Settlement fails Problem {
     invariant accounts.size == i
     invariant every j, done in accounts {
       is_account_of(done, agreement.members[j], stakes[j], positions[j], contributions[j])
+    }
+
+    invariant every done in accounts {
+      is_balanced(done) and has_right_request(done, next_call, on)
     }
 
     invariant accounts.sum(done => done.share) == stakes[..i].sum(stake => stake.share)
@@ -136,6 +142,7 @@ fn account(
   on: Date,
 ) -> Account {
   claim is_account_of(result, member, stake, position, contribution)
+  claim is_balanced(result) and has_right_request(result, next_call, on)
 
   obligation_at_notice = stake.share + position.increase
   departure = stake.notice.map(notice => Departure {

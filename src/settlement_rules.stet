@@ -116,6 +116,51 @@ pub spec fn asks_only_for_debts(settled: Settlement, agreement: Agreement, on: D
   }
 }
 
+pub spec fn is_balanced(account: Account) -> Bool {
+  Contribution { delivered, promised, paid } = account.contribution
+  delivered + promised + paid + account.cash_owed == account.obligation + account.surplus
+    and (account.cash_owed == 0 or account.surplus == 0)
+}
+
+// Each member's payments so far are counted. What they and its equipment leave of its obligation is
+// its cash owed, and what they come to beyond it is its surplus.
+pub spec fn states_balances(settled: Settlement, agreement: Agreement, on: Date) -> Bool {
+  settled.accounts.size == agreement.members.size and every i, member in agreement.members {
+    account = settled.accounts[i]
+    paid = member.payments.sum(payment => if payment.date <= on { payment.francs } else { 0 })
+    account.contribution.paid == paid and is_balanced(account)
+  }
+}
+
+pub spec fn asks(account: Account, francs: Int, due: Date) -> Bool {
+  if account.request is some(request) {
+    francs > 0 and request.francs == francs and request.due == due
+  } else {
+    francs <= 0
+  }
+}
+
+// A member is asked for what it's short of the next call. If it leaves by then, or is leaving and
+// isn't short, it's asked for all that it owes.
+pub spec fn has_right_request(account: Account, next_call: Target, on: Date) -> Bool {
+  Contribution { delivered, promised, paid } = account.contribution
+  called = (account.obligation - delivered - promised) * next_call.portion / 10_000
+  short = min(called - paid, account.cash_owed)
+  if account.departure is some(leaving) and (leaving.last_day <= next_call.due or short <= 0) {
+    asks(account, account.cash_owed, max(leaving.last_day, on))
+  } else {
+    asks(account, short, next_call.due)
+  }
+}
+
+// So that rule 6 can't be kept by asking for nothing, this gives each request's amount and date.
+pub spec fn follows_calls(settled: Settlement, agreement: Agreement, on: Date) -> Bool {
+  any next_call: Target {
+    cash.is_next_target(next_call, agreement.calls, on)
+      and every account in settled.accounts { has_right_request(account, next_call, on) }
+  }
+}
+
 // The rest are steps toward those rules.
 
 spec fn is_largest_increase(increase: Int, share: Int, cap: Cap) -> Bool {
