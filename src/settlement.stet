@@ -95,7 +95,10 @@ fn stakes_of(agreement: Agreement, contributions: [Contribution], on: Date) -> L
   claim if succeeds {
     result.size == agreement.members.size
       and result.sum(stake => stake.share) == agreement.budget
-      and every i, stake in result { is_stake_of(stake, agreement.members[i], agreement, on) }
+      and every i, stake in result {
+        is_stake_of(stake, agreement.members[i], agreement, on)
+          and counts_contribution(stake, contributions[i])
+      }
   }
 
   shares = formula.shares(agreement)
@@ -123,6 +126,7 @@ fn cap_in_francs(member: Member, share: Francs) -> Francs fails Problem {
 
 fn notice_of(agreement: Agreement, member: Member, contributed: Int, on: Date) -> Notice? {
   claim is_notice_of(result, member, agreement, on)
+  claim if result is some(notice) { notice.contributed == contributed }
 
   given = try member.notice_given
   last_day = try agreement.last_day(member, on)

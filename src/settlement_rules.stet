@@ -83,19 +83,40 @@ pub spec fn is_last_day(day: Date, member: Member, agreement: Agreement) -> Bool
   member.notice_given is some(given) and given.plus_months(agreement.notice_months) == day
 }
 
-// 5. A member that has given notice owes at least its part for the days up to its last, and no more
-// than it owed then. Any other member owes at least its share.
+pub spec fn days_in_project(agreement: Agreement) -> Int {
+  time.days_between(agreement.start, agreement.end) + 1
+}
+
+pub spec fn days_through(last_day: Date, agreement: Agreement) -> Int {
+  if last_day < agreement.start { return 0 }
+  time.days_between(agreement.start, min(last_day, agreement.end)) + 1
+}
+
+// The charge is the obligation at notice, pro rata by day and rounded down. The member owes that,
+// unless it has put in more, and then it owes what it has put in, up to the obligation that it had.
+pub spec fn is_charged(account: Account, departure: Departure, agreement: Agreement) -> Bool {
+  Departure { last_day, obligation_at_notice, notice_charge } = departure
+  Contribution { delivered, promised, paid } = account.contribution
+  days = days_in_project(agreement)
+  put_in = delivered + promised + paid
+  notice_charge * days
+      <= obligation_at_notice * days_through(last_day, agreement)
+      < (notice_charge + 1) * days
+    and notice_charge <= account.obligation <= obligation_at_notice
+    and account.obligation == max(notice_charge, min(put_in, obligation_at_notice))
+}
+
+// 5. A member that has given notice owes its charge, and no more than it owed then. Any other
+//    member
+// owes at least its share.
 pub spec fn charges_for_notice(settled: Settlement, agreement: Agreement, on: Date) -> Bool {
-  days = time.days_between(agreement.start, agreement.end) + 1
   settled.accounts.size == agreement.members.size and every i, member in agreement.members {
     account = settled.accounts[i]
     if account.departure is some(departure) {
-      served = min(time.days_between(agreement.start, departure.last_day) + 1, days)
       has_given_notice(member, on)
         and is_last_day(departure.last_day, member, agreement)
         and account.share <= departure.obligation_at_notice
-        and account.obligation <= departure.obligation_at_notice
-        and (account.obligation + 1) * days > departure.obligation_at_notice * served
+        and is_charged(account, departure, agreement)
     } else {
       not has_given_notice(member, on) and account.obligation >= account.share
     }
@@ -169,16 +190,21 @@ spec fn is_largest_increase(increase: Int, share: Int, cap: Cap) -> Bool {
 
 spec fn is_notice_of(found: Notice?, member: Member, agreement: Agreement, on: Date) -> Bool {
   notice = found else return not has_given_notice(member, on)
-  days = time.days_between(agreement.start, agreement.end) + 1
   has_given_notice(member, on)
+    and member.notice_given == notice.given
     and is_last_day(notice.last_day, member, agreement)
-    and notice.project_days == days
-    and notice.days_served >= min(time.days_between(agreement.start, notice.last_day) + 1, days)
+    and notice.project_days == days_in_project(agreement)
+    and notice.days_served == days_through(notice.last_day, agreement)
 }
 
 spec fn is_stake_of(stake: Stake, member: Member, agreement: Agreement, on: Date) -> Bool {
   is_largest_increase(stake.cap, stake.share, member.cap)
     and is_notice_of(stake.notice, member, agreement, on)
+}
+
+spec fn counts_contribution(stake: Stake, contribution: Contribution) -> Bool {
+  stake.notice is not some(notice)
+    or notice.contributed == contribution.delivered + contribution.promised + contribution.paid
 }
 
 spec fn is_account_of(
@@ -196,5 +222,8 @@ spec fn is_account_of(
     and (if account.request is some(request) { request.francs <= debt } else { true })
     and account.departure?.last_day == stake.notice?.last_day
     and (account.departure is not some(departure)
-      or departure.obligation_at_notice == stake.share + position.increase)
+      or (departure.obligation_at_notice == stake.share + position.increase
+        and stake.notice is some(notice)
+        and departure.notice_charge
+          == departure.obligation_at_notice * notice.days_served / notice.project_days))
 }

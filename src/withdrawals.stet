@@ -38,8 +38,8 @@ pub spec fn is_sound(position: Position, stake: Stake) -> Bool {
       position.obligation == raised
     } else {
       stake.notice is some(notice)
-        and position.obligation <= raised
-        and (position.obligation + 1) * notice.project_days > raised * notice.days_served
+        and position.obligation
+          == min(raised, max(raised * notice.days_served / notice.project_days, notice.contributed))
     }
 }
 
