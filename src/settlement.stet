@@ -43,6 +43,8 @@ pub fn Contribution.total(self) -> Int { @delivered + @promised + @paid }
 // Settles the agreement as it stands at the end of the day `on`. A notice, a delivery, a
 // reassignment or a payment with a later date doesn't count yet.
 pub fn settle(agreement: Agreement, on: Date) -> Settlement fails Problem {
+  claim if succeeds { validation.is_valid(agreement) }
+  claim if validation.is_valid(agreement) and has_countable_caps(agreement) { succeeds }
   claim if succeeds { credits_each_piece_once(result, agreement) }
   claim if succeeds { keeps_to_caps(result, agreement) }
   claim if succeeds { covers_budget(result, agreement) }
@@ -92,6 +94,7 @@ fn contribution(member: Member, credits: Map<Credit, Francs>, on: Date) -> Contr
 
 fn stakes_of(agreement: Agreement, contributions: [Contribution], on: Date) -> List<Stake>
     fails Problem {
+  claim if has_countable_caps(agreement) { succeeds }
   claim if succeeds {
     result.size == agreement.members.size
       and result.sum(stake => stake.share) == agreement.budget
@@ -115,6 +118,7 @@ fn stakes_of(agreement: Agreement, contributions: [Contribution], on: Date) -> L
 
 // A percentage is rounded down, since a cap mustn't be exceeded by even part of a franc.
 fn cap_in_francs(member: Member, share: Francs) -> Francs fails Problem {
+  claim succeeds == not is_within_cap(Int.max_value() + 1, share, member.cap)
   claim if succeeds { is_largest_increase(result, share, member.cap) }
 
   match member.cap {

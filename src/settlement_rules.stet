@@ -2,6 +2,13 @@
 // itself, and calls none of the code that worked it out.
 part of settlement
 
+// Whether each cap would fit in an Int, even if that member's share were the whole budget.
+pub spec fn has_countable_caps(agreement: Agreement) -> Bool {
+  every member in agreement.members {
+    not is_within_cap(Int.max_value() + 1, agreement.budget, member.cap)
+  }
+}
+
 // 1. A piece's parts add up to its agreed value, each is credited to one builder at most, and a
 // member's credit is just the parts that name it.
 pub spec fn credits_each_piece_once(settled: Settlement, agreement: Agreement) -> Bool {

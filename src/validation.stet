@@ -1,6 +1,8 @@
 // Refuses an agreement that contradicts itself. The other modules assume that this has passed.
+part validation_rules
+
 import time { Date }
-import ./agreement { Agreement, Member, Piece }
+import ./agreement { Agreement, Basis, Member, Piece, Reassignment }
 import ./money { Percent }
 
 pub type Problem =
@@ -44,15 +46,8 @@ pub Problem is Shown {
   }
 }
 
-// Credit goes by name, so two members with one name would both get it.
-pub spec fn has_distinct_names(members: [Member]) -> Bool {
-  every j in 0..members.size {
-    every i in 0..j { members[i].name != members[j].name }
-  }
-}
-
 pub fn check(agreement: Agreement) fails Problem {
-  claim if succeeds { has_distinct_names(agreement.members) }
+  claim succeeds == is_valid(agreement)
 
   if agreement.end < agreement.start { fail :ends_before_start }
   members = last_day_by_member(agreement)
@@ -64,7 +59,8 @@ pub fn check(agreement: Agreement) fails Problem {
 
 // Checks the members, and returns each one's last day, which is none if it never gives notice.
 fn last_day_by_member(agreement: Agreement) -> Map<Text, Date?> fails Problem {
-  claim if succeeds { has_distinct_names(agreement.members) }
+  claim succeeds == has_valid_members(agreement)
+  claim if succeeds { is_index_of(result, agreement.members, agreement) }
 
   if agreement.members.is_empty() { fail :no_members }
 
@@ -84,6 +80,8 @@ fn last_day_by_member(agreement: Agreement) -> Map<Text, Date?> fails Problem {
 
 // Every amount in a settlement, and every total of them, is within this sum.
 fn check_payments(agreement: Agreement) fails Problem {
+  claim succeeds == has_countable_payments(agreement)
+
   var turnover = i128(agreement.budget)
   for member in agreement.members {
     turnover += member.payments.sum(payment => max(i128(payment.francs), -i128(payment.francs)))
@@ -97,6 +95,8 @@ fn is_whole(percents: [Percent]) -> Bool {
 }
 
 fn check_formula(agreement: Agreement) fails Problem {
+  claim succeeds == has_valid_formula(agreement)
+
   if not is_whole(agreement.formula.map(term => term.percent)) { fail :formula_not_whole }
 
   for term in agreement.formula {
@@ -112,12 +112,23 @@ fn check_formula(agreement: Agreement) fails Problem {
 }
 
 fn check_equipment(agreement: Agreement, members: Map<Text, Date?>) fails Problem {
+  proved require is_index_of(members, agreement.members, agreement)
+  claim succeeds == has_valid_equipment(agreement)
+
   if agreement.equipment.sum(piece => i128(piece.value)) > agreement.budget {
     fail :equipment_over_budget
   }
 
   var names = Set<Text>()
-  for piece in agreement.equipment {
+  for j, piece in agreement.equipment {
+    invariant every name in names {
+      any i in 0..j { agreement.equipment[i].name == name }
+    }
+
+    invariant every i in 0..j {
+      names.has(agreement.equipment[i].name) and is_valid_piece(i, agreement)
+    }
+
     if names.has(piece.name) { fail :repeated_piece(piece.name) }
     names.add(piece.name)
     if not is_whole(piece.milestones.map(milestone => milestone.percent)) {
@@ -129,10 +140,18 @@ fn check_equipment(agreement: Agreement, members: Map<Text, Date?>) fails Proble
 }
 
 fn check_builders(piece: Piece, members: Map<Text, Date?>) fails Problem {
+  claim succeeds == are_builders_in(members, piece)
+
   if not members.has(piece.builder) { fail :unknown_builder(piece.name, piece.builder) }
 
   var dates = Set<Date>()
-  for reassignment in piece.reassignments {
+  for j, reassignment in piece.reassignments {
+    invariant every date in dates {
+      any i in 0..j { piece.reassignments[i].date == date }
+    }
+
+    invariant every i in 0..j { dates.has(piece.reassignments[i].date) }
+
     last_day = members.get(reassignment.to) else fail :unknown_builder(piece.name, reassignment.to)
     if last_day is some(day) and day < reassignment.date {
       fail :builder_has_left(piece.name, reassignment.to)

@@ -1,0 +1,96 @@
+// Which agreements are valid. `check` is proved to accept all of these and no others.
+part of validation
+
+pub spec fn is_valid(agreement: Agreement) -> Bool {
+  agreement.start <= agreement.end
+    and has_valid_members(agreement)
+    and has_countable_payments(agreement)
+    and has_valid_formula(agreement)
+    and agreement.calls.sum(call => call.percent.units) == 10_000
+    and has_valid_equipment(agreement)
+}
+
+// Credit goes by name, so two members with one name would both get it.
+pub spec fn has_distinct_names(members: [Member]) -> Bool {
+  every j in 0..members.size {
+    every i in 0..j { members[i].name != members[j].name }
+  }
+}
+
+// This is none if the member never gives notice, or if its notice runs off the calendar.
+pub spec fn end_of_notice(member: Member, agreement: Agreement) -> Date? {
+  given = try member.notice_given
+  given.plus_months(agreement.notice_months)
+}
+
+pub spec fn has_valid_members(agreement: Agreement) -> Bool {
+  agreement.members.size > 0
+    and has_distinct_names(agreement.members)
+    and every member in agreement.members {
+      member.notice_given is none or end_of_notice(member, agreement) is not none
+    }
+}
+
+pub spec fn turnover_of(member: Member) -> Int {
+  member.payments.sum(payment => max(payment.francs, -payment.francs))
+}
+
+pub spec fn has_countable_payments(agreement: Agreement) -> Bool {
+  agreement.budget + agreement.members.sum(member => turnover_of(member)) <= Int.max_value()
+}
+
+pub spec fn can_divide_by(basis: Basis, members: [Member]) -> Bool {
+  :measure(measure) = basis else return true
+  (every member in members { member.measures.has(measure) })
+    and any member in members { member.measures.get(measure) is some(figure) and figure > 0 }
+}
+
+pub spec fn has_valid_formula(agreement: Agreement) -> Bool {
+  agreement.formula.sum(term => term.percent.units) == 10_000
+    and every term in agreement.formula { can_divide_by(term.by, agreement.members) }
+}
+
+pub spec fn can_take_over(reassignment: Reassignment, agreement: Agreement) -> Bool {
+  any member in agreement.members {
+    member.name == reassignment.to
+      and (end_of_notice(member, agreement) is not some(last_day) or reassignment.date <= last_day)
+  }
+}
+
+pub spec fn has_valid_builders(piece: Piece, agreement: Agreement) -> Bool {
+  (any member in agreement.members { member.name == piece.builder })
+    and every j, reassignment in piece.reassignments {
+      can_take_over(reassignment, agreement)
+        and every i in 0..j { piece.reassignments[i].date != reassignment.date }
+    }
+}
+
+pub spec fn is_valid_piece(at: Int, agreement: Agreement) -> Bool {
+  piece = agreement.equipment.get(at) else return false
+  piece.milestones.sum(milestone => milestone.percent.units) == 10_000
+    and has_valid_builders(piece, agreement)
+    and every i in 0..at { agreement.equipment[i].name != piece.name }
+}
+
+pub spec fn has_valid_equipment(agreement: Agreement) -> Bool {
+  agreement.equipment.sum(piece => piece.value) <= agreement.budget
+    and every at in 0..agreement.equipment.size { is_valid_piece(at, agreement) }
+}
+
+// Whether a Map has just these members, each with the end of its notice.
+spec fn is_index_of(last_days: Map<Text, Date?>, members: [Member], agreement: Agreement) -> Bool {
+  (every member in members {
+    last_days.get(member.name) is some(last_day) and last_day == end_of_notice(member, agreement)
+  })
+    and every name, _ in last_days {
+      any member in members { member.name == name }
+    }
+}
+
+spec fn are_builders_in(last_days: Map<Text, Date?>, piece: Piece) -> Bool {
+  last_days.has(piece.builder) and every j, reassignment in piece.reassignments {
+    last_days.get(reassignment.to) is some(last_day)
+      and (last_day is not some(day) or reassignment.date <= day)
+      and every i in 0..j { piece.reassignments[i].date != reassignment.date }
+  }
+}
