@@ -45,6 +45,7 @@ pub fn Contribution.total(self) -> Int { @delivered + @promised + @paid }
 pub fn settle(agreement: Agreement, on: Date) -> Settlement fails Problem {
   claim if succeeds { validation.is_valid(agreement) }
   claim if validation.is_valid(agreement) and has_countable_caps(agreement) { succeeds }
+  claim if succeeds { follows_formula(result, agreement) }
   claim if succeeds { credits_each_piece_once(result, agreement) }
   claim if succeeds { keeps_to_caps(result, agreement) }
   claim if succeeds { covers_budget(result, agreement) }
@@ -94,6 +95,7 @@ fn contribution(member: Member, credits: Map<Credit, Francs>, on: Date) -> Contr
 
 fn stakes_of(agreement: Agreement, contributions: [Contribution], on: Date) -> List<Stake>
     fails Problem {
+  proved require validation.has_valid_formula(agreement)
   claim if has_countable_caps(agreement) { succeeds }
   claim if succeeds {
     result.size == agreement.members.size

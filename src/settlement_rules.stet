@@ -56,6 +56,20 @@ pub spec fn is_within_cap(increase: Int, share: Int, cap: Cap) -> Bool {
   }
 }
 
+pub spec fn is_largest_increase(increase: Int, share: Int, cap: Cap) -> Bool {
+  is_within_cap(increase, share, cap) and not is_within_cap(increase + 1, share, cap)
+}
+
+// The share that rule 2 measures from is the formula's, apart from rounding, and the cap that's
+// reported is the agreed one.
+pub spec fn follows_formula(settled: Settlement, agreement: Agreement) -> Bool {
+  settled.accounts.size == agreement.members.size and every i, member in agreement.members {
+    account = settled.accounts[i]
+    formula.is_share_of(account.share, member, agreement)
+      and is_largest_increase(account.cap, account.share, member.cap)
+  }
+}
+
 // 2. No member's increase exceeds its cap.
 pub spec fn keeps_to_caps(settled: Settlement, agreement: Agreement) -> Bool {
   settled.accounts.size == agreement.members.size and every i, member in agreement.members {
@@ -191,10 +205,6 @@ pub spec fn follows_calls(settled: Settlement, agreement: Agreement, on: Date) -
 
 // The rest are steps toward those rules.
 
-spec fn is_largest_increase(increase: Int, share: Int, cap: Cap) -> Bool {
-  is_within_cap(increase, share, cap) and not is_within_cap(increase + 1, share, cap)
-}
-
 spec fn is_notice_of(found: Notice?, member: Member, agreement: Agreement, on: Date) -> Bool {
   notice = found else return not has_given_notice(member, on)
   has_given_notice(member, on)
@@ -205,7 +215,8 @@ spec fn is_notice_of(found: Notice?, member: Member, agreement: Agreement, on: D
 }
 
 spec fn is_stake_of(stake: Stake, member: Member, agreement: Agreement, on: Date) -> Bool {
-  is_largest_increase(stake.cap, stake.share, member.cap)
+  formula.is_share_of(stake.share, member, agreement)
+    and is_largest_increase(stake.cap, stake.share, member.cap)
     and is_notice_of(stake.notice, member, agreement, on)
 }
 
@@ -225,6 +236,7 @@ spec fn is_account_of(
   account.member == member.name
     and account.contribution == contribution
     and account.share == stake.share
+    and account.cap == stake.cap
     and account.obligation == position.obligation
     and (if account.request is some(request) { request.francs <= debt } else { true })
     and account.departure?.last_day == stake.notice?.last_day
