@@ -48,8 +48,27 @@ pub fn Agreement.last_day(self, member: Member, on: Date) -> Date? {
   given.plus_months(@notice_months) else panic("validation checks that the notice period ends")
 }
 
+// Credit goes by name, so two members with one name would both get it.
+pub spec fn has_distinct_names(members: [Member]) -> Bool {
+  every j in 0..members.size {
+    every i in 0..j { members[i].name != members[j].name }
+  }
+}
+
+pub spec fn Agreement.are_last_days(self, days: Map<Text, Date>, on: Date) -> Bool {
+  every member in @members {
+    if member.notice_given is some(given) and given <= on {
+      days.get(member.name) == given.plus_months(@notice_months)
+    } else {
+      not days.has(member.name)
+    }
+  }
+}
+
 // Returns the last day of each member that had given notice by `on`.
 pub fn Agreement.last_days(self, on: Date) -> Map<Text, Date> {
+  claim if has_distinct_names(@members) { @are_last_days(result, on) }
+
   var days = Map<Text, Date>()
   for member in @members {
     if @last_day(member, on) is some(day) { days[member.name] = day }

@@ -1,6 +1,8 @@
 // Values a piece of equipment, finished or not, and says who gets the credit for each part of it.
+part equipment_rules
+
 import time { Date }
-import ./agreement { Milestone, Piece }
+import ./agreement { Milestone, Piece, Reassignment }
 import ./money { Francs }
 
 pub data Valuation { name: Text, value: Francs, parts: List<Part> }
@@ -48,6 +50,9 @@ fn add_parts(edit sums: Map<Credit, Francs>, valuation: Valuation) {
 // given notice.
 pub fn value(piece: Piece, on: Date, last_days: Map<Text, Date>) -> Valuation {
   claim result.value == piece.value and result.parts.sum(part => part.francs) == piece.value
+  claim if piece.milestones.sum(milestone => milestone.percent.units) == 10_000 {
+    is_valuation_of(result, piece, on, last_days)
+  }
 
   worths = money.split(piece.value, piece.milestones.map(milestone => milestone.percent.units))
   var parts = List<Part>()
@@ -60,6 +65,8 @@ pub fn value(piece: Piece, on: Date, last_days: Map<Text, Date>) -> Valuation {
 }
 
 fn credit_for(piece: Piece, milestone: Milestone, on: Date, last_days: Map<Text, Date>) -> Credit {
+  claim is_credit_for(result, milestone, piece, on, last_days)
+
   // A delivery on the day of a handover is the old builder's work.
   if milestone.delivered is some(delivered) and delivered <= on {
     return :delivered(builder(piece, date => date < delivered))

@@ -3,7 +3,7 @@ part settlement_rules
 
 import json { Json }
 import time { Date }
-import ./agreement { Agreement, Cap, Member }
+import ./agreement { Agreement, Cap, Member, has_distinct_names }
 import ./cash { Request, Target }
 import ./equipment { Credit, Part, Valuation }
 import ./formula
@@ -47,6 +47,7 @@ pub fn settle(agreement: Agreement, on: Date) -> Settlement fails Problem {
   claim if validation.is_valid(agreement) and has_countable_caps(agreement) { succeeds }
   claim if succeeds { follows_formula(result, agreement) }
   claim if succeeds { credits_each_piece_once(result, agreement) }
+  claim if succeeds { values_milestones(result, agreement, on) }
   claim if succeeds { keeps_to_caps(result, agreement) }
   claim if succeeds { covers_budget(result, agreement) }
   claim if succeeds { funds_all_it_can(result, agreement, on) }

@@ -13,7 +13,7 @@ pub spec fn has_countable_caps(agreement: Agreement) -> Bool {
 // member's credit is just the parts that name it.
 pub spec fn credits_each_piece_once(settled: Settlement, agreement: Agreement) -> Bool {
   settled.equipment.size == agreement.equipment.size
-    and validation.has_distinct_names(agreement.members)
+    and has_distinct_names(agreement.members)
     and (every i, piece in agreement.equipment {
       settled.equipment[i].parts.sum(part => part.francs) == piece.value
     })
@@ -25,9 +25,18 @@ pub spec fn credits_each_piece_once(settled: Settlement, agreement: Agreement) -
     }
 }
 
+// Each part is worth its milestone's percent, and is credited to the builder that held the piece.
+pub spec fn values_milestones(settled: Settlement, agreement: Agreement, on: Date) -> Bool {
+  settled.equipment.size == agreement.equipment.size and any last_days: Map<Text, Date> {
+    agreement.are_last_days(last_days, on) and every i, piece in agreement.equipment {
+      equipment.is_valuation_of(settled.equipment[i], piece, on, last_days)
+    }
+  }
+}
+
 // So all the members' credit for one piece never comes to more than that piece's parts.
 pub proof fn no_piece_is_overcredited(members: [Member], parts: [Part]) {
-  require validation.has_distinct_names(members)
+  require has_distinct_names(members)
   claim members.sum(member => credit_in(parts, member.name)) <= parts.sum(part => part.francs)
 
   prove every part in parts {

@@ -2,7 +2,7 @@
 part validation_rules
 
 import time { Date }
-import ./agreement { Agreement, Basis, Member, Piece, Reassignment }
+import ./agreement { Agreement, Basis, Member, Piece, Reassignment, has_distinct_names }
 import ./money { Percent }
 
 pub type Problem =

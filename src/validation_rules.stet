@@ -10,13 +10,6 @@ pub spec fn is_valid(agreement: Agreement) -> Bool {
     and has_valid_equipment(agreement)
 }
 
-// Credit goes by name, so two members with one name would both get it.
-pub spec fn has_distinct_names(members: [Member]) -> Bool {
-  every j in 0..members.size {
-    every i in 0..j { members[i].name != members[j].name }
-  }
-}
-
 // This is none if the member never gives notice, or if its notice runs off the calendar.
 pub spec fn end_of_notice(member: Member, agreement: Agreement) -> Date? {
   given = try member.notice_given
