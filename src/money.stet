@@ -66,6 +66,17 @@ pub fn split(amount: Francs, weights: [Int]) -> List<Int> {
   parts.map(part => part.units)
 }
 
+// Whether a part is no more for its weight than another is, give or take `slack` francs in each.
+pub spec fn is_no_heavier(
+  part: Int,
+  weight: Int,
+  other: Int,
+  other_weight: Int,
+  slack: Int,
+) -> Bool {
+  (part - slack) * other_weight <= (other + slack) * weight
+}
+
 // Divides an amount in proportion to the weights, but gives no part more than its limit. What one
 // part can't take goes to the others, again in proportion, and what none can take is left out.
 pub fn split_within(amount: Francs, weights: [Int], limits: [Int]) -> List<Int> {
@@ -77,11 +88,42 @@ pub fn split_within(amount: Francs, weights: [Int], limits: [Int]) -> List<Int> 
     every i, part in result { weights[i] == 0 or part == limits[i] }
   }
 
+  claim every k, other in result {
+    other == limits[k]
+      or every i, part in result { is_no_heavier(part, weights[i], other, weights[k], 1) }
+  }
+
   (full, open_weights) = fill_to_limits(amount, weights, limits)
   if open_weights.all(weight => weight == 0) { return full }
 
   portions = split(amount - full.sum(), open_weights)
-  add_each(full, portions)
+  parts = add_each(full, portions)
+
+  spec left = amount - full.sum()
+  spec whole = open_weights.sum()
+  prove every i, part in parts { (part - 1) * whole <= left * weights[i] }
+  prove every k, other in parts {
+    other == limits[k] or left * weights[k] <= (other + 1) * whole
+  }
+
+  prove every k, other in parts {
+    other == limits[k]
+      or every i, part in parts { is_no_heavier(part, weights[i], other, weights[k], 1) }
+  } by {
+    prove every i, part in parts {
+      other == limits[k] or is_no_heavier(part, weights[i], other, weights[k], 1)
+    } by {
+      ratios_are_ordered(part - 1, weights[i], left, whole, other + 1, weights[k])
+    }
+  }
+
+  parts
+}
+
+// If a / b <= c / d <= e / f, then a / b <= e / f.
+proof fn ratios_are_ordered(a: Int, b: Int, c: Int, d: Int, e: Int, f: Int) {
+  require b >= 0, d > 0, f >= 0
+  claim if a * d <= c * b and c * f <= e * d { a * f <= e * b }
 }
 
 // Each part is either full, with no weight left, or empty, with its whole weight still open.
@@ -102,6 +144,10 @@ fn fill_to_limits(amount: Francs, weights: [Int], limits: [Int]) -> (List<Int>, 
     weight == 0 or (amount - result.0.sum()) * weight < limits[i] * result.1.sum()
   }
 
+  claim every i, part in result.0 {
+    part * result.1.sum() <= (amount - result.0.sum()) * weights[i]
+  }
+
   var parts = List.filled(weights.size, 0), left: Int = amount
   var open = copy weights, open_total = weights.sum()
 
@@ -109,15 +155,30 @@ fn fill_to_limits(amount: Francs, weights: [Int], limits: [Int]) -> (List<Int>, 
   loop {
     invariant is_full_or_open(parts, open, weights, limits)
     invariant left == amount - parts.sum() and left >= 0 and open_total == open.sum()
+    invariant every j, part in parts { part * open_total <= left * weights[j] }
 
     var has_filled = false
     for i in 0..weights.size {
       invariant left == amount - parts.sum() and left >= 0 and open_total == open.sum()
+      invariant every j, part in parts { part * open_total <= left * weights[j] }
       invariant has_filled
         or every j in 0..i { open[j] == 0 or left * open[j] < limits[j] * open_total }
 
       if open[i] > 0 and i128(left) * open[i] >= i128(limits[i]) * open_total {
         prove open[i] <= open_total
+        prove every j, part in parts {
+          part * (open_total - open[i]) <= (left - limits[i]) * weights[j]
+        } by {
+          ratios_are_ordered(
+            part,
+            weights[j],
+            left,
+            open_total,
+            left - limits[i],
+            open_total - open[i],
+          )
+        }
+
         parts[i] = limits[i]
         left -= limits[i]
         open_total -= open[i]
