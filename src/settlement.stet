@@ -6,6 +6,7 @@ import time { Date }
 import ./agreement { Agreement, Cap, Member, has_distinct_names }
 import ./cash { Request, Target }
 import ./equipment { Credit, Part, Valuation }
+import ./fairness { Standing }
 import ./formula
 import ./money { Francs }
 import ./validation { Problem }
@@ -52,6 +53,7 @@ pub fn settle(agreement: Agreement, on: Date) -> Settlement fails Problem {
   claim if succeeds { covers_budget(result, agreement) }
   claim if succeeds { funds_all_it_can(result, agreement, on) }
   claim if succeeds { charges_for_notice(result, agreement, on) }
+  claim if succeeds { divides_gaps_fairly(result, agreement, on) }
   claim if succeeds { asks_only_for_debts(result, agreement, on) }
   claim if succeeds { states_balances(result, agreement, on) }
   claim if succeeds { follows_calls(result, agreement, on) }
@@ -83,6 +85,7 @@ pub fn settle(agreement: Agreement, on: Date) -> Settlement fails Problem {
     accounts.push(account(member, stakes[i], positions[i], contributions[i], next_call, on))
   }
 
+  prove standings(accounts, agreement, on) == withdrawals.standings(positions, stakes)
   Settlement { on, budget: agreement.budget, unfunded, accounts, equipment: valuations }
 }
 

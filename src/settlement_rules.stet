@@ -153,6 +153,32 @@ pub spec fn charges_for_notice(settled: Settlement, agreement: Agreement, on: Da
   }
 }
 
+pub spec fn standing(account: Account, member: Member, on: Date) -> Standing {
+  Standing {
+    share: account.share,
+    cap: account.cap,
+    notice_given: if has_given_notice(member, on) { member.notice_given } else { none },
+    increase: (account.departure?.obligation_at_notice else account.obligation) - account.share,
+    obligation: account.obligation,
+  }
+}
+
+pub spec fn standings(accounts: [Account], agreement: Agreement, on: Date) -> [Standing] {
+  claim result.size == min(accounts.size, agreement.members.size)
+  claim every i, each in result { each == standing(accounts[i], agreement.members[i], on) }
+
+  range_list(0, min(accounts.size, agreement.members.size))
+    .map(i => standing(accounts[i], agreement.members[i], on))
+}
+
+// A remaining member's obligation, and a departing member's obligation at notice, is its share and
+// its part of the gaps from earlier notices. This is what bounds rule 5's charge from above.
+pub spec fn divides_gaps_fairly(settled: Settlement, agreement: Agreement, on: Date) -> Bool {
+  all = standings(settled.accounts, agreement, on)
+  all.size == agreement.members.size
+    and every member in all { fairness.bears_its_part(member, all) }
+}
+
 // 6. A request never takes a member's payments and equipment past its obligation.
 pub spec fn asks_only_for_debts(settled: Settlement, agreement: Agreement, on: Date) -> Bool {
   settled.accounts.size == agreement.members.size and every i, member in agreement.members {

@@ -1,5 +1,6 @@
 // Charges departing members for their notice periods, and spreads what they leave unpaid.
 import time { Date }
+import ./fairness { Standing }
 import ./money { Francs }
 
 // What matters about a member here. The cap is the most that its obligation may rise.
@@ -58,6 +59,36 @@ pub spec fn total_obligation(positions: [Position]) -> Int {
   positions.sum(position => position.obligation)
 }
 
+pub spec fn standing(position: Position, stake: Stake) -> Standing {
+  Standing {
+    share: stake.share,
+    cap: stake.cap,
+    notice_given: if position.is_remaining { none } else { stake.notice?.given },
+    increase: position.increase,
+    obligation: position.obligation,
+  }
+}
+
+pub spec fn standings(positions: [Position], stakes: [Stake]) -> [Standing] {
+  claim result.size == min(positions.size, stakes.size)
+  claim every i, each in result { each == standing(positions[i], stakes[i]) }
+
+  range_list(0, min(positions.size, stakes.size)).map(i => standing(positions[i], stakes[i]))
+}
+
+spec fn have_left_in_order(positions: [Position], stakes: [Stake]) -> Bool {
+  positions.size == stakes.size and every i, gone in stakes {
+    every k, next in stakes {
+      if not positions[i].is_remaining
+          and positions[k].is_remaining
+          and gone.notice is some(a)
+          and next.notice is some(b) {
+        a.given < b.given
+      }
+    }
+  }
+}
+
 // Settles the withdrawals in the order that notice was given, since a member that leaves later is
 // charged on what it took on before. Those that gave notice on the same day leave together.
 pub fn resettle(stakes: [Stake]) -> Resettlement {
@@ -65,17 +96,30 @@ pub fn resettle(stakes: [Stake]) -> Resettlement {
   claim every i, stake in stakes { result.positions[i].is_remaining == (stake.notice is none) }
   claim total_obligation(result.positions) + result.unfunded == stakes.sum(stake => stake.share)
   claim result.unfunded == 0 or are_at_caps(result.positions, stakes)
+  claim fairness.is_fair(standings(result.positions, stakes))
 
   var positions =
     stakes.map(stake => Position { increase: 0, obligation: stake.share, is_remaining: true })
   var gap: Francs = 0
+  proof fairness.start_is_fair(standings(positions, stakes))
   loop {
     // Each round only moves francs between the obligations and the gap.
     invariant total_obligation(positions) + gap == stakes.sum(stake => stake.share)
+    invariant are_sound(positions, stakes) and have_left_in_order(positions, stakes)
+    invariant every i, stake in stakes { stake.share > 0 or positions[i].increase == 0 }
+    invariant fairness.is_fair(standings(positions, stakes))
 
     day = next_notice_day(positions, stakes) else return Resettlement { positions, unfunded: gap }
+    spec before = standings(positions, stakes)
     gap += release(edit positions, stakes, day)
     gap = spread(edit positions, stakes, gap)
+
+    spec after = standings(positions, stakes)
+    prove after.sum(member => member.obligation) == total_obligation(positions)
+    prove after.sum(member => member.share) == stakes.sum(stake => stake.share)
+    prove every i, was in before { fairness.is_next_standing(was, after[i], day) }
+    prove fairness.is_next_round(before, after, day)
+    proof fairness.round_is_fair(before, after, day, gap)
   }
 }
 
@@ -83,6 +127,13 @@ fn next_notice_day(positions: [Position], stakes: [Stake]) -> Date? {
   require positions.size == stakes.size
   claim if result is none {
     every i, stake in stakes { stake.notice is none or not positions[i].is_remaining }
+  }
+
+  claim if result is some(day) {
+    (any i, stake in stakes { positions[i].is_remaining and stake.notice?.given == day })
+      and every i, stake in stakes {
+        if positions[i].is_remaining and stake.notice is some(notice) { day <= notice.given }
+      }
   }
 
   var earliest: Date? = none
@@ -101,6 +152,13 @@ fn release(edit positions: List<Position>, stakes: [Stake], day: Date) -> Francs
   proved require are_sound(positions, stakes)
   claim are_sound(positions, stakes)
   claim total_obligation(positions) + result == total_obligation(old positions)
+  claim every i, was in old positions {
+    if was.is_remaining and stakes[i].notice?.given == day {
+      not positions[i].is_remaining and positions[i].increase == was.increase
+    } else {
+      positions[i] == was
+    }
+  }
 
   var gap: Francs = 0
   for i, stake in stakes {
@@ -122,6 +180,27 @@ fn spread(edit positions: List<Position>, stakes: [Stake], gap: Francs) -> Franc
   claim are_sound(positions, stakes)
   claim total_obligation(positions) + result == total_obligation(old positions) + gap
   claim result == 0 or are_at_caps(positions, stakes)
+  claim every i, was in old positions {
+    if was.is_remaining and stakes[i].share > 0 {
+      positions[i].is_remaining and positions[i].increase >= was.increase
+    } else {
+      positions[i] == was
+    }
+  }
+
+  claim every i, a in positions {
+    every k, b in positions {
+      if a.is_remaining and b.is_remaining and b.increase < stakes[k].cap {
+        money.is_no_heavier(
+          a.increase - (old positions)[i].increase,
+          stakes[i].share,
+          b.increase - (old positions)[k].increase,
+          stakes[k].share,
+          1,
+        )
+      }
+    }
+  }
 
   weights = List.filled_by(stakes.size, i => if positions[i].is_remaining {
     Int(stakes[i].share)
