@@ -153,14 +153,17 @@ fn fill_to_limits(amount: Francs, weights: [Int], limits: [Int]) -> (List<Int>, 
 
   // Filling one part raises the others' portions, so the passes go on until one fills nothing.
   loop {
+    decreases open_total
     invariant is_full_or_open(parts, open, weights, limits)
     invariant left == amount - parts.sum() and left >= 0 and open_total == open.sum()
     invariant every j, part in parts { part * open_total <= left * weights[j] }
 
     var has_filled = false
+    spec total_before = open_total
     for i in 0..weights.size {
       invariant left == amount - parts.sum() and left >= 0 and open_total == open.sum()
       invariant every j, part in parts { part * open_total <= left * weights[j] }
+      invariant open_total <= total_before and (not has_filled or open_total < total_before)
       invariant has_filled
         or every j in 0..i { open[j] == 0 or left * open[j] < limits[j] * open_total }
 

@@ -44,6 +44,7 @@ pub fn Contribution.total(self) -> Int { @delivered + @promised + @paid }
 // Settles the agreement as it stands at the end of the day `on`. A notice, a delivery, a
 // reassignment or a payment with a later date doesn't count yet.
 pub fn settle(agreement: Agreement, on: Date) -> Settlement fails Problem {
+  claim terminates
   claim if succeeds { validation.is_valid(agreement) }
   claim if validation.is_valid(agreement) and has_countable_caps(agreement) { succeeds }
   claim if succeeds { follows_formula(result, agreement) }

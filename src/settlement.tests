@@ -75,6 +75,18 @@ test "the largest budget settles, and a cap that's too large to hold is refused"
   expect settle(agreement, day("2027-03-01")) fails :cap_too_large("A")
 }
 
+test "a budget and payments that only just fit together don't overflow" {
+  half = Int.max_value() / 2
+  var agreement = Agreement { ..with_withdrawal(), budget: half + 1 }
+  agreement.members = [agreement.members[2]]
+  agreement.equipment[0].value = each(0, half + 1)
+  francs = each(half, -half)
+  agreement.members[0].payments = [Payment { date: day("2027-01-01"), francs }]
+  account = settle(agreement, day(each("2027-02-01", "2027-12-31"))).accounts[0]
+  expect account.contribution.paid == francs
+  expect account.cash_owed - account.surplus == account.obligation - account.contribution.total()
+}
+
 test "the next requests follow the revised obligations, less equipment and payments" {
   var agreement = with_withdrawal()
   agreement.members[0].payments = [Payment { date: day("2027-01-31"), francs: 125 }]

@@ -103,6 +103,8 @@ pub fn resettle(stakes: [Stake]) -> Resettlement {
   var gap: Francs = 0
   proof fairness.start_is_fair(standings(positions, stakes))
   loop {
+    decreases positions.count(position => position.is_remaining)
+
     // Each round only moves francs between the obligations and the gap.
     invariant total_obligation(positions) + gap == stakes.sum(stake => stake.share)
     invariant are_sound(positions, stakes) and have_left_in_order(positions, stakes)
