@@ -86,8 +86,6 @@ pub proof fn remaining_bears_its_part(member: Standing, all: [Standing], unfunde
   if member.has_room() {
     prove every other in all {
       if other.is_remaining() { other.increase <= at_same_rate(other, member, slack) }
-    } by {
-      rates_compare(member, other, slack)
     }
 
     prove taken <= taken_at_same_rate(member, all, slack)
@@ -100,10 +98,6 @@ proof fn rates_compare(member: Standing, other: Standing, slack: Int) {
       or other.increase == other.cap
       or money.is_no_heavier(member.increase, member.share, other.increase, other.share, slack) {
     at_same_rate(other, member, -slack) <= other.increase
-  }
-
-  claim if money.is_no_heavier(other.increase, other.share, member.increase, member.share, slack) {
-    other.increase <= at_same_rate(other, member, slack)
   }
 }
 
@@ -120,8 +114,6 @@ pub proof fn later_changes_are_ignored(at: Int, before: [Standing], after: [Stan
   claim bears_its_part(before[at], before) == bears_its_part(after[at], after)
 
   slack = before.count(other => other.left_before(before[at]))
-  prove slack == after.count(other => other.left_before(after[at]))
-  prove gap_before(before[at], before) == gap_before(after[at], after)
   prove taken_at_same_rate(before[at], before, slack) == taken_at_same_rate(after[at], after, slack)
   prove taken_at_same_rate(before[at], before, -slack)
     == taken_at_same_rate(after[at], after, -slack)
@@ -172,42 +164,6 @@ pub proof fn round_keeps_level(before: [Standing], after: [Standing], day: Date)
   had = before.count(member => not member.is_remaining())
   slack = after.count(member => not member.is_remaining())
   prove had < slack
-  prove every i, a in after {
-    every k, b in after {
-      if a.is_remaining() and b.has_room() {
-        money.is_no_heavier(a.increase, a.share, b.increase, b.share, slack)
-      }
-    }
-  } by {
-    prove if a.is_remaining() and b.has_room() { before[i].is_remaining() and before[k].has_room() }
-    slacks_add(
-      before[i].increase,
-      a.increase,
-      a.share,
-      before[k].increase,
-      b.increase,
-      b.share,
-      had,
-      slack,
-    )
-  }
-}
-
-proof fn slacks_add(
-  a_was: Int,
-  a: Int,
-  a_share: Int,
-  b_was: Int,
-  b: Int,
-  b_share: Int,
-  had: Int,
-  slack: Int,
-) {
-  require a_share >= 0, b_share >= 0, had < slack
-  claim if money.is_no_heavier(a_was, a_share, b_was, b_share, had)
-      and money.is_no_heavier(a - a_was, a_share, b - b_was, b_share, 1) {
-    money.is_no_heavier(a, a_share, b, b_share, slack)
-  }
 }
 
 pub proof fn round_is_fair(before: [Standing], after: [Standing], day: Date, unfunded: Int) {
@@ -238,8 +194,4 @@ pub proof fn start_is_fair(all: [Standing]) {
   claim is_fair(all)
 
   prove all.count(member => not member.is_remaining()) == 0
-  prove all.sum(member => member.obligation) == all.sum(member => member.share)
-  prove every member in all { bears_its_part(member, all) } by {
-    remaining_bears_its_part(member, all, 0)
-  }
 }

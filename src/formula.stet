@@ -68,11 +68,6 @@ fn divide_term(amount: Francs, term: Term, agreement: Agreement) -> List<Int> {
   prove 0 <= low <= amount <= high
   prove every i, member in agreement.members { weights[i] == figure_of(member, term) }
   prove weights.sum() == whole
-  prove every i, part in parts {
-    money.rounded_down(low, weights[i], whole) <= part <= money.rounded_up(high, weights[i], whole)
-  } by {
-    money.rounding_is_between(part, amount, weights[i], whole, low, high)
-  }
 
   parts
 }

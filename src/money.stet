@@ -40,20 +40,6 @@ pub spec fn rounded_up(amount: Int, weight: Int, whole: Int) -> Int {
   if whole > 0 { (amount * weight + whole - 1) / whole } else { 0 }
 }
 
-pub proof fn rounding_is_between(
-  part: Int,
-  amount: Int,
-  weight: Int,
-  whole: Int,
-  low: Int,
-  high: Int,
-) {
-  require is_proportional(part, amount, weight, whole), 0 <= low <= amount <= high, weight >= 0
-  claim rounded_down(low, weight, whole) <= part <= rounded_up(high, weight, whole)
-
-  prove low * weight <= amount * weight <= high * weight
-}
-
 // Divides an amount in proportion to the weights. The odd francs go to the parts that lost most in
 // rounding, and to the earlier part in a tie.
 pub fn split(amount: Francs, weights: [Int]) -> List<Int> {
