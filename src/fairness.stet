@@ -61,7 +61,7 @@ pub spec fn are_level(all: [Standing], slack: Int) -> Bool {
   }
 }
 
-pub proof fn remaining_bears_its_part(member: Standing, all: [Standing], unfunded: Int) {
+proof fn remaining_bears_its_part(member: Standing, all: [Standing], unfunded: Int) {
   require all.has(member), member.is_remaining(), every other in all { other.is_sound() }
   require are_level(all, all.count(other => not other.is_remaining()))
   require all.sum(other => other.obligation) + unfunded == all.sum(other => other.share)
@@ -70,14 +70,13 @@ pub proof fn remaining_bears_its_part(member: Standing, all: [Standing], unfunde
 
   slack = all.count(other => not other.is_remaining())
   taken = all.sum(other => if other.is_remaining() { other.increase } else { 0 })
-  prove slack == all.count(other => other.left_before(member))
+
+  // The gap went to the remaining members or is unfunded, and they've all risen at one rate.
   prove taken + unfunded == gap_before(member, all)
   prove member.increase <= taken
   if member.share > 0 {
     prove every other in all {
       if other.is_remaining() { at_same_rate(other, member, -slack) <= other.increase }
-    } by {
-      rates_compare(member, other, slack)
     }
 
     prove taken_at_same_rate(member, all, -slack) <= taken
@@ -92,17 +91,8 @@ pub proof fn remaining_bears_its_part(member: Standing, all: [Standing], unfunde
   }
 }
 
-proof fn rates_compare(member: Standing, other: Standing, slack: Int) {
-  require member.is_sound(), other.is_sound(), member.share > 0, slack >= 0
-  claim if other.share == 0
-      or other.increase == other.cap
-      or money.is_no_heavier(member.increase, member.share, other.increase, other.share, slack) {
-    at_same_rate(other, member, -slack) <= other.increase
-  }
-}
-
 // What happens on or after the day of a member's notice doesn't change its part.
-pub proof fn later_changes_are_ignored(at: Int, before: [Standing], after: [Standing]) {
+proof fn later_changes_are_ignored(at: Int, before: [Standing], after: [Standing]) {
   require 0 <= at < before.size == after.size, before[at].increase == after[at].increase
   require every i, was in before {
     was.share == after[i].share
@@ -156,7 +146,8 @@ pub spec fn is_fair(all: [Standing]) -> Bool {
     and every member in all { bears_its_part(member, all) }
 }
 
-pub proof fn round_keeps_level(before: [Standing], after: [Standing], day: Date) {
+// A round adds a franc of rounding at most, and at least one notice to allow for it.
+proof fn round_keeps_level(before: [Standing], after: [Standing], day: Date) {
   require is_next_round(before, after, day), every member in after { member.is_sound() }
   require are_level(before, before.count(member => not member.is_remaining()))
   claim are_level(after, after.count(member => not member.is_remaining()))

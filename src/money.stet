@@ -85,6 +85,7 @@ pub fn split_within(amount: Francs, weights: [Int], limits: [Int]) -> List<Int> 
   portions = split(amount - full.sum(), open_weights)
   parts = add_each(full, portions)
 
+  // Every part is at or below the open parts' rate, and one that's under its limit is at that rate.
   spec left = amount - full.sum()
   spec whole = open_weights.sum()
   prove every i, part in parts { (part - 1) * whole <= left * weights[i] }

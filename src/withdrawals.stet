@@ -116,6 +116,7 @@ pub fn resettle(stakes: [Stake]) -> Resettlement {
     gap += release(edit positions, stakes, day)
     gap = spread(edit positions, stakes, gap)
 
+    // Those that left keep the part that they bore, and those that remain rose at one rate.
     spec after = standings(positions, stakes)
     prove after.sum(member => member.obligation) == total_obligation(positions)
     prove after.sum(member => member.share) == stakes.sum(stake => stake.share)
