@@ -14,6 +14,10 @@ SPEC.md is a brief, so these were decided here. Each moves money, and the owner 
    withdrawals together. It doesn't limit the cash that replaces a pledge the member hands over.
 5. **What if a member pays and builds more than it owes?** Its obligation doesn't rise. The excess
    is reported as a surplus that the project owes it, and the coordinator decides when to repay it.
+6. **Is the obligation at notice fixed on that day?** No. Each settlement works it out again, from
+   what earlier leavers have put in by the settlement day. If one of them later pays more, is
+   refunded or misses a delivery, a later leaver's charge can fall or rise, even after it has left,
+   though its cap still holds.
 
 ## Rules that must always hold
 1. Credit for one piece of equipment never totals more than its agreed value, however many builders

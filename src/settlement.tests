@@ -34,6 +34,20 @@ test "a later notice is charged on the share and what the member took on before"
   expect settled.obligations() == [550, 264, 80] and settled.unfunded == 106
 }
 
+// This is question 6 in NOTES.md.
+test "what an earlier leaver pays or gets back afterward changes a later leaver's charge" {
+  var agreement = with_withdrawal()
+  agreement.members[1].notice_given = day("2027-07-19")
+  agreement.members[2].payments = [
+    Payment { date: day("2027-01-15"), francs: 140 },
+    Payment { date: day("2027-11-01"), francs: -80 },
+  ]
+  expect settle(agreement, day("2027-10-31")).accounts[1].departure
+    == Departure { last_day: day("2027-10-19"), obligation_at_notice: 315, notice_charge: 252 }
+  expect settle(agreement, day("2027-11-01")).accounts[1].departure
+    == Departure { last_day: day("2027-10-19"), obligation_at_notice: 330, notice_charge: 264 }
+}
+
 test "cash and equipment that a departing member has put in narrow the gap" {
   var agreement = with_withdrawal()
   agreement.members[2].payments = [
