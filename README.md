@@ -8,9 +8,9 @@ out revised obligations, credit for equipment, the next cash requests and any un
     tmp/main examples/detector.json --on 2027-01-06
     tmp/main --on 2027-01-06 --json < examples/detector.json
 
-The first prints the tables in [examples/detector.txt](examples/detector.txt). The command exits
-with 1 for a mistake in the agreement, 2 for a wrong option or an unreadable file, and 3 if output
-was lost.
+The first prints the tables in [examples/detector.txt](examples/detector.txt), and the second
+[examples/settlement.json](examples/settlement.json). The command exits with 1 for a mistake in the
+agreement, 2 for a wrong option or an unreadable file, and 3 if output was lost.
 
 From Stet, build an `Agreement` (src/agreement.stet) and call `settlement.settle(agreement, on)`. It
 returns a `Settlement`, or fails with a `validation.Problem`.
@@ -41,18 +41,38 @@ delivery, reassignment or payment that's dated after `--on` doesn't count yet.
 [NOTES.md](NOTES.md) has the details, and the choices that the owner should confirm.
 
 ## What's proved
-For every settlement that `settle` returns (src/settlement_rules.stet):
-- Credit for one piece never totals more than its agreed value, however many builders it has.
-- No member's increase over its share exceeds its cap.
-- Obligations plus the unfunded gap equal the budget, and so do the original shares.
-- A gap is left unfunded only if every remaining member with a share is at its cap.
-- A departing member owes no more than its reported obligation at notice, and at least the part of
-  that for the days up to the end of its notice, rounded down. Any other member owes at least its
-  share.
-- A request never takes a member's payments and credit past its obligation.
+The proofs run from the `Agreement` that `settle` is given to the `Settlement` that it returns
+(src/settlement_rules.stet). For every settlement:
+- **Shares.** Each is what the formula gives, somewhere between rounding every division down and
+  rounding every one up. They add up to the budget.
+- **Equipment.** Credit for one piece never totals more than its agreed value, however many builders
+  it has. Each milestone is worth its percent, rounded up or down, and is credited as in step 2.
+- **Caps.** No member's increase over its share exceeds its cap.
+- **The budget.** Obligations plus the unfunded gap equal the budget. A gap is left unfunded only if
+  every remaining member with a share is at its cap.
+- **Gaps.** A member's increase, up to its own notice, is its part by share of what earlier leavers
+  left unpaid, within the caps. So the first to give notice is charged on its share alone. The proof
+  allows each member a franc of rounding for each earlier notice (src/fairness.stet).
+- **Notice.** The charge is the obligation at notice, pro rata by day and rounded down. A departing
+  member owes exactly that, or what it has put in if that's more, up to its obligation at notice.
+- **Cash.** Cash owed and surplus are exactly the difference between a member's obligation and its
+  payments and credit. Each request has the amount and date that the calls and its last day give it,
+  and never takes its payments and credit past its obligation.
 
-The rest is only tested, by examples and against a slow model on generated agreements: that shares
-follow the formula, what each milestone is worth and which builder gets it, the exact amount that a
-departing member owes, how a gap is divided, and each request's amount and date. Examples alone test
-which agreements are refused, and the reading and printing. Arithmetic is checked for overflow at
-run time. test/large.py runs the built program on 2,000 members and 10,000 pieces.
+`settle` never loops forever, and refuses every agreement that isn't valid
+(src/validation_rules.stet). It refuses no valid one, unless a cap's percent of the whole budget
+won't fit in 64 bits.
+
+## What's only checked or tested
+Arithmetic is checked for overflow at run time, so it would stop the program and not give a wrong
+amount. That a valid agreement never overflows or panics is only tested, with extreme values.
+
+These are tested on generated agreements of five members and three pieces:
+- Who gets each odd franc. Every field of the settlement is compared with a slow model
+  (src/model.tests).
+- Rules that compare two settlements (src/harm.tests), such as that leaving never gives a member a
+  higher obligation than staying would, and that later events don't count yet.
+- That the tables have each member's figures as they were settled.
+
+Examples alone test which problem a refusal names, reading an agreement, the equipment table, the
+JSON and the exit codes. test/large.py runs the built program on 2,000 members and 10,000 pieces.

@@ -47,6 +47,7 @@ pub fn settle(agreement: Agreement, on: Date) -> Settlement fails Problem {
   claim terminates
   claim if succeeds { validation.is_valid(agreement) }
   claim if validation.is_valid(agreement) and has_countable_caps(agreement) { succeeds }
+  claim if succeeds { result.on == on and result.budget == agreement.budget }
   claim if succeeds { follows_formula(result, agreement) }
   claim if succeeds { credits_each_piece_once(result, agreement) }
   claim if succeeds { values_milestones(result, agreement, on) }
