@@ -1,8 +1,7 @@
 // Calls the library to see how much would go unfunded if each remaining member gave notice.
 import json
+import shares { Agreement }
 import time { Date }
-import /src/agreement { Agreement }
-import /src/settlement
 
 const detector: Str = embed "detector.json"
 
@@ -14,7 +13,7 @@ fn main() {
 
     var changed = copy agreement
     changed.members[i].notice_given = on
-    unfunded = settlement.settle(changed, on).unfunded
+    unfunded = shares.settle(changed, on).unfunded
     Console.print("Without {member.name}, {unfunded.with_commas()} francs are unfunded.")
   }
 }

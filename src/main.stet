@@ -4,11 +4,10 @@
 import cli
 import io
 import json
+import shares { Agreement }
 import system
 import time { Date }
-import ./agreement { Agreement }
 import ./report
-import ./settlement
 
 // Resettles a collaboration's cost sharing. FILE is the agreement, or else standard input is.
 data Options {
@@ -29,7 +28,7 @@ fn main() -> u8 {
   options = cli.read<Options>("shares") catch e { return cli.report(e) }
   input = read_input(options.file) catch e { return report_error(2, "{e}") }
   agreement = json.decode_strict<Agreement>(input) catch e { return report_error(1, "{e}") }
-  settled = settlement.settle(agreement, options.on) catch e { return report_error(1, "{e}") }
+  settled = shares.settle(agreement, options.on) catch e { return report_error(1, "{e}") }
 
   output = if options.as_json {
     json.pretty(json.encode(settled)) + "\n"

@@ -14,7 +14,7 @@ test "the example settles, from a file or from standard input" with scenarios {
     output = run_command("in --on 2027-01-06 --json").stdout
     expect run_command("--on 2027-01-06 --json", input: example) == CommandResult { stdout: output }
 
-    settled = json.decode_strict<settlement.Settlement>(output)
+    settled = json.decode_strict<shares.Settlement>(output)
     expect settled.accounts.map(account => Int(account.obligation))
       == [4_255_000, 2_750_000, 1_147_480, 1_700_000]
     expect settled.unfunded == 147_520
