@@ -4,17 +4,19 @@ A Stet library, with a small command, that resettles a physics collaboration's c
 institute withdraws or equipment passes to another builder. From an agreement and a date, it works
 out revised obligations, credit for equipment, the next cash requests and any unfunded gap.
 
-    stet build
-    tmp/main examples/detector.json --on 2027-01-06
-    tmp/main --on 2027-01-06 --json < examples/detector.json
+    stet build src/shares/main.stet -o tmp/shares
+    tmp/shares examples/detector.json --on 2027-01-06
+    tmp/shares --on 2027-01-06 --json < examples/detector.json
 
 The first prints the tables in [examples/detector.txt](examples/detector.txt), and the second
 [examples/settlement.json](examples/settlement.json). The command exits with 1 for a mistake in the
 agreement, 2 for a wrong option or an unreadable file, and 3 if output was lost.
 
-From Stet, build an `Agreement` (src/agreement.stet) and call `settlement.settle(agreement, on)`. It
-returns a `Settlement`, or fails with a `validation.Problem`.
-[examples/what_if.stet](examples/what_if.stet) is a whole program that does so.
+To use the library in your own Stet project, run `stet add DIR detector/shares` there, with this
+folder as DIR, and write `import detector/shares`. Then build an `Agreement` and call
+`shares.settle(agreement, on)`, which returns a `Settlement` or fails with a `Problem`.
+[shares.stet](shares.stet) lists the types, and [examples/what_if.stet](examples/what_if.stet) is a
+whole program.
 
 ## The agreement
 [examples/detector.json](examples/detector.json) has every field. Amounts are whole francs, and

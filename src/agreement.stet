@@ -42,7 +42,7 @@ pub type Cap = francs(Francs) | percent(Quantity)
 pub data Payment { date: Date, francs: Int }
 
 // Returns the last day of a member's notice period, or none if it hadn't given notice by `on`.
-pub fn Agreement.last_day(self, member: Member, on: Date) -> Date? {
+internal fn Agreement.last_day(self, member: Member, on: Date) -> Date? {
   given = try member.notice_given
   if given > on { return none }
   given.plus_months(@notice_months) else panic("validation checks that the notice period ends")
@@ -55,7 +55,7 @@ pub spec fn has_distinct_names(members: [Member]) -> Bool {
   }
 }
 
-pub spec fn Agreement.are_last_days(self, days: Map<Text, Date>, on: Date) -> Bool {
+internal spec fn Agreement.are_last_days(self, days: Map<Text, Date>, on: Date) -> Bool {
   every member in @members {
     if member.notice_given is some(given) and given <= on {
       days.get(member.name) == given.plus_months(@notice_months)
@@ -66,7 +66,7 @@ pub spec fn Agreement.are_last_days(self, days: Map<Text, Date>, on: Date) -> Bo
 }
 
 // Returns the last day of each member that had given notice by `on`.
-pub fn Agreement.last_days(self, on: Date) -> Map<Text, Date> {
+internal fn Agreement.last_days(self, on: Date) -> Map<Text, Date> {
   claim if has_distinct_names(@members) { @are_last_days(result, on) }
 
   var days = Map<Text, Date>()

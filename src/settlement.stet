@@ -1,4 +1,4 @@
-// The library's entry point: `settle` turns an agreement into what everyone owes on a given day.
+// `settle` turns an agreement into what everyone owes on a given day.
 part settlement_rules
 
 import json { Json }

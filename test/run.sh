@@ -1,6 +1,11 @@
 #!/bin/sh
-# Tests the output and exit codes of the built program, $PROGRAM. It runs in an empty folder.
+# Tests the output and exit codes of the built program, $PROGRAM.
 set -eu
+
+example=$(cd "$(dirname "$0")/.." && pwd)/examples/detector.json
+scratch=$(mktemp -d)
+trap 'rm -rf "$scratch"' EXIT
+cd "$scratch"
 
 # Runs a command, saves what it prints in the files out and err, and checks its exit code.
 expect_exit() {
@@ -17,8 +22,6 @@ expect_exit() {
 expect_text() {
   grep -qF -- "$2" "$1" || { echo "expected '$2' in $1, but got: $(cat "$1")"; exit 1; }
 }
-
-example=$(dirname "$0")/../examples/detector.json
 
 expect_exit 0 "$PROGRAM" "$example" --on 2027-01-06 --json
 expect_text out '"unfunded": 147520'

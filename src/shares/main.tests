@@ -1,9 +1,9 @@
 // These tests run the real main on a simulated machine.
 import server/scenarios { CommandResult, run_command, start_command }
 
-const example: Str = embed "../examples/detector.json"
-const example_report: Str = embed "../examples/detector.txt"
-const example_settlement: Str = embed "../examples/settlement.json"
+const example: Str = embed "../../examples/detector.json"
+const example_report: Str = embed "../../examples/detector.txt"
+const example_settlement: Str = embed "../../examples/settlement.json"
 
 fn with_tool(scene: fn()) {
   scenarios.run(main, autostart: false, files: [("in", example)], scene)

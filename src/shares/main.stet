@@ -7,7 +7,7 @@ import json
 import shares { Agreement }
 import system
 import time { Date }
-import ./report
+import ../report
 
 // Resettles a collaboration's cost sharing. FILE is the agreement, or else standard input is.
 data Options {
