@@ -14,10 +14,28 @@ SPEC.md is a brief, so these were decided here. Each moves money, and the owner 
    withdrawals together. It doesn't limit the cash that replaces a pledge the member hands over.
 5. **What if a member pays and builds more than it owes?** Its obligation doesn't rise. The excess
    is reported as a surplus that the project owes it, and the coordinator decides when to repay it.
+   Promised equipment counts, so a surplus can be shown for work that's never delivered. The
+   alternative is to show only what's been paid and delivered.
 6. **Is the obligation at notice fixed on that day?** No. Each settlement works it out again, from
    what earlier leavers have put in by the settlement day. If one of them later pays more, is
    refunded or misses a delivery, a later leaver's charge can fall or rise, even after it has left,
    though its cap still holds.
+7. **Should a departing member's overdue promise count?** It does, until its last day. A member that
+   owes 200 francs and has pledged a late piece of 200 shows no gap and gets no request. On its last
+   day the pledge lapses, its whole charge is due in cash that day, and the others' requests jump.
+   Had it stayed, it would owe no cash. The alternative is to stop counting a leaver's promise once
+   it's overdue.
+8. **What if a member delivers after it has paid its final bill?** It gets nothing back, by question
+   2. One that paid a charge of 80 francs and then delivers 100 has put in 180, where delivering by
+   its last day would have cost it 100. The alternative is to repay the cash that the piece replaces.
+9. **Can a final bill be brought forward?** Yes. A departing member that has paid the next call is
+   billed for the rest, due on its last day. If another call comes before that day, a later
+   settlement asks for part of the same money on that call's date. The alternative is to show that
+   call as its next request.
+10. **Should likely typing mistakes be refused?** They aren't. Names are compared exactly, so
+    "Magnet" and "magnet" are two pieces that each earn credit, as are two Unicode spellings of one
+    name. Any date is accepted, so a notice dated years before the project costs nothing, and a
+    payment dated years ahead isn't counted.
 
 ## Rules that must always hold
 1. Credit for one piece of equipment never totals more than its agreed value, however many builders
@@ -25,7 +43,8 @@ SPEC.md is a brief, so these were decided here. Each moves money, and the owner 
 2. No member's increase exceeds its cap.
 3. Obligations plus the unfunded gap equal the project budget, in whole francs.
 4. No gap is left unfunded while a remaining member with a share could still take some of it.
-5. A departing member pays for its notice period, and never owes more for having left.
+5. A departing member pays for its notice period, and its obligation is never higher for having
+   left. More of it may be due in cash (question 7).
 6. Nobody is asked for cash that it has already paid, or that its equipment covers.
 
 ## Other rules
