@@ -21,7 +21,8 @@ whole program.
 ## The agreement
 [examples/detector.json](examples/detector.json) has every field. Amounts are whole francs, and
 percentages and measures may have two decimal places. Add to the file as things happen. A notice,
-delivery, reassignment or payment that's dated after `--on` doesn't count yet.
+delivery, reassignment or payment that's dated after `--on` doesn't count yet, though a mistake
+anywhere in the file is still refused.
 
 | Field | Holds |
 |-|-|
@@ -36,8 +37,9 @@ delivery, reassignment or payment that's dated after `--on` doesn't count yet.
 1. The formula gives each member a share of the budget.
 2. Each milestone is credited to whoever held the piece when it was delivered. The rest are promised
    by its present builder, or need a new one if that builder leaves first.
-3. A departing member owes its obligation pro rata to the end of its notice, or what it has already
-   put in if that's more. The remaining members take the gap by their shares, up to their caps.
+3. A departing member owes its obligation pro rata to the end of its notice, or what it has put in if
+   that's more. That's its cash, its deliveries and, until its last day, what it still promises.
+   The remaining members take the gap by their shares, up to their caps.
 4. A member pays in cash what its equipment doesn't cover, following the calls.
 
 [NOTES.md](NOTES.md) has the details, and the choices that the owner should confirm.
@@ -49,12 +51,14 @@ The proofs run from the `Agreement` that `settle` is given to the `Settlement` t
   rounding every one up. They add up to the budget.
 - **Equipment.** Credit for one piece never totals more than its agreed value, however many builders
   it has. Each milestone is worth its percent, rounded up or down, and is credited as in step 2.
-- **Caps.** No member's increase over its share exceeds its cap.
+- **Caps.** No member's obligation rises over its share by more than its cap. The part that's due in
+  cash can rise by more, if the member's pledge lapses or passes to another builder.
 - **The budget.** Obligations plus the unfunded gap equal the budget. A gap is left unfunded only if
   every remaining member with a share is at its cap.
 - **Gaps.** A member's increase, up to its own notice, is its part by share of what earlier leavers
   left unpaid, within the caps. So the first to give notice is charged on its share alone. The proof
-  allows each member a franc of rounding for each earlier notice (src/fairness.stet).
+  allows a franc or two of rounding for every member at each earlier notice, and would let all of
+  that fall on one large member (src/fairness.stet). The exact francs are only tested.
 - **Notice.** The charge is the obligation at notice, pro rata by day and rounded down. A departing
   member owes exactly that, or what it has put in if that's more, up to its obligation at notice.
 - **Cash.** Cash owed and surplus are exactly the difference between a member's obligation and its
@@ -77,4 +81,5 @@ These are tested on generated agreements of five members and three pieces:
 - That the tables have each member's figures as they were settled.
 
 Examples alone test which problem a refusal names, reading an agreement, the equipment table, the
-JSON and the exit codes. test/large.py runs the built program on 2,000 members and 10,000 pieces.
+JSON and the exit codes. test/large.py runs the built program on 2,000 members and 10,000 pieces,
+and test/package.sh uses the library from another project.
