@@ -27,7 +27,8 @@ SPEC.md is a brief, so these were decided here. Each moves money, and the owner 
    it's overdue.
 8. **What if a member delivers after it has paid its final bill?** It gets nothing back, by question
    2. One that paid a charge of 80 francs and then delivers 100 has put in 180, where delivering by
-   its last day would have cost it 100. The alternative is to repay the cash that the piece replaces.
+   its last day would have cost it 100. The alternative is to repay the cash that the piece
+   replaces.
 9. **Can a final bill be brought forward?** Yes. A departing member that has paid the next call is
    billed for the rest, due on its last day. If another call comes before that day, a later
    settlement asks for part of the same money on that call's date. The alternative is to show that
