@@ -1,30 +1,10 @@
 # Notes
 
 ## Open questions
-SPEC.md is a brief, so these were decided here. Each moves money, and the owner should confirm it.
+The owner has answered these three in TICKET.md, and the program doesn't follow the answers yet.
 
-1. **What does a notice period cost?** The obligation that the member had when it gave notice, pro
-   rata for the days from the project's start to the end of its notice. That includes what it took
-   on from earlier withdrawals, so that leaving late isn't a way out of those.
 2. **Does a departing member get anything back?** No. If it has put in more than that charge, in
    cash and equipment, all of it stays in, up to the obligation that it had.
-3. **What is half-finished equipment worth?** The milestones that were delivered, and nothing for
-   work on one that wasn't. To credit such work, split the milestone in two.
-4. **What does a cap limit?** The rise in a member's obligation over its original share, for all
-   withdrawals together. It doesn't limit the cash that replaces a pledge the member hands over.
-5. **What if a member pays and builds more than it owes?** Its obligation doesn't rise. The excess
-   is reported as a surplus that the project owes it, and the coordinator decides when to repay it.
-   Promised equipment counts, so a surplus can be shown for work that's never delivered. The
-   alternative is to show only what's been paid and delivered.
-6. **Is the obligation at notice fixed on that day?** No. Each settlement works it out again, from
-   what earlier leavers have put in by the settlement day. If one of them later pays more, is
-   refunded or misses a delivery, a later leaver's charge can fall or rise, even after it has left,
-   though its cap still holds.
-7. **Should a departing member's overdue promise count?** It does, until its last day. A member that
-   owes 200 francs and has pledged a late piece of 200 shows no gap and gets no request. On its last
-   day the pledge lapses, its whole charge is due in cash that day, and the others' requests jump.
-   Had it stayed, it would owe no cash. The alternative is to stop counting a leaver's promise once
-   it's overdue.
 8. **What if a member delivers after it has paid its final bill?** It gets nothing back, by question
    2. One that paid a charge of 80 francs and then delivers 100 has put in 180, where delivering by
    its last day would have cost it 100. The alternative is to repay the cash that the piece
@@ -33,10 +13,6 @@ SPEC.md is a brief, so these were decided here. Each moves money, and the owner 
    billed for the rest, due on its last day. If another call comes before that day, a later
    settlement asks for part of the same money on that call's date. The alternative is to show that
    call as its next request.
-10. **Should likely typing mistakes be refused?** They aren't. Names are compared exactly, so
-    "Magnet" and "magnet" are two pieces that each earn credit, as are two Unicode spellings of one
-    name. Any date is accepted, so a notice dated years before the project costs nothing, and a
-    payment dated years ahead isn't counted.
 
 ## Rules that must always hold
 1. Credit for one piece of equipment never totals more than its agreed value, however many builders
@@ -45,10 +21,23 @@ SPEC.md is a brief, so these were decided here. Each moves money, and the owner 
 3. Obligations plus the unfunded gap equal the project budget, in whole francs.
 4. No gap is left unfunded while a remaining member with a share could still take some of it.
 5. A departing member pays for its notice period, and its obligation is never higher for having
-   left. More of it may be due in cash (question 7).
+   left. More of that obligation may be due in cash, if its pledge lapses.
 6. Nobody is asked for cash that it has already paid, or that its equipment covers.
 
 ## Other rules
+- A notice period costs the obligation that the member had when it gave notice, pro rata for the
+  days from the project's start to the end of its notice. That includes what it took on from earlier
+  withdrawals.
+- The obligation at notice is worked out afresh in each settlement. It moves with what earlier
+  leavers owe, as when one is refunded, misses a delivery or delivers late, even after the member
+  has left. Its cap still holds.
+- Half-finished equipment is worth the milestones that were delivered, and nothing for work on one
+  that wasn't. To credit such work, split the milestone in two.
+- A cap limits the rise in a member's obligation over its original share, for all withdrawals
+  together. It doesn't limit the cash that replaces a pledge the member hands over.
+- What a member pays and builds beyond its obligation is a surplus that the project owes it. A
+  surplus may rest on promised equipment, and the coordinator decides when to repay it.
+- Names are compared exactly, and dates are taken as written.
 - Where a division leaves odd francs, they go to those who lost most in rounding, and in a tie to
   whichever member, term or milestone is listed first.
 - A milestone that's delivered on the day of a reassignment is credited to the old builder.
@@ -57,7 +46,9 @@ SPEC.md is a brief, so these were decided here. Each moves money, and the owner 
 - A notice period ends on the same day of the month as it began, or on the last day of a shorter
   month.
 - A departing builder's promise counts only for milestones that are due by its last day, and only
-  until that day. It's still credited for what it delivers later, unless the piece has passed on.
+  until that day. It counts until then even if it's overdue, and what it covered of the charge then
+  falls due in cash at once. The builder is still credited for what it delivers later, unless the
+  piece has passed on.
 - A piece can't be reassigned to a member that has left, or twice on one day.
 - A cap in percent and a notice charge are rounded down to a whole franc.
 - Amounts are 64-bit. An agreement is refused if a cap, or the budget and all payments together,

@@ -24,6 +24,12 @@ percentages and measures may have two decimal places. Add to the file as things 
 delivery, reassignment or payment that's dated after `--on` doesn't count yet, though a mistake
 anywhere in the file is still refused.
 
+Check names and dates with care, since a typing mistake in one may not be refused:
+- **Names are compared exactly.** "Magnet" and "magnet" are two pieces that each earn credit, and so
+  are two Unicode spellings of one name.
+- **Dates are taken as written.** A notice that's dated years before the project costs nothing, and
+  a payment that's dated years ahead isn't counted until then.
+
 | Field | Holds |
 |-|-|
 | `budget` | The project's whole cost, equipment included |
@@ -42,7 +48,7 @@ anywhere in the file is still refused.
    The remaining members take the gap by their shares, up to their caps.
 4. A member pays in cash what its equipment doesn't cover, following the calls.
 
-[NOTES.md](NOTES.md) has the details, and the choices that the owner should confirm.
+[NOTES.md](NOTES.md) has the detailed rules.
 
 ## What's proved
 The proofs run from the `Agreement` that `settle` is given to the `Settlement` that it returns

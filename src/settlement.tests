@@ -34,7 +34,7 @@ test "a later notice is charged on the share and what the member took on before"
   expect settled.obligations() == [550, 264, 80] and settled.unfunded == 106
 }
 
-// This is question 6 in NOTES.md.
+// The obligation at notice is worked out afresh in each settlement.
 test "what an earlier leaver pays or gets back afterward changes a later leaver's charge" {
   var agreement = with_withdrawal()
   agreement.members[1].notice_given = day("2027-07-19")
@@ -124,4 +124,20 @@ test "equipment beyond an obligation is a surplus, until it's paid back" {
   agreement.members[2].payments = [Payment { date: day("2027-03-01"), francs: -60 }]
   repaid = settle(agreement, day("2027-03-01")).accounts[2]
   expect repaid.surplus == 0 and repaid.request is none
+}
+
+test "a departing member's overdue promise counts until its last day, and then cash is due" {
+  var agreement = with_withdrawal()
+  agreement.equipment[0].milestones[1].due = day("2027-03-01")
+  before = settle(agreement, day("2027-05-25")).accounts[2]
+  expect (before.obligation, before.contribution.promised, before.cash_owed) == (80, 50, 10)
+  expect settle(agreement, day("2027-05-26")).accounts[2].request
+    == Request { due: day("2027-05-26"), francs: 60 }
+}
+
+test "names that differ only in case are two pieces, and each earns credit" {
+  var agreement = Agreement { ..three_members(), equipment: [magnet(), magnet()] }
+  agreement.equipment[1].name = "Magnet"
+  expect settle(agreement, day("2027-03-01")).accounts[2].contribution
+    == Contribution { delivered: 40, promised: 160, paid: 0 }
 }
