@@ -1,0 +1,93 @@
+// The owner's worked examples of what a departing member owes, and when it's asked to pay.
+import json
+import ./agreement { Agreement, Call, Member, Milestone, Payment, Piece, Term }
+import ./samples { day }
+import ./settlement { Settlement, settle }
+
+const detector: Str = embed "../examples/detector.json"
+
+// A, B and C have shares of 200. A's last day is 26 May, and its charge is 80.
+fn a_leaves(payments: List<Payment>) -> Agreement {
+  Agreement {
+    budget: 600,
+    start: day("2025-01-01"),
+    end: day("2025-12-31"),
+    notice_months: 1,
+    formula: [Term { percent: 100, by: :equal_parts }],
+    calls: [Call { due: day("2025-12-31"), percent: 100 }],
+    members: [
+      Member { name: "A", cap: :percent(100), notice_given: day("2025-04-26"), payments },
+      Member { name: "B", cap: :percent(100) },
+      Member { name: "C", cap: :percent(100) },
+    ],
+  }
+}
+
+fn payment(date: Str, francs: Int) -> Payment { Payment { date: day(date), francs } }
+
+fn obligations(settled: Settlement) -> List<Int> {
+  settled.accounts.map(account => Int(account.obligation))
+}
+
+// Returns everyone's obligation, and A's surplus. The caps leave none of A's gap unfunded.
+fn outcome(agreement: Agreement, on: Str) -> (List<Int>, Int) {
+  settled = settle(agreement, day(on))
+  expect settled.unfunded == 0
+  (obligations(settled), settled.accounts[0].surplus)
+}
+
+test "a final bill that's paid twice is a surplus, and repaying it moves no obligation" {
+  var agreement = json.decode_strict<Agreement>(detector)
+  agreement.members[2].payments += [
+    payment("2027-06-15", 107_480),
+    payment("2027-06-22", 107_480),
+    payment("2027-07-10", -107_480),
+  ]
+
+  overpaid = settle(agreement, day("2027-07-01"))
+  coimbra = overpaid.accounts[2]
+  expect coimbra.obligation == 1_147_480 and overpaid.unfunded == 147_520
+  expect (coimbra.contribution.paid, coimbra.surplus) == (654_960, 107_480)
+  expect coimbra.request is none
+
+  repaid = settle(agreement, day("2027-07-31"))
+  expect repaid.accounts[2].surplus == 0
+  expect obligations(repaid) == obligations(overpaid) and repaid.unfunded == 147_520
+}
+
+test "a late delivery frees the cash that was paid in its place" {
+  var agreement = a_leaves([payment("2025-05-26", 80)])
+  milestone = Milestone {
+    name: "all",
+    percent: 100,
+    due: day("2025-05-01"),
+    delivered: day("2025-05-27"),
+  }
+
+  agreement.equipment = [
+    Piece { name: "magnet", value: 100, builder: "A", milestones: [milestone] },
+  ]
+  expect outcome(agreement, "2025-05-26") == ([80, 260, 260], 0)
+  expect outcome(agreement, "2025-05-27") == ([100, 250, 250], 80)
+}
+
+test "cash that's paid on the day of notice stays in, and cash that's paid a day later doesn't" {
+  expect outcome(a_leaves([payment("2025-04-26", 150)]), "2025-06-01") == ([150, 225, 225], 0)
+  expect outcome(a_leaves([payment("2025-04-27", 150)]), "2025-06-01") == ([80, 260, 260], 70)
+}
+
+test "a refund after notice lowers an obligation, and later cash can only restore it" {
+  var agreement = a_leaves([payment("2025-04-26", 150), payment("2025-05-10", -30)])
+  expect outcome(agreement, "2025-06-01") == ([120, 240, 240], 0)
+  agreement.members[0].payments.push(payment("2025-05-20", 50))
+  expect outcome(agreement, "2025-06-01") == ([150, 225, 225], 20)
+}
+
+test "an earlier leaver's overpayment doesn't move a later leaver's charge" {
+  var agreement = a_leaves([payment("2025-09-01", 160)])
+  agreement.members[1].notice_given = day("2025-07-07")
+  expect outcome(agreement, "2025-08-31") == ([80, 156, 364], 0)
+  expect outcome(agreement, "2025-09-01") == ([80, 156, 364], 80)
+  later_leaver = settle(agreement, day(each("2025-08-31", "2025-09-01"))).accounts[1]
+  expect later_leaver.departure?.obligation_at_notice == 260
+}
