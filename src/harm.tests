@@ -5,7 +5,11 @@ import ./agreement { Cap, Months, Payment }
 import ./money { Francs, Quantity }
 import ./plans { Day, Plan, latest_date }
 import ./samples { day }
-import ./settlement { settle }
+import ./settlement { Settlement, settle }
+
+fn obligations(settled: Settlement) -> List<Francs> {
+  settled.accounts.map(account => account.obligation)
+}
 
 test "no member owes more for leaving than if it had stayed" (plan: Plan, today: Day) {
   agreement = plan.agreement()
@@ -31,6 +35,38 @@ test "a member is charged on what it would owe if the notices had stopped just b
     }
 
     expect departure.obligation_at_notice == settle(earlier, today.date()).accounts[i].obligation
+  }
+}
+
+test "no member owes more for what it has paid or been refunded since its notice" (
+  plan: Plan,
+  today: Day,
+) {
+  agreement = plan.agreement()
+  for i, account in settle(agreement, today.date()).accounts {
+    given = agreement.members[i].notice_given else continue
+    var idle = copy agreement
+    idle.members[i].payments.retain(payment => payment.date <= given)
+    expect account.obligation <= settle(idle, today.date()).accounts[i].obligation
+  }
+}
+
+test "repaying a surplus, or part of it, changes nobody's obligation" (
+  plan: Plan,
+  today: Day,
+  held_back: u8,
+) {
+  agreement = plan.agreement()
+  on = today.date()
+  before = settle(agreement, on)
+  for i, account in before.accounts {
+    if account.surplus == 0 { continue }
+    for left in [0, min(Int(held_back), account.surplus - 1)] {
+      var repaid = copy agreement
+      repaid.members[i].payments.push(Payment { date: on, francs: left - account.surplus })
+      after = settle(repaid, on)
+      expect obligations(after) == obligations(before) and after.accounts[i].surplus == left
+    }
   }
 }
 

@@ -85,6 +85,10 @@ fn shares(agreement: Agreement) -> List<Int> {
   totals
 }
 
+fn cash_by(member: Member, today: Date) -> Int {
+  member.payments.filter(payment => payment.date <= today).sum(payment => payment.francs)
+}
+
 // A member's account before any withdrawal, with nothing asked of it yet.
 fn opening_account(member: Member, share: Int, parts: [Part], on: Date) -> Account {
   Account {
@@ -103,7 +107,7 @@ fn opening_account(member: Member, share: Int, parts: [Part], on: Date) -> Accou
       promised: parts
         .filter(part => part.credit == :promised(member.name))
         .sum(part => part.francs),
-      paid: member.payments.filter(payment => payment.date <= on).sum(payment => payment.francs),
+      paid: cash_by(member, on),
     },
     cash_owed: 0,
     surplus: 0,
@@ -119,7 +123,7 @@ fn balance(account: Account) -> Int {
   account.obligation - in_kind(account) - account.contribution.paid
 }
 
-fn depart(edit account: Account, agreement: Agreement, leaves: Date) {
+fn depart(edit account: Account, agreement: Agreement, leaves: Date, cash_at_notice: Int) {
   project = agreement.start.through(agreement.end)
   charge = account.obligation * project.count(today => today <= leaves) / project.size
   account.departure = Departure {
@@ -128,8 +132,8 @@ fn depart(edit account: Account, agreement: Agreement, leaves: Date) {
     notice_charge: charge,
   }
 
-  put_in = in_kind(account) + account.contribution.paid
-  if put_in < account.obligation { account.obligation = max(charge, put_in) }
+  stays_in = in_kind(account) + min(cash_at_notice, account.contribution.paid)
+  if stays_in < account.obligation { account.obligation = max(charge, stays_in) }
 }
 
 fn unfunded(agreement: Agreement, accounts: [Account]) -> Int {
@@ -142,7 +146,7 @@ fn withdraw(edit accounts: List<Account>, agreement: Agreement, on: Date) {
     for i, member in agreement.members {
       if member.notice_given != today { continue }
       leaves = last_day(agreement, member, on) else panic("it has given notice")
-      depart(edit accounts[i], agreement, leaves)
+      depart(edit accounts[i], agreement, leaves, cash_by(member, today))
     }
 
     weights =

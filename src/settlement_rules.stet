@@ -122,23 +122,34 @@ pub spec fn days_through(last_day: Date, agreement: Agreement) -> Int {
   time.days_between(agreement.start, min(last_day, agreement.end)) + 1
 }
 
+// A departing member's equipment stays in. So does the cash that it had paid by the end of the day
+// of its notice, or the cash that it has paid now, if that's less.
+pub spec fn what_stays_in(contribution: Contribution, member: Member) -> Int {
+  given = member.notice_given else return 0
+  at_notice = member.payments.sum(payment => if payment.date <= given { payment.francs } else { 0 })
+  contribution.delivered + contribution.promised + min(at_notice, contribution.paid)
+}
+
 // The charge is the obligation at notice, pro rata by day and rounded down. The member owes that,
-// unless it has put in more, and then it owes what it has put in, up to the obligation that it had.
-pub spec fn is_charged(account: Account, departure: Departure, agreement: Agreement) -> Bool {
+// or what stays in if that's more, up to the obligation that it had.
+pub spec fn is_charged(
+  account: Account,
+  departure: Departure,
+  member: Member,
+  agreement: Agreement,
+) -> Bool {
   Departure { last_day, obligation_at_notice, notice_charge } = departure
-  Contribution { delivered, promised, paid } = account.contribution
   days = days_in_project(agreement)
-  put_in = delivered + promised + paid
+  stays_in = what_stays_in(account.contribution, member)
   notice_charge * days
       <= obligation_at_notice * days_through(last_day, agreement)
       < (notice_charge + 1) * days
     and notice_charge <= account.obligation <= obligation_at_notice
-    and account.obligation == max(notice_charge, min(put_in, obligation_at_notice))
+    and account.obligation == max(notice_charge, min(stays_in, obligation_at_notice))
 }
 
 // 5. A member that has given notice owes its charge, and no more than it owed then. Any other
-//    member
-// owes at least its share.
+// member owes at least its share.
 pub spec fn charges_for_notice(settled: Settlement, agreement: Agreement, on: Date) -> Bool {
   settled.accounts.size == agreement.members.size and every i, member in agreement.members {
     account = settled.accounts[i]
@@ -146,7 +157,7 @@ pub spec fn charges_for_notice(settled: Settlement, agreement: Agreement, on: Da
       has_given_notice(member, on)
         and is_last_day(departure.last_day, member, agreement)
         and account.share <= departure.obligation_at_notice
-        and is_charged(account, departure, agreement)
+        and is_charged(account, departure, member, agreement)
     } else {
       not has_given_notice(member, on) and account.obligation >= account.share
     }
