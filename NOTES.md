@@ -1,14 +1,8 @@
 # Notes
 
 ## Open questions
-The owner has answered these three in TICKET.md, and the program doesn't follow the answers yet.
+The owner has answered this in TICKET.md, and the program doesn't follow the answer yet.
 
-2. **Does a departing member get anything back?** No. If it has put in more than that charge, in
-   cash and equipment, all of it stays in, up to the obligation that it had.
-8. **What if a member delivers after it has paid its final bill?** It gets nothing back, by question
-   2. One that paid a charge of 80 francs and then delivers 100 has put in 180, where delivering by
-   its last day would have cost it 100. The alternative is to repay the cash that the piece
-   replaces.
 9. **Can a final bill be brought forward?** Yes. A departing member that has paid the next call is
    billed for the rest, due on its last day. If another call comes before that day, a later
    settlement asks for part of the same money on that call's date. The alternative is to show that
@@ -23,11 +17,20 @@ The owner has answered these three in TICKET.md, and the program doesn't follow 
 5. A departing member pays for its notice period, and its obligation is never higher for having
    left. More of that obligation may be due in cash, if its pledge lapses.
 6. Nobody is asked for cash that it has already paid, or that its equipment covers.
+7. A departing member's obligation is never higher than it would be if it had paid nothing, and been
+   refunded nothing, since the day of its notice.
+8. Repaying a member's surplus changes nobody's obligation.
 
 ## Other rules
 - A notice period costs the obligation that the member had when it gave notice, pro rata for the
   days from the project's start to the end of its notice. That includes what it took on from earlier
   withdrawals.
+- A departing member owes that charge, or what stays in if that's more, up to its obligation at
+  notice. What stays in is its credit for equipment, plus its cash, net of refunds, at the end of
+  the day of its notice, or on the settlement day if that's less. So a refund after notice can lower
+  its obligation as far as the charge, and a later payment can only undo that.
+- All of a departing member's payments count toward its balance. If it overpays, or pays its final
+  bill and then delivers late, what's beyond its obligation is a surplus.
 - The obligation at notice is worked out afresh in each settlement. It moves with what earlier
   leavers owe, as when one is refunded, misses a delivery or delivers late, even after the member
   has left. Its cap still holds.
@@ -36,7 +39,8 @@ The owner has answered these three in TICKET.md, and the program doesn't follow 
 - A cap limits the rise in a member's obligation over its original share, for all withdrawals
   together. It doesn't limit the cash that replaces a pledge the member hands over.
 - What a member pays and builds beyond its obligation is a surplus that the project owes it. A
-  surplus may rest on promised equipment, and the coordinator decides when to repay it.
+  surplus may rest on promised equipment, and the coordinator decides when to repay it. If the
+  promise then lapses, the repayment still counts as a refund like any other.
 - Names are compared exactly, and dates are taken as written.
 - Where a division leaves odd francs, they go to those who lost most in rounding, and in a tie to
   whichever member, term or milestone is listed first.

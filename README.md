@@ -43,8 +43,9 @@ Check names and dates with care, since a typing mistake in one may not be refuse
 1. The formula gives each member a share of the budget.
 2. Each milestone is credited to whoever held the piece when it was delivered. The rest are promised
    by its present builder, or need a new one if that builder leaves first.
-3. A departing member owes its obligation pro rata to the end of its notice, or what it has put in if
-   that's more. That's its cash, its deliveries and, until its last day, what it still promises.
+3. A departing member owes its obligation pro rata to the end of its notice, or what stays in if
+   that's more. That's its deliveries, what it still promises until its last day, and the cash that
+   it had paid by the day of its notice, or has paid now if refunds have made that less.
    The remaining members take the gap by their shares, up to their caps.
 4. A member pays in cash what its equipment doesn't cover, following the calls.
 
@@ -66,7 +67,7 @@ The proofs run from the `Agreement` that `settle` is given to the `Settlement` t
   allows a franc or two of rounding for every member at each earlier notice, and would let all of
   that fall on one large member (src/fairness.stet). The exact francs are only tested.
 - **Notice.** The charge is the obligation at notice, pro rata by day and rounded down. A departing
-  member owes exactly that, or what it has put in if that's more, up to its obligation at notice.
+  member owes exactly that, or what stays in (step 3) if that's more, up to its obligation at notice.
 - **Cash.** Cash owed and surplus are exactly the difference between a member's obligation and its
   payments and credit. Each request has the amount and date that the calls and its last day give it,
   and never takes its payments and credit past its obligation.

@@ -95,8 +95,13 @@ fn contribution(member: Member, credits: Map<Credit, Francs>, on: Date) -> Contr
   Contribution {
     delivered: credits.get(:delivered(member.name)) else 0,
     promised: credits.get(:promised(member.name)) else 0,
-    paid: member.payments.sum(payment => if payment.date <= on { payment.francs } else { 0 }),
+    paid: paid_by(member, on),
   }
+}
+
+// A member's cash, net of refunds, at the end of a day.
+fn paid_by(member: Member, day: Date) -> Int {
+  member.payments.sum(payment => if payment.date <= day { payment.francs } else { 0 })
 }
 
 fn stakes_of(agreement: Agreement, contributions: [Contribution], on: Date) -> List<Stake>
@@ -108,7 +113,7 @@ fn stakes_of(agreement: Agreement, contributions: [Contribution], on: Date) -> L
       and result.sum(stake => stake.share) == agreement.budget
       and every i, stake in result {
         is_stake_of(stake, agreement.members[i], agreement, on)
-          and counts_contribution(stake, contributions[i])
+          and counts_contribution(stake.notice, contributions[i], agreement.members[i])
       }
   }
 
@@ -117,7 +122,7 @@ fn stakes_of(agreement: Agreement, contributions: [Contribution], on: Date) -> L
   for i, member in agreement.members {
     invariant stakes.size == i and stakes.sum(stake => stake.share) == shares[..i].sum()
 
-    notice = notice_of(agreement, member, contributions[i].total(), on)
+    notice = notice_of(agreement, member, contributions[i], on)
     stakes.push(Stake { share: shares[i], cap: cap_in_francs(member, shares[i]), notice })
   }
 
@@ -136,9 +141,14 @@ fn cap_in_francs(member: Member, share: Francs) -> Francs fails Problem {
   }
 }
 
-fn notice_of(agreement: Agreement, member: Member, contributed: Int, on: Date) -> Notice? {
+fn notice_of(
+  agreement: Agreement,
+  member: Member,
+  contribution: Contribution,
+  on: Date,
+) -> Notice? {
   claim is_notice_of(result, member, agreement, on)
-  claim if result is some(notice) { notice.contributed == contributed }
+  claim counts_contribution(result, contribution, member)
 
   given = try member.notice_given
   last_day = try agreement.last_day(member, on)
@@ -146,7 +156,11 @@ fn notice_of(agreement: Agreement, member: Member, contributed: Int, on: Date) -
 
   // Any days of notice before the project starts, or after it ends, cost nothing.
   days_served = (time.days_between(agreement.start, last_day) + 1).clamp(0, project_days)
-  Notice { given, last_day, days_served, project_days, contributed }
+
+  // Cash that's paid after notice only counts toward the balance, unless it replaces a refund.
+  cash_kept = min(paid_by(member, given), contribution.paid)
+  stays_in = contribution.delivered + contribution.promised + cash_kept
+  Notice { given, last_day, days_served, project_days, stays_in }
 }
 
 fn account(

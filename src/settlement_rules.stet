@@ -266,9 +266,8 @@ spec fn is_stake_of(stake: Stake, member: Member, agreement: Agreement, on: Date
     and is_notice_of(stake.notice, member, agreement, on)
 }
 
-spec fn counts_contribution(stake: Stake, contribution: Contribution) -> Bool {
-  stake.notice is not some(notice)
-    or notice.contributed == contribution.delivered + contribution.promised + contribution.paid
+spec fn counts_contribution(found: Notice?, contribution: Contribution, member: Member) -> Bool {
+  found is not some(notice) or notice.stays_in == what_stays_in(contribution, member)
 }
 
 spec fn is_account_of(

@@ -11,7 +11,7 @@ pub data Notice {
   last_day: Date,
   days_served: Int,  // The days of the project up to and including the last day.
   project_days: Int,
-  contributed: Int,  // What the member has put in, as cash and equipment.
+  stays_in: Int,  // Its equipment, and what's still in of the cash that it had paid at notice.
 } where 0 <= days_served <= project_days and project_days > 0
 
 // Where a member stands. Its increase is what it took on of other members' withdrawals.
@@ -27,9 +27,9 @@ pub fn Notice.charge(self, obligation: Francs) -> Francs {
   obligation.mul_div(@days_served, @project_days, :floor) else never
 }
 
-// What a departing member has put in stays in, even if that's more than its charge.
+// A departing member owes its charge, or what stays in if that's more, up to what it owed before.
 pub fn Notice.final_obligation(self, obligation: Francs) -> Francs {
-  min(obligation, max(@charge(obligation), @contributed))
+  min(obligation, max(@charge(obligation), @stays_in))
 }
 
 pub spec fn is_sound(position: Position, stake: Stake) -> Bool {
@@ -40,7 +40,7 @@ pub spec fn is_sound(position: Position, stake: Stake) -> Bool {
     } else {
       stake.notice is some(notice)
         and position.obligation
-          == min(raised, max(raised * notice.days_served / notice.project_days, notice.contributed))
+          == min(raised, max(raised * notice.days_served / notice.project_days, notice.stays_in))
     }
 }
 

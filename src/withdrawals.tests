@@ -3,9 +3,9 @@ import ./samples { day }
 fn staying(share: Francs, cap: Francs) -> Stake { Stake { share, cap } }
 
 // The project lasts 100 days.
-fn leaving(share: Francs, given: Str, days_served: Int, contributed: Int = 0) -> Stake {
+fn leaving(share: Francs, given: Str, days_served: Int, stays_in: Int = 0) -> Stake {
   last_day = day("2026-12-31").plus_days(days_served) else panic("that's in 2027")
-  notice = Notice { given: day(given), last_day, days_served, project_days: 100, contributed }
+  notice = Notice { given: day(given), last_day, days_served, project_days: 100, stays_in }
   Stake { share, cap: 1000, notice }
 }
 
@@ -30,9 +30,9 @@ test "a member with no share takes none of the gap" {
   expect outcome([staying(0, 99), leaving(200, "2027-01-10", 60)]) == ([0, 120], 80)
 }
 
-test "what a departing member has put in stays in, up to its obligation" {
-  expect outcome([leaving(200, "2027-01-10", 60, contributed: 150)]) == ([150], 50)
-  expect outcome([leaving(200, "2027-01-10", 60, contributed: 250)]) == ([200], 0)
+test "a departing member owes what stays in, up to its obligation" {
+  expect outcome([leaving(200, "2027-01-10", 60, stays_in: 150)]) == ([150], 50)
+  expect outcome([leaving(200, "2027-01-10", 60, stays_in: 250)]) == ([200], 0)
 }
 
 test "a member that leaves later is charged on what it took on before" {
