@@ -1,6 +1,7 @@
 // The owner's worked examples of what a departing member owes, and when it's asked to pay.
 import json
 import ./agreement { Agreement, Call, Member, Milestone, Payment, Piece, Term }
+import ./cash { Request }
 import ./samples { day }
 import ./settlement { Settlement, settle }
 
@@ -90,4 +91,49 @@ test "an earlier leaver's overpayment doesn't move a later leaver's charge" {
   expect outcome(agreement, "2025-09-01") == ([80, 156, 364], 80)
   later_leaver = settle(agreement, day(each("2025-08-31", "2025-09-01"))).accounts[1]
   expect later_leaver.departure?.obligation_at_notice == 260
+}
+
+// With nine months of notice, A's last day is 19 October, and its charge is 160.
+fn a_leaves_slowly(paid: Int) -> Agreement {
+  var agreement = a_leaves([payment("2025-02-01", paid)])
+  agreement.notice_months = 9
+  agreement.members[0].notice_given = day("2025-01-19")
+  agreement.calls = [
+    Call { due: day("2025-03-31"), percent: 25 },
+    Call { due: day("2025-06-30"), percent: 35 },
+    Call { due: day("2025-12-31"), percent: 40 },
+  ]
+  agreement
+}
+
+fn requests(agreement: Agreement, on: Str) -> List<Request?> {
+  settled = settle(agreement, day(on))
+  expect settled.unfunded == 0
+  settled.accounts.map(account => account.request)
+}
+
+fn request(due: Str, francs: Int) -> Request { Request { due: day(due), francs } }
+
+test "a leaver that has paid the next call is told of the one after it" {
+  agreement = a_leaves_slowly(paid: 40)
+  expect requests(agreement, "2025-03-01")
+    == [request("2025-06-30", 56), request("2025-03-31", 55), request("2025-03-31", 55)]
+  expect requests(agreement, "2025-04-01")[0] == request("2025-06-30", 56)
+}
+
+test "a leaver that has paid every call before its last day gets its final bill" {
+  expect requests(a_leaves_slowly(paid: 96), "2025-03-01")[0] == request("2025-10-19", 64)
+}
+
+test "a call on a leaver's last day is part of its final bill" {
+  var agreement = a_leaves_slowly(paid: 40)
+  agreement.calls[1].due = day("2025-10-19")
+  expect requests(agreement, "2025-03-01")[0] == request("2025-10-19", 120)
+}
+
+test "giving notice doesn't put off a balance that's overdue from the last call" {
+  var agreement = a_leaves_slowly(paid: 40)
+  agreement.calls[2].due = day("2025-07-31")
+  expect requests(agreement, "2025-07-31")[0] == request("2025-07-31", 120)
+  expect requests(agreement, "2025-08-01")[0] == request("2025-08-01", 120)
 }
