@@ -3,9 +3,9 @@
 import time { Date }
 import ./agreement { Cap, Months, Payment }
 import ./money { Francs, Quantity }
-import ./plans { Day, Plan, latest_date }
+import ./plans { Day, Plan, all_dates, latest_date }
 import ./samples { day }
-import ./settlement { Settlement, settle }
+import ./settlement { Account, Settlement, settle }
 
 fn obligations(settled: Settlement) -> List<Francs> {
   settled.accounts.map(account => account.obligation)
@@ -116,6 +116,37 @@ test "a member that pays each request is never asked twice, and ends up owing no
   // A notice period may run past the last generated day, and its final bill is then still to come.
   for account in settle(agreement, latest_date()).accounts {
     expect account.cash_owed == (account.request?.francs else 0)
+  }
+}
+
+// A member's obligation, credit, payments and last day.
+fn situation(account: Account) -> (Int, Int, Int, Date?) {
+  credit = account.contribution.delivered + account.contribution.promised
+  (account.obligation, credit, account.contribution.paid, account.departure?.last_day)
+}
+
+test "while nothing changes for a member, its request is never brought forward" (
+  plan: Plan,
+  pays_ahead_on: Day,
+) {
+  // Everyone pays one request as soon as it's made, which puts them ahead of the calls.
+  var agreement = plan.agreement()
+  date = pays_ahead_on.date()
+  for i, account in settle(agreement, date).accounts {
+    asked = account.request else continue
+    agreement.members[i].payments.push(Payment { date, francs: asked.francs })
+  }
+
+  history = all_dates().map(on => settle(agreement, on).accounts)
+  for step in 1..history.size {
+    for i, now in history[step] {
+      was = history[step - 1][i]
+      if situation(now) == situation(was)
+          and was.request is some(earlier)
+          and now.request is some(later) {
+        expect later.due >= earlier.due
+      }
+    }
   }
 }
 

@@ -161,17 +161,25 @@ fn withdraw(edit accounts: List<Account>, agreement: Agreement, on: Date) {
 fn request(agreement: Agreement, account: Account, on: Date) -> Request? {
   if balance(account) <= 0 { return none }
 
-  due = on.through(latest_date())
-      .first_where(today => agreement.calls.any(call => call.due == today))
-    else on
-  to_come = agreement.calls.filter(call => call.due > due).sum(call => call.percent.units)
-  called = (account.obligation - in_kind(account)) * (10_000 - to_come) / 10_000
-  francs = min(called - account.contribution.paid, balance(account))
-  if account.departure?.last_day is some(leaves) and (leaves <= due or francs <= 0) {
-    return Request { due: max(leaves, on), francs: balance(account) }
+  if agreement.calls.all(call => call.due < on) {
+    return Request { due: on, francs: balance(account) }
   }
 
-  if francs > 0 { Request { due, francs } } else { none }
+  leaves = account.departure?.last_day
+  for due in on.through(latest_date()) {
+    if leaves is some(last) and last <= due { break }
+    if not agreement.calls.any(call => call.due == due) { continue }
+
+    to_come = agreement.calls.filter(call => call.due > due).sum(call => call.percent.units)
+    called = (account.obligation - in_kind(account)) * (10_000 - to_come) / 10_000
+    francs = min(called - account.contribution.paid, balance(account))
+    if francs > 0 { return Request { due, francs } }
+
+    // A remaining member only hears of the next call.
+    if leaves is none { break }
+  }
+
+  Request { due: max(try leaves, on), francs: balance(account) }
 }
 
 fn model(agreement: Agreement, on: Date) -> Settlement {

@@ -54,6 +54,11 @@ pub fn Day.date(self) -> Date {
 pub fn earliest_date() -> Date { Day { month: 0, is_last: false }.date() }
 pub fn latest_date() -> Date { Day { month: 15, is_last: true }.date() }
 
+// Every date that can be generated, in order.
+pub fn all_dates() -> List<Date> {
+  List.filled_by(32, i => Day { month: i / 2, is_last: i % 2 == 1 }.date())
+}
+
 fn quantity(whole: Int, fraction: Int = 0) -> Hundredths {
   Hundredths.units(100 * whole + fraction)
 }
