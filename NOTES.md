@@ -1,12 +1,7 @@
 # Notes
 
 ## Open questions
-The owner has answered this in TICKET.md, and the program doesn't follow the answer yet.
-
-9. **Can a final bill be brought forward?** Yes. A departing member that has paid the next call is
-   billed for the rest, due on its last day. If another call comes before that day, a later
-   settlement asks for part of the same money on that call's date. The alternative is to show that
-   call as its next request.
+None.
 
 ## Rules that must always hold
 1. Credit for one piece of equipment never totals more than its agreed value, however many builders
@@ -20,6 +15,8 @@ The owner has answered this in TICKET.md, and the program doesn't follow the ans
 7. A departing member's obligation is never higher than it would be if it had paid nothing, and been
    refunded nothing, since the day of its notice.
 8. Repaying a member's surplus changes nobody's obligation.
+9. While a member's obligation, credit and payments stay the same, and it gives no new notice, a
+   later settlement never brings its request forward.
 
 ## Other rules
 - A notice period costs the obligation that the member had when it gave notice, pro rata for the
@@ -59,4 +56,8 @@ The owner has answered this in TICKET.md, and the program doesn't follow the ans
   won't fit.
 - A request is rounded down, and the last call collects the rest. Arrears are added to the next
   call. After the last call, or a member's last day, its balance is due on the settlement day.
-- A departing member gets its final bill as soon as the next call has nothing to ask of it.
+- A remaining member's request is at the next call, and it has none if it has paid that already.
+- A departing member's request is at the first call that has something to ask of it, among those on
+  or after the settlement day and before its last day. Only if there's no such call does it get its
+  final bill, for its whole balance. That's due on its last day, or on the settlement day once that
+  day or the project's last call is past.

@@ -47,7 +47,9 @@ Check names and dates with care, since a typing mistake in one may not be refuse
    that's more. That's its deliveries, what it still promises until its last day, and the cash that
    it had paid by the day of its notice, or has paid now if refunds have made that less.
    The remaining members take the gap by their shares, up to their caps.
-4. A member pays in cash what its equipment doesn't cover, following the calls.
+4. A member pays in cash what its equipment doesn't cover, following the calls. A departing member
+   is asked at the first call before its last day that has something to ask of it. If there's none,
+   it gets its final bill.
 
 [NOTES.md](NOTES.md) has the detailed rules.
 

@@ -3,7 +3,7 @@ part settlement_rules
 
 import json { Json }
 import time { Date }
-import ./agreement { Agreement, Cap, Member, has_distinct_names }
+import ./agreement { Agreement, Call, Cap, Member, has_distinct_names }
 import ./cash { Request, Target }
 import ./equipment { Credit, Part, Valuation }
 import ./fairness { Standing }
@@ -69,7 +69,7 @@ pub fn settle(agreement: Agreement, on: Date) -> Settlement fails Problem {
 
   stakes = stakes_of(agreement, contributions, on)
   Resettlement { positions, unfunded } = withdrawals.resettle(stakes)
-  next_call = cash.next_target(agreement.calls, on)
+  targets = cash.targets(agreement.calls, on)
   var accounts = List<Account>()
   for i, member in agreement.members {
     invariant accounts.size == i
@@ -78,13 +78,13 @@ pub fn settle(agreement: Agreement, on: Date) -> Settlement fails Problem {
     }
 
     invariant every done in accounts {
-      is_balanced(done) and has_right_request(done, next_call, on)
+      is_balanced(done) and has_right_request(done, agreement.calls, on)
     }
 
     invariant accounts.sum(done => done.share) == stakes[..i].sum(stake => stake.share)
     invariant accounts.sum(done => done.obligation) == withdrawals.total_obligation(positions[..i])
 
-    accounts.push(account(member, stakes[i], positions[i], contributions[i], next_call, on))
+    accounts.push(account(member, stakes[i], positions[i], contributions[i], targets, on))
   }
 
   prove standings(accounts, agreement, on) == withdrawals.standings(positions, stakes)
@@ -168,11 +168,14 @@ fn account(
   stake: Stake,
   position: Position,
   contribution: Contribution,
-  next_call: Target,
+  targets: [Target],
   on: Date,
 ) -> Account {
   claim is_account_of(result, member, stake, position, contribution)
-  claim is_balanced(result) and has_right_request(result, next_call, on)
+  claim is_balanced(result)
+  claim every calls: List<Call> {
+    if cash.are_targets(targets, calls, on) { has_right_request(result, calls, on) }
+  }
 
   obligation_at_notice = stake.share + position.increase
   departure = stake.notice.map(notice => Departure {
@@ -183,9 +186,9 @@ fn account(
 
   cash_share = position.obligation - contribution.delivered - contribution.promised
   request = if departure is some(leaving) {
-    next_call.departing_request(cash_share, contribution.paid, leaving.last_day, on)
+    cash.departing_request(targets, cash_share, contribution.paid, leaving.last_day, on)
   } else {
-    next_call.request(cash_share, contribution.paid)
+    targets[0].request(cash_share, contribution.paid)
   }
 
   Account {

@@ -228,25 +228,41 @@ pub spec fn asks(account: Account, francs: Int, due: Date) -> Bool {
   }
 }
 
-// A member is asked for what it's short of the next call. If it leaves by then, or is leaving and
-// isn't short, it's asked for all that it owes.
-pub spec fn has_right_request(account: Account, next_call: Target, on: Date) -> Bool {
+// What a member has yet to pay of this portion of its cash, which is in hundredths of a percent.
+pub spec fn short_of(account: Account, portion: Int) -> Int {
   Contribution { delivered, promised, paid } = account.contribution
-  called = (account.obligation - delivered - promised) * next_call.portion / 10_000
-  short = min(called - paid, account.cash_owed)
-  if account.departure is some(leaving) and (leaving.last_day <= next_call.due or short <= 0) {
-    asks(account, account.cash_owed, max(leaving.last_day, on))
-  } else {
-    asks(account, short, next_call.due)
+  called = (account.obligation - delivered - promised) * portion / 10_000
+  min(called - paid, account.cash_owed)
+}
+
+// Whether a member's request may be at a call on this day. A departing member's is only at one
+// that's before its last day and has something to ask of it.
+pub spec fn can_ask_on(day: Date, account: Account, calls: [Call], on: Date) -> Bool {
+  leaving = account.departure else return on <= day
+  on <= day < leaving.last_day and short_of(account, cash.portion_by(day, calls)) > 0
+}
+
+// A member is asked for what it's short of the first such call. If a departing member has none, it
+// gets its final bill. After the last call, everyone's balance is due at once.
+pub spec fn has_right_request(account: Account, calls: [Call], on: Date) -> Bool {
+  if cash.are_all_past(calls, on) { return asks(account, account.cash_owed, on) }
+  if account.departure is some(leaving)
+      and every call in calls { not can_ask_on(call.due, account, calls, on) } {
+    return asks(account, account.cash_owed, max(leaving.last_day, on))
+  }
+
+  any first in calls {
+    can_ask_on(first.due, account, calls, on)
+      and (every call in calls {
+        first.due <= call.due or not can_ask_on(call.due, account, calls, on)
+      })
+      and asks(account, short_of(account, cash.portion_by(first.due, calls)), first.due)
   }
 }
 
 // So that rule 6 can't be kept by asking for nothing, this gives each request's amount and date.
 pub spec fn follows_calls(settled: Settlement, agreement: Agreement, on: Date) -> Bool {
-  any next_call: Target {
-    cash.is_next_target(next_call, agreement.calls, on)
-      and every account in settled.accounts { has_right_request(account, next_call, on) }
-  }
+  every account in settled.accounts { has_right_request(account, agreement.calls, on) }
 }
 
 // The rest are steps toward those rules.
