@@ -49,7 +49,7 @@ Check names and dates with care, since a typing mistake in one may not be refuse
    The remaining members take the gap by their shares, up to their caps.
 4. A member pays in cash what its equipment doesn't cover, following the calls. A departing member
    is asked at the first call before its last day that has something to ask of it. If there's none,
-   it gets its final bill.
+   it gets its final bill. After the project's last call, everyone's balance is due at once.
 
 [NOTES.md](NOTES.md) has the detailed rules.
 
@@ -69,10 +69,12 @@ The proofs run from the `Agreement` that `settle` is given to the `Settlement` t
   allows a franc or two of rounding for every member at each earlier notice, and would let all of
   that fall on one large member (src/fairness.stet). The exact francs are only tested.
 - **Notice.** The charge is the obligation at notice, pro rata by day and rounded down. A departing
-  member owes exactly that, or what stays in (step 3) if that's more, up to its obligation at notice.
+  member owes exactly that, or what stays in (step 3) if that's more, up to its obligation at
+  notice.
 - **Cash.** Cash owed and surplus are exactly the difference between a member's obligation and its
   payments and credit. Each request has the amount and date that the calls and its last day give it,
-  and never takes its payments and credit past its obligation.
+  and never takes its payments and credit past its obligation. While a member's obligation, credit,
+  payments and last day stay the same, a later settlement never brings its request forward.
 
 `settle` never loops forever, and refuses every agreement that isn't valid
 (src/validation_rules.stet). It refuses no valid one, unless a cap's percent of the whole budget
@@ -85,8 +87,10 @@ amount. That a valid agreement never overflows or panics is only tested, with ex
 These are tested on generated agreements of five members and three pieces:
 - Who gets each odd franc. Every field of the settlement is compared with a slow model
   (src/model.tests).
-- Rules that compare two settlements (src/harm.tests), such as that leaving never gives a member a
-  higher obligation than staying would, and that later events don't count yet.
+- The other rules that compare two settlements (src/harm.tests). Leaving never gives a member a
+  higher obligation than staying would. Its obligation is never higher than if no cash had moved
+  since the day of its notice. Repaying a surplus changes nobody's obligation that day. Later events
+  don't count yet.
 - That the tables have each member's figures as they were settled.
 
 Examples alone test which problem a refusal names, reading an agreement, the equipment table, the

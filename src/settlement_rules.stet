@@ -265,6 +265,32 @@ pub spec fn follows_calls(settled: Settlement, agreement: Agreement, on: Date) -
   every account in settled.accounts { has_right_request(account, agreement.calls, on) }
 }
 
+// 9. These are one member's accounts in two settlements, with what `settle` claims of each. If
+// nothing has changed for the member, its later request isn't due any sooner.
+pub proof fn no_request_is_brought_forward(
+  was: Account,
+  now: Account,
+  calls: [Call],
+  earlier: Date,
+  later: Date,
+) {
+  require earlier <= later, calls.sum(call => call.percent.units) == 10_000
+  require is_balanced(was), has_right_request(was, calls, earlier)
+  require is_balanced(now), has_right_request(now, calls, later)
+  require now.obligation == was.obligation, now.departure?.last_day == was.departure?.last_day
+  require now.contribution.paid == was.contribution.paid
+  require now.contribution.delivered + now.contribution.promised
+    == was.contribution.delivered + was.contribution.promised
+  claim if was.request is some(first) and now.request is some(second) { first.due <= second.due }
+
+  // The last call asks for everything, so a final bill isn't overtaken when that call passes.
+  if calls.max_by(call => call.due) is some(last) {
+    prove cash.portion_by(last.due, calls) == 10_000
+    prove short_of(was, cash.portion_by(last.due, calls)) <= 0 or was.cash_owed > 0
+    prove was.cash_owed == 0 or short_of(was, cash.portion_by(last.due, calls)) > 0
+  }
+}
+
 // The rest are steps toward those rules.
 
 spec fn is_notice_of(found: Notice?, member: Member, agreement: Agreement, on: Date) -> Bool {
