@@ -41,6 +41,7 @@ pub fn targets(calls: [Call], on: Date) -> List<Target> {
   in_order = calls.sorted_by(call => call.due)
   var found = List<Target>(), portion = 0
   for i, call in in_order {
+    // Each day that's finished, and isn't past, has its target.
     invariant portion == in_order[..i].sum(done => done.percent.units)
     invariant every j, target in found {
       on <= target.due
@@ -74,17 +75,15 @@ proof fn running_total(calls: [Call], in_order: [Call], at: Int) {
   claim portion_by(in_order[at].due, calls) == in_order[..at + 1].sum(call => call.percent.units)
 
   day = in_order[at].due
-  prove portion_by(day, calls) == portion_by(day, in_order)
   prove portion_by(day, in_order[..at + 1]) == in_order[..at + 1].sum(call => call.percent.units)
-  prove portion_by(day, in_order[at + 1..]) == 0
-  prove portion_by(day, in_order)
-    == portion_by(day, in_order[..at + 1]) + portion_by(day, in_order[at + 1..])
 }
 
+// What `request` asks for, if this is more than 0.
 pub spec fn Target.shortfall(self, cash_share: Int, paid: Int) -> Int {
   min(cash_share * @portion / 10_000, cash_share) - paid
 }
 
+// Whether a departing member is asked for something at this target, before its final bill.
 pub spec fn Target.precedes_final_bill(self, cash_share: Int, paid: Int, last_day: Date) -> Bool {
   @due < last_day and @shortfall(cash_share, paid) > 0
 }
