@@ -14,9 +14,15 @@ None.
 6. Nobody is asked for cash that it has already paid, or that its equipment covers.
 7. A departing member's obligation is never higher than it would be if it had paid nothing, and been
    refunded nothing, since the day of its notice.
-8. Repaying a member's surplus changes nobody's obligation.
+8. Repaying a member's surplus changes nobody's obligation on the day of the repayment.
 9. While a member's obligation, credit and payments stay the same, and it gives no new notice, a
    later settlement never brings its request forward.
+10. A milestone's parts add up to its worth. Until delivery, its assessed parts add up to exactly the
+    value of its latest assessment that counts.
+11. While a builder doesn't hold a piece, its credit for it never rises, and falls only when an
+    assessment values a milestone lower than at the handover.
+12. Assessing a piece that's never reassigned, and whose builder hasn't given notice, changes
+    nobody's obligation, cash owed, surplus or request.
 
 ## Other rules
 - A notice period costs the obligation that the member had when it gave notice, pro rata for the
@@ -31,8 +37,24 @@ None.
 - The obligation at notice is worked out afresh in each settlement. It moves with what earlier
   leavers owe, as when one is refunded, misses a delivery or delivers late, even after the member
   has left. Its cap still holds.
-- Half-finished equipment is worth the milestones that were delivered, and nothing for work on one
-  that wasn't. To credit such work, split the milestone in two.
+- An assessment values the work so far at its percent of the milestone's worth, rounded down. It
+  counts from its date. A milestone can't be assessed twice on one day, or after the day of its
+  delivery.
+- Going by date from 0, a rise in that value is assessed credit for the builder that held the piece
+  during that day, even after its last day. On a reassignment's day, that's the old builder. A fall
+  comes off the most recent work first, whoever did it, and a later rise is new work.
+- On delivery, other builders keep their assessed credit, and the builder that delivers gets all the
+  rest as delivered. An assessment on the day of the delivery counts first, so a low one can still
+  take from an earlier builder.
+- Assessed credit doesn't lapse, and counts like delivered credit in what stays in, balances and
+  requests.
+- A milestone has one part for each builder whose assessed credit is above 0, in the members' order,
+  and then one for the rest, even if that's 0.
+- An assessment is missing for each handover so far, of each milestone that was undelivered at the
+  end of that day and has no assessment on that day. A reassignment to the same builder isn't a
+  handover. One is also missing for each undelivered milestone whose present builder's last day has
+  come, unless it has one that counts, dated on or after that day. They're listed by piece and
+  milestone, then by date, with a handover first in a tie, and change no amount.
 - A cap limits the rise in a member's obligation over its original share, for all withdrawals
   together. It doesn't limit the cash that replaces a pledge the member hands over.
 - What a member pays and builds beyond its obligation is a surplus that the project owes it. A
