@@ -30,6 +30,7 @@ pub type Cap = agreements.Cap
 pub type Payment = agreements.Payment
 pub type Piece = agreements.Piece
 pub type Milestone = agreements.Milestone
+pub type Assessment = agreements.Assessment
 pub type Reassignment = agreements.Reassignment
 pub type Name = agreements.Name
 pub type Months = agreements.Months

@@ -86,7 +86,16 @@ pub data Piece {
   reassignments: List<Reassignment> = [],
 }
 
-pub data Milestone { name: Name, percent: Percent, due: Date, delivered: Date? = none }
+pub data Milestone {
+  name: Name,
+  percent: Percent,
+  due: Date,
+  delivered: Date? = none,
+  assessments: List<Assessment> = [],  // These may be in any order.
+}
+
+// How much of a milestone stood complete at the end of this day.
+pub data Assessment { date: Date, percent: Percent }
 
 // The unfinished part of a piece passes to another builder at the end of this day.
 pub data Reassignment { date: Date, to: Name }

@@ -1,9 +1,13 @@
 // Small agreements for the tests to start from.
 import time { Date }
-import ./agreement { Agreement, Call, Member, Milestone, Piece, Term }
-import ./money { Quantity }
+import ./agreement { Agreement, Assessment, Call, Member, Milestone, Piece, Term }
+import ./money { Percent, Quantity }
 
 pub fn day(text: Str) -> Date { Date.read(text) else panic("that's a date") }
+
+pub fn assessment(date: Str, percent: Percent) -> Assessment {
+  Assessment { date: day(date), percent }
+}
 
 pub fn member(name: Str, authors: Quantity) -> Member {
   Member { name, cap: :percent(10), measures: Map.of_pairs([("authors", authors)]) }

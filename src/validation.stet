@@ -2,7 +2,7 @@
 part validation_rules
 
 import time { Date }
-import ./agreement { Agreement, Basis, Member, Piece, Reassignment, has_distinct_names }
+import ./agreement { Agreement, Basis, Member, Milestone, Piece, Reassignment, has_distinct_names }
 import ./money { Percent }
 
 pub type Problem =
@@ -22,6 +22,8 @@ pub type Problem =
   | unknown_builder(piece: Text, builder: Text)
   | reassigned_twice(piece: Text, date: Date)
   | builder_has_left(piece: Text, builder: Text)
+  | assessed_twice(piece: Text, milestone: Text, date: Date)
+  | assessed_after_delivery(piece: Text, milestone: Text, date: Date)
 
 pub Problem is Shown {
   fn text(self) -> Text {
@@ -42,6 +44,10 @@ pub Problem is Shown {
       :unknown_builder(piece, builder) => "{builder} builds {piece}, but isn't a member"
       :reassigned_twice(piece, date) => "{piece} is reassigned twice on {date}"
       :builder_has_left(piece, builder) => "{piece} is reassigned to {builder} after it has left"
+      :assessed_twice(piece, milestone, date) =>
+        "the milestone {milestone} of {piece} is assessed twice on {date}"
+      :assessed_after_delivery(piece, milestone, date) =>
+        "the milestone {milestone} of {piece} is assessed on {date}, after its delivery"
     }
   }
 }
@@ -136,6 +142,7 @@ fn check_equipment(agreement: Agreement, members: Map<Text, Date?>) fails Proble
     }
 
     check_builders(piece, members)
+    for milestone in piece.milestones { check_assessments(piece.name, milestone) }
   }
 }
 
@@ -160,5 +167,26 @@ fn check_builders(piece: Piece, members: Map<Text, Date?>) fails Problem {
     // Nothing would say which of the two builders ends up with the piece.
     if dates.has(reassignment.date) { fail :reassigned_twice(piece.name, reassignment.date) }
     dates.add(reassignment.date)
+  }
+}
+
+fn check_assessments(piece: Str, milestone: Milestone) fails Problem {
+  claim succeeds == has_valid_assessments(milestone)
+
+  var dates = Set<Date>()
+  for j, assessment in milestone.assessments {
+    invariant every date in dates {
+      any i in 0..j { milestone.assessments[i].date == date }
+    }
+
+    invariant every i in 0..j { dates.has(milestone.assessments[i].date) }
+
+    date = assessment.date
+    if milestone.delivered is some(delivered) and delivered < date {
+      fail :assessed_after_delivery(piece, milestone.name, date)
+    }
+
+    if dates.has(date) { fail :assessed_twice(piece, milestone.name, date) }
+    dates.add(date)
   }
 }

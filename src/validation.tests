@@ -1,5 +1,5 @@
 import ./agreement { Payment, Piece, Reassignment }
-import ./samples { day, magnet, member, three_members }
+import ./samples { assessment, day, magnet, member, three_members }
 
 test "a sound agreement passes" { check(three_members()) }
 
@@ -48,6 +48,23 @@ test "a piece always has one builder, which is a member" {
   expect check_pieces([piece]) fails :unknown_builder("magnet", "X")
   piece.reassignments = [Reassignment { date, to: "A" }, Reassignment { date, to: "B" }]
   expect check_pieces([piece]) fails :reassigned_twice("magnet", date)
+}
+
+test "a milestone is assessed at most once a day, even if the two agree" {
+  var piece = magnet()
+  piece.milestones[1].assessments = [assessment("2027-03-01", 40), assessment("2027-02-01", 50)]
+  piece.milestones[2].assessments = [assessment("2027-03-01", 10)]
+  check_pieces([piece])
+  piece.milestones[1].assessments.push(assessment("2027-03-01", each(40, 41)))
+  expect check_pieces([piece]) fails :assessed_twice("magnet", "coil", day("2027-03-01"))
+}
+
+test "a milestone can be assessed on the day of its delivery, and no later" {
+  var piece = magnet()
+  piece.milestones[0].assessments = [assessment("2027-02-03", 90)]
+  check_pieces([piece])
+  piece.milestones[0].assessments.push(assessment("2027-02-04", 100))
+  expect check_pieces([piece]) fails :assessed_after_delivery("magnet", "design", day("2027-02-04"))
 }
 
 test "the project and each notice period have to end" {

@@ -58,10 +58,18 @@ pub spec fn has_valid_builders(piece: Piece, agreement: Agreement) -> Bool {
     }
 }
 
+pub spec fn has_valid_assessments(milestone: Milestone) -> Bool {
+  every j, assessment in milestone.assessments {
+    (milestone.delivered is not some(delivered) or assessment.date <= delivered)
+      and every i in 0..j { milestone.assessments[i].date != assessment.date }
+  }
+}
+
 pub spec fn is_valid_piece(at: Int, agreement: Agreement) -> Bool {
   piece = agreement.equipment.get(at) else return false
   piece.milestones.sum(milestone => milestone.percent.units) == 10_000
     and has_valid_builders(piece, agreement)
+    and (every milestone in piece.milestones { has_valid_assessments(milestone) })
     and every i in 0..at { agreement.equipment[i].name != piece.name }
 }
 

@@ -53,6 +53,48 @@ test "a mistake in the agreement is named, and nothing is settled" with scenario
   })
 }
 
+// Winding is delivered on 1 September, long after the day that's settled.
+fn settle_coil(assessments: Str) -> CommandResult {
+  agreement = `
+    {
+      "budget": 600, "start": "2025-01-01", "end": "2025-12-31", "notice_months": 1,
+      "formula": [{"percent": 100, "by": "equal_parts"}],
+      "calls": [{"due": "2025-12-31", "percent": 100}],
+      "members": [
+        {"name": "A", "cap": {"percent": 100}},
+        {"name": "B", "cap": {"percent": 100}},
+        {"name": "C", "cap": {"percent": 100}}
+      ],
+      "equipment": [{"name": "Coil", "value": 150, "builder": "A", "milestones": [{
+        "name": "winding", "percent": 100, "due": "2025-10-31", "delivered": "2025-09-01",
+        "assessments": [ASSESSMENTS]
+      }]}]
+    }
+    `
+  run_command("--on 2025-01-01", input: agreement.replace("ASSESSMENTS", assessments))
+}
+
+test "a mistake in an assessment is refused, even before it counts" with scenarios {
+  with_tool(() => {
+    expect settle_coil(`{"date": "2025-09-01", "percent": 90}`).exit_code == 0
+    expect settle_coil(`{"date": "2025-09-02", "percent": 90}`) == CommandResult {
+      exit_code: 1,
+      stderr: "shares: the milestone winding of Coil is assessed on 2025-09-02, after its delivery\n",
+    }
+
+    twice = `{"date": "2025-03-01", "percent": 40}, {"date": "2025-03-01", "percent": 50}`
+    expect settle_coil(twice) == CommandResult {
+      exit_code: 1,
+      stderr: "shares: the milestone winding of Coil is assessed twice on 2025-03-01\n",
+    }
+
+    percent = each("100.01", "-0.01", "33.333")
+    result = settle_coil(`{"date": "2025-03-01", "percent": N}`.replace("N", percent))
+    expect result.exit_code == 1 and result.stdout == ""
+    expect result.stderr.contains("equipment[0].milestones[0].assessments[0].percent")
+  })
+}
+
 test "a wrong command line or a missing file exits with 2" with scenarios {
   with_tool(() => {
     expect run_command("x --on 2027-01-06")
