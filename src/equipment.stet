@@ -2,7 +2,8 @@
 part equipment_rules
 
 import time { Date }
-import ./agreement { Milestone, Piece, Reassignment }
+import ./agreement { Milestone, Piece }
+import ./custody { Custody, holds }
 import ./money { Francs }
 
 pub data Valuation { name: Text, value: Francs, parts: List<Part> }
@@ -55,33 +56,28 @@ pub fn value(piece: Piece, on: Date, last_days: Map<Text, Date>) -> Valuation {
   }
 
   worths = money.split(piece.value, piece.milestones.map(milestone => milestone.percent.units))
+  held = Custody(piece)
   var parts = List<Part>()
   for i, milestone in piece.milestones {
-    credit = credit_for(piece, milestone, on, last_days)
+    credit = credit_for(held, milestone, on, last_days)
     parts.push(Part { milestone: milestone.name, francs: worths[i], credit })
   }
 
   Valuation { name: piece.name, value: piece.value, parts }
 }
 
-fn credit_for(piece: Piece, milestone: Milestone, on: Date, last_days: Map<Text, Date>) -> Credit {
-  claim is_credit_for(result, milestone, piece, on, last_days)
+fn credit_for(held: Custody, milestone: Milestone, on: Date, last_days: Map<Text, Date>) -> Credit {
+  claim is_credit_for(result, milestone, held.piece, on, last_days)
 
   // A delivery on the day of a handover is the old builder's work.
   if milestone.delivered is some(delivered) and delivered <= on {
-    return :delivered(builder(piece, date => date < delivered))
+    return :delivered(held.builder(delivered, :during))
   }
 
-  holder = builder(piece, date => date <= on)
+  holder = held.builder(on, :end)
   if last_days.get(holder) is some(last_day) and (last_day <= on or last_day < milestone.due) {
     return :unassigned
   }
 
   :promised(holder)
-}
-
-// Returns who holds the piece after the reassignments whose dates count.
-fn builder(piece: Piece, counts: fn(Date) -> Bool) -> Text {
-  made = piece.reassignments.filter(reassignment => counts(reassignment.date))
-  made.max_by(reassignment => reassignment.date)?.to else piece.builder
 }

@@ -1,26 +1,6 @@
 // What each milestone is worth and who gets it, as `value` claims it.
 part of equipment
 
-// A piece changes hands at the end of a day, after that day's deliveries.
-pub spec type TimeOfDay = during | end
-
-pub spec fn is_made(reassignment: Reassignment, day: Date, when: TimeOfDay) -> Bool {
-  reassignment.date < day or (reassignment.date == day and when is :end)
-}
-
-// A piece is held by whoever it last passed to, or else by the member that pledged it.
-pub spec fn holds(name: Text, piece: Piece, day: Date, when: TimeOfDay) -> Bool {
-  if every reassignment in piece.reassignments { not is_made(reassignment, day, when) } {
-    return name == piece.builder
-  }
-
-  any latest in piece.reassignments {
-    latest.to == name and is_made(latest, day, when) and every other in piece.reassignments {
-      other.date <= latest.date or not is_made(other, day, when)
-    }
-  }
-}
-
 pub spec fn can_still_deliver(milestone: Milestone, last_day: Date?, on: Date) -> Bool {
   last_day is not some(day) or (on < day and milestone.due <= day)
 }

@@ -1,0 +1,47 @@
+// Says who held a piece of equipment on any day.
+import time { Date }
+import ./agreement { Piece, Reassignment }
+
+// A piece changes hands at the end of a day, after that day's work and deliveries.
+pub type TimeOfDay = during | end
+
+pub spec fn is_made(reassignment: Reassignment, day: Date, when: TimeOfDay) -> Bool {
+  reassignment.date < day or (reassignment.date == day and when is :end)
+}
+
+// A piece is held by whoever it last passed to, or else by the member that pledged it.
+pub spec fn holds(name: Text, piece: Piece, day: Date, when: TimeOfDay) -> Bool {
+  if every reassignment in piece.reassignments { not is_made(reassignment, day, when) } {
+    return name == piece.builder
+  }
+
+  any latest in piece.reassignments {
+    latest.to == name and is_made(latest, day, when) and every other in piece.reassignments {
+      other.date <= latest.date or not is_made(other, day, when)
+    }
+  }
+}
+
+// A piece, with its reassignments sorted by date so that a day's builder is quick to find.
+pub type Custody { pub readonly piece: read Piece, in_order: List<Reassignment> }
+  claim is_permutation(@in_order, @piece.reassignments)
+  claim every j, later in @in_order {
+    every i in 0..j { @in_order[i].date <= later.date }
+  }
+
+pub fn Custody.new(piece: Piece) -> Custody {
+  claim result.piece == piece
+
+  Custody { piece, in_order: piece.reassignments.sorted_by(reassignment => reassignment.date) }
+}
+
+pub fn Custody.builder(self, day: Date, when: TimeOfDay) -> Text {
+  claim holds(result, @piece, day, when)
+
+  made = @in_order.partition_point(reassignment => match when {
+    :during => reassignment.date < day
+    :end => reassignment.date <= day
+  })
+
+  if made == 0 { @piece.builder } else { @in_order[made - 1].to }
+}
