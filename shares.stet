@@ -9,8 +9,8 @@ import ./src/money
 import ./src/settlement
 import ./src/validation
 
-// Settles the agreement as it stands at the end of the day `on`. A notice, a delivery, a
-// reassignment or a payment with a later date doesn't count yet.
+// Settles the agreement as it stands at the end of the day `on`. A notice, a delivery, an
+// assessment, a reassignment or a payment with a later date doesn't count yet.
 pub fn settle(agreement: Agreement, on: Date) -> Settlement fails Problem {
   // These pass on the rules that src/settlement.stet proves.
   claim terminates

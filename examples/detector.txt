@@ -18,11 +18,11 @@ Magnet     design     delivered by Coimbra  180,000
 Magnet     coil       delivered by Coimbra  420,000
 Magnet     cryostat   promised by Bologna   600,000
 
-Balances  Delivered  Promised     Paid  Cash owed  Surplus
-Aarhus      600,000   900,000  880,000  1,875,000        0
-Bologna           0   600,000  500,000  1,650,000        0
-Coimbra     600,000         0  440,000    107,480        0
-Zürich            0         0  600,000  1,100,000        0
+Balances  Delivered  Assessed  Promised     Paid  Cash owed  Surplus
+Aarhus      600,000         0   900,000  880,000  1,875,000        0
+Bologna           0         0   600,000  500,000  1,650,000        0
+Coimbra     600,000         0         0  440,000    107,480        0
+Zürich            0         0         0  600,000  1,100,000        0
 
 Next requests         Due   Amount
 Aarhus         2027-03-31  910,750

@@ -10,6 +10,7 @@
       "obligation": 4255000,
       "contribution": {
         "delivered": 600000,
+        "assessed": 0,
         "promised": 900000,
         "paid": 880000
       },
@@ -27,6 +28,7 @@
       "obligation": 2750000,
       "contribution": {
         "delivered": 0,
+        "assessed": 0,
         "promised": 600000,
         "paid": 500000
       },
@@ -49,6 +51,7 @@
       },
       "contribution": {
         "delivered": 600000,
+        "assessed": 0,
         "promised": 0,
         "paid": 440000
       },
@@ -66,6 +69,7 @@
       "obligation": 1700000,
       "contribution": {
         "delivered": 0,
+        "assessed": 0,
         "promised": 0,
         "paid": 600000
       },

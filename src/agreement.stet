@@ -77,6 +77,14 @@ internal fn Agreement.last_days(self, on: Date) -> Map<Text, Date> {
   days
 }
 
+// Returns each member's place in the list.
+internal fn Agreement.places(self) -> Map<Text, Int> {
+  var places = Map<Text, Int>()
+  for i, member in @members { places[member.name] = i }
+
+  places
+}
+
 // A piece of equipment that a member pledged to build, for credit against its share.
 pub data Piece {
   name: Name,

@@ -1,8 +1,38 @@
 // Works out whose work a half-finished milestone holds.
 import time { Date }
-import ./agreement { Assessment, Milestone }
-import ./custody { Custody }
+import ./agreement { Assessment, Milestone, Piece }
+import ./custody { Custody, holds }
 import ./money { Francs }
+
+// The assessments that count, earliest first.
+pub spec fn history_of(milestone: Milestone, on: Date) -> [Assessment] {
+  milestone.assessments
+    .filter(assessment => assessment.date <= on)
+    .sorted_by(assessment => assessment.date)
+}
+
+// What the latest assessment values the work at.
+pub spec fn value_after(history: [Assessment], worth: Int) -> Int {
+  latest = history.last() else return 0
+  worth * latest.percent.units / 10_000
+}
+
+// Work piles up in the order that it's done, and a fall takes it off the top. This is how much of
+// the pile is one builder's, up to a height of `francs`.
+pub spec fn work_by(
+  name: Text,
+  francs: Int,
+  history: [Assessment],
+  worth: Int,
+  piece: Piece,
+) -> Int {
+  latest = history.last() else return 0
+  earlier = history[..history.size - 1]
+  top = min(francs, value_after(history, worth))
+  rise = max(top - value_after(earlier, worth), 0)
+  work_by(name, top, earlier, worth, piece)
+    + if holds(name, piece, latest.date, :during) { rise } else { 0 }
+}
 
 // Returns each builder's assessed credit at the end of the day `on`, if that's above 0.
 pub fn credits(milestone: Milestone, worth: Francs, held: Custody, on: Date) -> Map<Text, Francs> {

@@ -22,6 +22,13 @@ pub spec fn holds(name: Text, piece: Piece, day: Date, when: TimeOfDay) -> Bool 
   }
 }
 
+// Otherwise two members could both be said to hold the piece.
+pub spec fn has_distinct_dates(piece: Piece) -> Bool {
+  every j, reassignment in piece.reassignments {
+    every i in 0..j { piece.reassignments[i].date != reassignment.date }
+  }
+}
+
 // A piece, with its reassignments sorted by date so that a day's builder is quick to find.
 pub type Custody { pub readonly piece: read Piece, in_order: List<Reassignment> }
   claim is_permutation(@in_order, @piece.reassignments)

@@ -3,16 +3,17 @@ part equipment_rules
 
 import time { Date }
 import ./agreement { Milestone, Piece }
+import ./assessments
 import ./custody { Custody, holds }
 import ./money { Francs }
 
 pub data Valuation { name: Text, value: Francs, parts: List<Part> }
 
-// What one milestone is worth. It has one credit, so two builders can't both be paid for it.
+// Some or all of a milestone's worth. It has one credit, so two builders can't both be paid for it.
 pub data Part { milestone: Text, francs: Francs, credit: Credit }
 
 // A part is unassigned if its builder leaves without it, and nobody has taken it over.
-pub type Credit = delivered(by: Text) | promised(by: Text) | unassigned
+pub type Credit = delivered(by: Text) | assessed(by: Text) | promised(by: Text) | unassigned
 
 // The credit that a piece gives of one kind, to one builder.
 pub spec fn Valuation.worth(self, credit: Credit) -> Int {
@@ -48,10 +49,16 @@ fn add_parts(edit sums: Map<Credit, Francs>, valuation: Valuation) {
 }
 
 // Values a piece as it stands at the end of the day `on`. `last_days` has the members that have
-// given notice.
-pub fn value(piece: Piece, on: Date, last_days: Map<Text, Date>) -> Valuation {
+// given notice, and `places` has each member's place in the agreement.
+pub fn value(
+  piece: Piece,
+  on: Date,
+  last_days: Map<Text, Date>,
+  places: Map<Text, Int>,
+) -> Valuation {
   claim result.value == piece.value and result.parts.sum(part => part.francs) == piece.value
-  claim if piece.milestones.sum(milestone => milestone.percent.units) == 10_000 {
+  claim if piece.milestones.sum(milestone => milestone.percent.units) == 10_000
+      and custody.has_distinct_dates(piece) {
     is_valuation_of(result, piece, on, last_days)
   }
 
@@ -59,13 +66,34 @@ pub fn value(piece: Piece, on: Date, last_days: Map<Text, Date>) -> Valuation {
   held = Custody(piece)
   var parts = List<Part>()
   for i, milestone in piece.milestones {
-    credit = credit_for(held, milestone, on, last_days)
-    parts.push(Part { milestone: milestone.name, francs: worths[i], credit })
+    rest = credit_for(held, milestone, on, last_days)
+    assessed = assessments.credits(milestone, worths[i], held, on)
+    parts.append(divide(milestone.name, worths[i], assessed, rest, places))
   }
 
   Valuation { name: piece.name, value: piece.value, parts }
 }
 
+// Divides a milestone into each builder's assessed work, in the members' order, and then the rest.
+fn divide(
+  milestone: Str,
+  worth: Francs,
+  assessed: Map<Text, Francs>,
+  rest: Credit,
+  places: Map<Text, Int>,
+) -> List<Part> {
+  var parts = List<Part>()
+  for builder in assessed.keys().sorted_by(builder => places[builder]) {
+    // The builder that delivers gets its own assessed work with the rest.
+    if rest == :delivered(builder) { continue }
+    parts.push(Part { milestone, francs: assessed[builder], credit: :assessed(builder) })
+  }
+
+  parts.push(Part { milestone, francs: worth - parts.sum(part => part.francs), credit: rest })
+  parts
+}
+
+// Returns who gets the part of a milestone that isn't assessed credit.
 fn credit_for(held: Custody, milestone: Milestone, on: Date, last_days: Map<Text, Date>) -> Credit {
   claim is_credit_for(result, milestone, held.piece, on, last_days)
 

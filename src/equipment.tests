@@ -1,12 +1,16 @@
 import ./agreement { Reassignment }
-import ./samples { day, magnet }
+import ./samples { day, magnet, three_members }
+
+fn parts_on(piece: Piece, on: Str, last_days: Map<Text, Date> = Map()) -> List<Part> {
+  value(piece, day(on), last_days, three_members().places()).parts
+}
 
 fn credits(piece: Piece, on: Str, last_days: Map<Text, Date> = Map()) -> List<Credit> {
-  value(piece, day(on), last_days).parts.map(part => part.credit)
+  parts_on(piece, on, last_days).map(part => part.credit)
 }
 
 test "a half-finished piece is worth the milestones that were delivered by that day" {
-  expect value(magnet(), day("2027-02-03"), Map()).parts == [
+  expect parts_on(magnet(), "2027-02-03") == [
     Part { milestone: "design", francs: 20, credit: :delivered("C") },
     Part { milestone: "coil", francs: 50, credit: :promised("C") },
     Part { milestone: "tests", francs: 30, credit: :promised("C") },
@@ -15,7 +19,7 @@ test "a half-finished piece is worth the milestones that were delivered by that 
 }
 
 test "the milestones add up to a value that doesn't divide evenly" {
-  parts = value(Piece { ..magnet(), value: 9 }, day("2027-01-01"), Map()).parts
+  parts = parts_on(Piece { ..magnet(), value: 9 }, "2027-01-01")
   expect parts.map(part => part.francs) == [2, 4, 3]
 }
 
@@ -24,7 +28,7 @@ test "a milestone's percent keeps its hundredths" {
   piece.milestones[0].percent = 12.5
   piece.milestones[1].percent = 57.49
   piece.milestones[2].percent = 30.01
-  expect value(piece, day("2027-01-01"), Map()).parts.map(part => part.francs) == [1250, 5749, 3001]
+  expect parts_on(piece, "2027-01-01").map(part => part.francs) == [1250, 5749, 3001]
 }
 
 test "each builder keeps what it delivered, in whatever order the handovers are listed" {

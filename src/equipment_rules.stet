@@ -17,7 +17,7 @@ pub spec fn is_credit_for(
   }
 
   match credit {
-    :delivered(_) => false
+    :delivered(_) | :assessed(_) => false
     :promised(by) =>
       holds(by, piece, on, :end) and can_still_deliver(milestone, last_days.get(by), on)
     :unassigned => any name: Text {
@@ -26,20 +26,44 @@ pub spec fn is_credit_for(
   }
 }
 
-// Each milestone is worth its percent of the piece, rounded up or down, and has the right credit.
+// A milestone's parts add up to its percent of the piece, rounded up or down. Each builder has its
+// assessed work, unless it delivered the milestone, and the last part is the rest.
+pub spec fn are_parts_of(
+  parts: [Part],
+  milestone: Milestone,
+  piece: Piece,
+  on: Date,
+  last_days: Map<Text, Date>,
+) -> Bool {
+  rest = parts.last() else return false
+  assessed = parts[..parts.size - 1]
+  worth = parts.sum(part => part.francs)
+  history = assessments.history_of(milestone, on)
+  money.is_proportional(worth, piece.value, milestone.percent.units, 10_000)
+    and is_credit_for(rest.credit, milestone, piece, on, last_days)
+    and (every part in parts { part.milestone == milestone.name })
+    and (every part in assessed { part.credit is :assessed(_) and part.francs > 0 })
+    and (rest.credit is :delivered(_)
+      or assessed.sum(part => part.francs) == assessments.value_after(history, worth))
+    and every name: Text {
+      work = assessments.work_by(name, worth, history, worth, piece)
+      assessed.sum(part => if part.credit == :assessed(name) { part.francs } else { 0 })
+        == if rest.credit == :delivered(name) { 0 } else { work }
+    }
+}
+
+// A piece's parts are those of each of its milestones in turn.
 pub spec fn is_valuation_of(
   valuation: Valuation,
   piece: Piece,
   on: Date,
   last_days: Map<Text, Date>,
 ) -> Bool {
-  valuation.name == piece.name
-    and valuation.value == piece.value
-    and valuation.parts.size == piece.milestones.size
-    and every i, milestone in piece.milestones {
-      part = valuation.parts[i]
-      part.milestone == milestone.name
-        and money.is_proportional(part.francs, piece.value, milestone.percent.units, 10_000)
-        and is_credit_for(part.credit, milestone, piece, on, last_days)
-    }
+  valuation.name == piece.name and valuation.value == piece.value and any groups: List<List<Part>> {
+    groups.size == piece.milestones.size
+      and valuation.parts == groups.flat_map(group => group)
+      and every i, milestone in piece.milestones {
+        are_parts_of(groups[i], milestone, piece, on, last_days)
+      }
+  }
 }

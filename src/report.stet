@@ -53,12 +53,13 @@ fn balances(accounts: [Account]) -> Text {
   rows = accounts.map(account => [
     account.member,
     account.contribution.delivered.with_commas(),
+    account.contribution.assessed.with_commas(),
     account.contribution.promised.with_commas(),
     account.contribution.paid.with_commas(),
     account.cash_owed.with_commas(),
     account.surplus.with_commas(),
   ])
-  section(["Balances", "Delivered", "Promised", "Paid", "Cash owed", "Surplus"], rows)
+  section(["Balances", "Delivered", "Assessed", "Promised", "Paid", "Cash owed", "Surplus"], rows)
 }
 
 fn requests(accounts: [Account]) -> Text {
@@ -74,6 +75,7 @@ fn requests(accounts: [Account]) -> Text {
 fn describe(credit: Credit) -> Text {
   match credit {
     :delivered(builder) => "delivered by {builder}"
+    :assessed(builder) => "assessed for {builder}"
     :promised(builder) => "promised by {builder}"
     :unassigned => "needs a builder"
   }

@@ -1,6 +1,6 @@
 import ./agreement { Agreement, Payment }
 import ./plans { Day, Plan }
-import ./samples { day, magnet, three_members }
+import ./samples { assessment, day, magnet, three_members }
 
 fn report_on(agreement: Agreement) -> Text { text(settlement.settle(agreement, day("2027-07-01"))) }
 
@@ -19,6 +19,17 @@ test "work that a departed builder left behind is pointed out" {
   var agreement = Agreement { ..three_members(), equipment: [magnet()] }
   agreement.members[2].notice_given = day("2027-02-26")
   expect report_on(agreement).contains("magnet     coil       needs a builder     50\n")
+}
+
+test "assessed work has a row of its own, before the rest of its milestone" {
+  var agreement = Agreement { ..three_members(), equipment: [magnet()] }
+  agreement.equipment[0].milestones[1].assessments = [assessment("2027-03-01", 30)]
+  expect rows_of(report_on(agreement), "Equipment") == [
+    "magnet design delivered by C 20",
+    "magnet coil assessed for C 15",
+    "magnet coil promised by C 35",
+    "magnet tests promised by C 30",
+  ]
 }
 
 // A has overpaid. B leaves after C, and has paid more than its notice charge.
@@ -48,10 +59,10 @@ test "each figure is in its own column" {
     magnet     coil       needs a builder     50
     magnet     tests      needs a builder     30
 
-    Balances  Delivered  Promised    Paid  Cash owed  Surplus
-    A                 0         0  56,234          0    1,234
-    B                 0         0  31,000          0        0
-    C                20         0  -1,500      9,480        0
+    Balances  Delivered  Assessed  Promised    Paid  Cash owed  Surplus
+    A                 0         0         0  56,234          0    1,234
+    B                 0         0         0  31,000          0        0
+    C                20         0         0  -1,500      9,480        0
 
     Next requests         Due  Amount
     C              2027-07-01   9,480
@@ -80,7 +91,7 @@ test "the tables have every member's figures, as they were settled" (plan: Plan,
     plus = if obligation > share { "+" } else { "" }
     owed.push("{member} {share} {cap} {plus}{obligation - share} {obligation}")
 
-    in_kind = "{contribution.delivered} {contribution.promised}"
+    in_kind = "{contribution.delivered} {contribution.assessed} {contribution.promised}"
     standing.push("{member} {in_kind} {contribution.paid} {cash_owed} {surplus}")
     if account.departure is some(left) {
       leaving.push("{member} {left.last_day} {left.obligation_at_notice} {left.notice_charge}")

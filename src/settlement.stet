@@ -36,13 +36,16 @@ pub data Account {
 
 pub data Departure { last_day: Date, obligation_at_notice: Francs, notice_charge: Francs }
 
-// What counts toward an obligation: equipment that's delivered or still promised, and cash.
-pub data Contribution { delivered: Francs, promised: Francs, paid: Int }
+// What counts toward an obligation: equipment that's delivered, assessed or still promised, and
+// cash.
+pub data Contribution { delivered: Francs, assessed: Francs = 0, promised: Francs, paid: Int }
 
-pub fn Contribution.total(self) -> Int { @delivered + @promised + @paid }
+pub fn Contribution.total(self) -> Int { @in_kind() + @paid }
 
-// Settles the agreement as it stands at the end of the day `on`. A notice, a delivery, a
-// reassignment or a payment with a later date doesn't count yet.
+fn Contribution.in_kind(self) -> Int { @delivered + @assessed + @promised }
+
+// Settles the agreement as it stands at the end of the day `on`. A notice, a delivery, an
+// assessment, a reassignment or a payment with a later date doesn't count yet.
 pub fn settle(agreement: Agreement, on: Date) -> Settlement fails Problem {
   claim terminates
   claim if succeeds { validation.is_valid(agreement) }
@@ -63,7 +66,8 @@ pub fn settle(agreement: Agreement, on: Date) -> Settlement fails Problem {
   validation.check(agreement)
 
   last_days = agreement.last_days(on)
-  valuations = agreement.equipment.map(piece => equipment.value(piece, on, last_days))
+  places = agreement.places()
+  valuations = agreement.equipment.map(piece => equipment.value(piece, on, last_days, places))
   credits = equipment.totals(valuations)
   contributions = agreement.members.map(member => contribution(member, credits, on))
 
@@ -94,6 +98,7 @@ pub fn settle(agreement: Agreement, on: Date) -> Settlement fails Problem {
 fn contribution(member: Member, credits: Map<Credit, Francs>, on: Date) -> Contribution {
   Contribution {
     delivered: credits.get(:delivered(member.name)) else 0,
+    assessed: credits.get(:assessed(member.name)) else 0,
     promised: credits.get(:promised(member.name)) else 0,
     paid: paid_by(member, on),
   }
@@ -159,7 +164,7 @@ fn notice_of(
 
   // Cash that's paid after notice only counts toward the balance, unless it replaces a refund.
   cash_kept = min(paid_by(member, given), contribution.paid)
-  stays_in = contribution.delivered + contribution.promised + cash_kept
+  stays_in = contribution.in_kind() + cash_kept
   Notice { given, last_day, days_served, project_days, stays_in }
 }
 
@@ -184,7 +189,7 @@ fn account(
     notice_charge: notice.charge(obligation_at_notice),
   })
 
-  cash_share = position.obligation - contribution.delivered - contribution.promised
+  cash_share = position.obligation - contribution.in_kind()
   request = if departure is some(leaving) {
     cash.departing_request(targets, cash_share, contribution.paid, leaving.last_day, on)
   } else {

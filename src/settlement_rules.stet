@@ -20,12 +20,15 @@ pub spec fn credits_each_piece_once(settled: Settlement, agreement: Agreement) -
     and every account in settled.accounts {
       account.contribution.delivered
           == settled.equipment.sum(piece => piece.worth(:delivered(account.member)))
+        and account.contribution.assessed
+          == settled.equipment.sum(piece => piece.worth(:assessed(account.member)))
         and account.contribution.promised
           == settled.equipment.sum(piece => piece.worth(:promised(account.member)))
     }
 }
 
-// Each part is worth its milestone's percent, and is credited to the builder that held the piece.
+// 10. A milestone's parts add up to its percent, and are credited to the builders that held the
+//     piece.
 pub spec fn values_milestones(settled: Settlement, agreement: Agreement, on: Date) -> Bool {
   settled.equipment.size == agreement.equipment.size and any last_days: Map<Text, Date> {
     agreement.are_last_days(last_days, on) and every i, piece in agreement.equipment {
@@ -53,7 +56,10 @@ pub proof fn no_piece_is_overcredited(members: [Member], parts: [Part]) {
 }
 
 pub spec fn credit_of(part: Part, name: Text) -> Int {
-  if part.credit == :delivered(name) or part.credit == :promised(name) { part.francs } else { 0 }
+  match part.credit {
+    :delivered(by) | :assessed(by) | :promised(by) => if by == name { part.francs } else { 0 }
+    :unassigned => 0
+  }
 }
 
 pub spec fn credit_in(parts: [Part], name: Text) -> Int { parts.sum(part => credit_of(part, name)) }
@@ -122,12 +128,16 @@ pub spec fn days_through(last_day: Date, agreement: Agreement) -> Int {
   time.days_between(agreement.start, min(last_day, agreement.end)) + 1
 }
 
+pub spec fn equipment_in(contribution: Contribution) -> Int {
+  contribution.delivered + contribution.assessed + contribution.promised
+}
+
 // A departing member's equipment stays in. So does the cash that it had paid by the end of the day
 // of its notice, or the cash that it has paid now, if that's less.
 pub spec fn what_stays_in(contribution: Contribution, member: Member) -> Int {
   given = member.notice_given else return 0
   at_notice = member.payments.sum(payment => if payment.date <= given { payment.francs } else { 0 })
-  contribution.delivered + contribution.promised + min(at_notice, contribution.paid)
+  equipment_in(contribution) + min(at_notice, contribution.paid)
 }
 
 // The charge is the obligation at notice, pro rata by day and rounded down. The member owes that,
@@ -195,9 +205,8 @@ pub spec fn asks_only_for_debts(settled: Settlement, agreement: Agreement, on: D
   settled.accounts.size == agreement.members.size and every i, member in agreement.members {
     account = settled.accounts[i]
     paid = member.payments.sum(payment => if payment.date <= on { payment.francs } else { 0 })
-    in_kind = account.contribution.delivered + account.contribution.promised
     if account.request is some(request) {
-      request.francs + paid + in_kind <= account.obligation
+      request.francs + paid + equipment_in(account.contribution) <= account.obligation
     } else {
       true
     }
@@ -205,8 +214,8 @@ pub spec fn asks_only_for_debts(settled: Settlement, agreement: Agreement, on: D
 }
 
 pub spec fn is_balanced(account: Account) -> Bool {
-  Contribution { delivered, promised, paid } = account.contribution
-  delivered + promised + paid + account.cash_owed == account.obligation + account.surplus
+  Contribution { delivered, assessed, promised, paid } = account.contribution
+  delivered + assessed + promised + paid + account.cash_owed == account.obligation + account.surplus
     and (account.cash_owed == 0 or account.surplus == 0)
 }
 
@@ -230,9 +239,8 @@ pub spec fn asks(account: Account, francs: Int, due: Date) -> Bool {
 
 // What a member has yet to pay of this portion of its cash, which is in hundredths of a percent.
 pub spec fn short_of(account: Account, portion: Int) -> Int {
-  Contribution { delivered, promised, paid } = account.contribution
-  called = (account.obligation - delivered - promised) * portion / 10_000
-  min(called - paid, account.cash_owed)
+  called = (account.obligation - equipment_in(account.contribution)) * portion / 10_000
+  min(called - account.contribution.paid, account.cash_owed)
 }
 
 // Whether a member's request may be at a call on this day. A departing member's is only at one
@@ -279,8 +287,7 @@ pub proof fn no_request_is_brought_forward(
   require is_balanced(now), has_right_request(now, calls, later)
   require now.obligation == was.obligation, now.departure?.last_day == was.departure?.last_day
   require now.contribution.paid == was.contribution.paid
-  require now.contribution.delivered + now.contribution.promised
-    == was.contribution.delivered + was.contribution.promised
+  require equipment_in(now.contribution) == equipment_in(was.contribution)
   claim if was.request is some(first) and now.request is some(second) { first.due <= second.due }
 
   // The last call asks for everything, so a final bill isn't overtaken when that call passes.
@@ -319,7 +326,7 @@ spec fn is_account_of(
   position: Position,
   contribution: Contribution,
 ) -> Bool {
-  debt = position.obligation - contribution.delivered - contribution.promised - contribution.paid
+  debt = position.obligation - equipment_in(contribution) - contribution.paid
   account.member == member.name
     and account.contribution == contribution
     and account.share == stake.share

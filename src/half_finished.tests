@@ -1,0 +1,152 @@
+// The owner's worked examples of credit for half-finished work.
+import time { Date }
+import ./agreement { Agreement, Assessment, Call, Member, Milestone, Piece, Reassignment, Term }
+import ./cash { Request }
+import ./equipment { Credit }
+import ./samples { assessment, day }
+import ./settlement { Settlement, settle }
+
+// A, B and C have shares of 200. A pledges the Coil, which is worth 150 and has one milestone.
+fn coil(
+  assessments: List<Assessment>,
+  passes: List<(Text, Text)> = [],
+  delivered: Date? = none,
+) -> Agreement {
+  winding = Milestone {
+    name: "winding",
+    percent: 100,
+    due: day("2025-10-31"),
+    delivered,
+    assessments,
+  }
+
+  reassignments = passes.map(((date, to)) => Reassignment { date: day(date), to })
+  Agreement {
+    budget: 600,
+    start: day("2025-01-01"),
+    end: day("2025-12-31"),
+    notice_months: 1,
+    formula: [Term { percent: 100, by: :equal_parts }],
+    calls: [Call { due: day("2025-12-31"), percent: 100 }],
+    members: ["A", "B", "C"].map(name => Member { name, cap: :percent(100) }),
+    equipment: [
+      Piece { name: "Coil", value: 150, builder: "A", milestones: [winding], reassignments },
+    ],
+  }
+}
+
+fn settled_on(agreement: Agreement, on: Str) -> Settlement {
+  settled = settle(agreement, day(on))
+  expect settled.unfunded == 0
+  settled
+}
+
+fn parts(agreement: Agreement, on: Str) -> List<(Int, Credit)> {
+  settled_on(agreement, on).equipment[0].parts.map(part => (Int(part.francs), part.credit))
+}
+
+fn cash_owed(agreement: Agreement, on: Str) -> List<Int> {
+  settled_on(agreement, on).accounts.map(account => Int(account.cash_owed))
+}
+
+fn obligations(agreement: Agreement, on: Str) -> List<Int> {
+  settled_on(agreement, on).accounts.map(account => Int(account.obligation))
+}
+
+test "an assessment turns part of a promise into assessed credit, and moves no cash" {
+  agreement = coil([assessment("2025-03-01", 33.33)])
+  expect parts(agreement, "2025-02-28") == [(150, :promised("A"))]
+  expect parts(agreement, "2025-03-01") == [(49, :assessed("A")), (101, :promised("A"))]
+  expect cash_owed(agreement, each("2025-02-28", "2025-03-01"))[0] == 50
+}
+
+test "the old builder keeps its assessed work when the new one delivers" {
+  agreement = coil(
+    [assessment("2025-03-01", 40), assessment("2025-05-01", 70)],
+    passes: [("2025-03-01", "B")],
+    delivered: day("2025-09-01"),
+  )
+  expect parts(agreement, "2025-05-01")
+    == [(60, :assessed("A")), (45, :assessed("B")), (45, :promised("B"))]
+  expect parts(agreement, "2025-09-01") == [(60, :assessed("A")), (90, :delivered("B"))]
+
+  on = each("2025-05-01", "2025-09-01")
+  expect cash_owed(agreement, on) == [140, 110, 200]
+}
+
+test "a fall takes the new builder's work before the old one's, and a later rise is new work" {
+  agreement = coil(
+    [
+      assessment("2025-03-01", 40),
+      assessment("2025-05-01", 70),
+      assessment("2025-06-01", 50),
+      assessment("2025-07-01", 30),
+      assessment("2025-08-01", 60),
+    ],
+    passes: [("2025-03-01", "B")],
+  )
+  expect parts(agreement, "2025-06-01")
+    == [(60, :assessed("A")), (15, :assessed("B")), (75, :promised("B"))]
+  expect parts(agreement, "2025-07-01") == [(45, :assessed("A")), (105, :promised("B"))]
+  expect parts(agreement, "2025-08-01")
+    == [(45, :assessed("A")), (45, :assessed("B")), (60, :promised("B"))]
+}
+
+test "each builder has one part, in the members' order, however often it held the piece" {
+  agreement = coil(
+    [
+      assessment("2025-08-01", 80),
+      assessment("2025-03-01", 20),
+      assessment("2025-07-01", 60),
+      assessment("2025-05-01", 50),
+    ],
+    passes: [("2025-03-01", "C"), ("2025-05-01", "B"), ("2025-07-01", "C")],
+  )
+  expect parts(agreement, "2025-08-01")
+    == [(30, :assessed("A")), (15, :assessed("B")), (75, :assessed("C")), (30, :promised("C"))]
+}
+
+test "a leaver's assessed work stays in, and can still rise after its last day" {
+  var agreement = coil([assessment("2025-04-01", 40), assessment("2025-06-10", 80)])
+  agreement.members[0].notice_given = day("2025-04-26")
+  for on in ["2025-05-25", "2025-05-26"] {
+    expect parts(agreement, on) == [(60, :assessed("A")), (90, :unassigned)]
+    expect obligations(agreement, on) == [80, 260, 260]
+    expect settled_on(agreement, on).accounts[0].request
+      == Request { due: day("2025-05-26"), francs: 20 }
+  }
+
+  expect parts(agreement, "2025-06-10") == [(120, :assessed("A")), (30, :unassigned)]
+  expect obligations(agreement, "2025-06-10") == [120, 240, 240]
+  expect settled_on(agreement, "2025-06-10").accounts[0].request is none
+}
+
+test "a rise that's dated after a handover goes to the new builder" {
+  agreement = coil(
+    [assessment("2025-02-01", 20), assessment("2025-03-02", 40)],
+    passes: [("2025-03-01", "B"), ("2025-04-01", "B")],
+    delivered: day("2025-09-01"),
+  )
+  expect parts(agreement, "2025-04-01")
+    == [(30, :assessed("A")), (30, :assessed("B")), (90, :promised("B"))]
+  expect parts(agreement, "2025-09-01") == [(30, :assessed("A")), (120, :delivered("B"))]
+}
+
+test "a builder's own assessed work becomes part of what it delivers" {
+  agreement = coil([assessment("2025-09-01", 90)], delivered: day("2025-09-01"))
+  expect parts(agreement, "2025-09-01") == [(150, :delivered("A"))]
+}
+
+test "an assessment on the day of delivery counts before the delivery" {
+  agreement = coil(
+    [assessment("2025-03-01", 40), assessment("2025-09-01", 10)],
+    passes: [("2025-03-01", "B")],
+    delivered: day("2025-09-01"),
+  )
+  expect parts(agreement, "2025-09-01") == [(15, :assessed("A")), (135, :delivered("B"))]
+}
+
+test "the rest has a part even if nothing is left" {
+  agreement = coil([assessment("2025-03-01", 100)], passes: [("2025-03-01", "B")])
+  expect parts(agreement, "2025-03-01") == [(150, :assessed("A")), (0, :promised("B"))]
+}
