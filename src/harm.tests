@@ -1,11 +1,12 @@
 // What would wrong a member, whatever the rules say. Most of these compare two settlements, which
 // the claims of `settle` don't.
 import time { Date }
-import ./agreement { Cap, Months, Payment }
+import ./agreement { Assessment, Cap, Months, Payment, Piece }
+import ./equipment { Part, Valuation }
 import ./money { Francs, Quantity }
 import ./plans { Day, Plan, all_dates, latest_date }
 import ./samples { day }
-import ./settlement { Account, Settlement, settle }
+import ./settlement { Account, Contribution, Settlement, settle }
 
 fn obligations(settled: Settlement) -> List<Francs> {
   settled.accounts.map(account => account.obligation)
@@ -83,18 +84,126 @@ test "nothing that happens after a day changes that day's settlement" (plan: Pla
     piece.reassignments.retain(reassignment => reassignment.date <= on)
     for edit milestone in piece.milestones {
       if milestone.delivered is some(delivered) and delivered > on { milestone.delivered = none }
+      milestone.assessments.retain(assessment => assessment.date <= on)
     }
   }
 
   expect settle(so_far, on) == settle(agreement, on)
 }
 
+// Generated milestones have distinct names.
+fn parts_for(milestone: Str, piece: Valuation) -> List<Part> {
+  piece.parts.filter(part => part.milestone == milestone)
+}
+
 test "a builder never loses the credit for what it has delivered" (plan: Plan, today: Day) {
   agreement = plan.agreement()
   in_the_end = settle(agreement, latest_date()).equipment
   for i, piece in settle(agreement, today.date()).equipment {
-    for j, part in piece.parts {
-      if part.credit is :delivered(_) { expect in_the_end[i].parts[j] == part }
+    for part in piece.parts {
+      if part.credit is :delivered(_) {
+        expect parts_for(part.milestone, in_the_end[i]) == parts_for(part.milestone, piece)
+      }
+    }
+  }
+}
+
+// What the latest of these assessments values the work at, at the end of a day.
+fn assessed_value(assessments: [Assessment], worth: Int, on: Date) -> Int {
+  so_far = assessments.filter(assessment => assessment.date <= on)
+  latest = so_far.max_by(assessment => assessment.date) else return 0
+  worth * latest.percent.units / 10_000
+}
+
+test "assessments divide a milestone's worth, and credit just the work that stands" (
+  plan: Plan,
+  today: Day,
+) {
+  agreement = plan.agreement()
+  on = today.date()
+  var bare = copy agreement
+  for edit piece in bare.equipment {
+    for edit milestone in piece.milestones { milestone.assessments.clear() }
+  }
+
+  whole = settle(bare, on).equipment
+  for i, piece in settle(agreement, on).equipment {
+    for j, milestone in agreement.equipment[i].milestones {
+      worth = whole[i].parts[j].francs
+      parts = parts_for(milestone.name, piece)
+      expect parts.sum(part => part.francs) == worth
+      if milestone.delivered is some(delivered) and delivered <= on { continue }
+      expect parts.filter(part => part.credit is :assessed(_)).sum(part => part.francs)
+        == assessed_value(milestone.assessments, worth, on)
+    }
+  }
+}
+
+// Who holds a piece at the end of a day.
+fn holder(piece: Piece, on: Date) -> Text {
+  so_far = piece.reassignments.filter(reassignment => reassignment.date <= on)
+  so_far.max_by(reassignment => reassignment.date)?.to else piece.builder
+}
+
+fn credit_of(name: Text, parts: [Part]) -> Int {
+  parts.sum(part => match part.credit {
+    :delivered(by) | :assessed(by) | :promised(by) => if by == name { Int(part.francs) } else { 0 }
+    :unassigned => 0
+  })
+}
+
+test "once a piece has passed on, a builder gains nothing, and loses only work that was undone" (
+  plan: Plan,
+) {
+  agreement = plan.agreement()
+  dates = all_dates()
+  history = dates.map(on => settle(agreement, on).equipment)
+  for i, piece in agreement.equipment {
+    for member in agreement.members {
+      // If it hasn't held the piece yet, it has no credit to lose.
+      var handed_over = dates[0]
+      for step in 1..dates.size {
+        on = dates[step]
+        if holder(piece, on) == member.name { continue }
+        if holder(piece, dates[step - 1]) == member.name {
+          handed_over = on
+          continue
+        }
+
+        for milestone in piece.milestones {
+          parts = parts_for(milestone.name, history[step][i])
+          now = credit_of(member.name, parts)
+          was = credit_of(member.name, parts_for(milestone.name, history[step - 1][i]))
+          expect now <= was
+          if now == was { continue }
+
+          worth = parts.sum(part => part.francs)
+          expect milestone.assessments.any(assessment => assessment.date == on)
+          expect assessed_value(milestone.assessments, worth, on)
+            < assessed_value(milestone.assessments, worth, handed_over)
+        }
+      }
+    }
+  }
+}
+
+test "assessing a piece that stays with a remaining builder moves nobody's money" (
+  plan: Plan,
+  today: Day,
+) {
+  on = today.date()
+  for i in 0..3 {
+    var agreement = plan.agreement()
+    agreement.equipment[i].reassignments.clear()
+    for edit member in agreement.members {
+      if member.name == agreement.equipment[i].builder { member.notice_given = none }
+    }
+
+    assessed = settle(agreement, on)
+    for edit milestone in agreement.equipment[i].milestones { milestone.assessments.clear() }
+    for j, was in settle(agreement, on).accounts {
+      expect assessed.accounts[j]
+        == Account { ..was, contribution: assessed.accounts[j].contribution }
     }
   }
 }
@@ -121,8 +230,8 @@ test "a member that pays each request is never asked twice, and ends up owing no
 
 // A member's obligation, credit, payments and last day.
 fn situation(account: Account) -> (Int, Int, Int, Date?) {
-  credit = account.contribution.delivered + account.contribution.promised
-  (account.obligation, credit, account.contribution.paid, account.departure?.last_day)
+  Contribution { delivered, assessed, promised, paid } = account.contribution
+  (account.obligation, delivered + assessed + promised, paid, account.departure?.last_day)
 }
 
 test "while nothing changes for a member, its request is never brought forward" (

@@ -45,28 +45,59 @@ fn last_day(agreement: Agreement, member: Member, on: Date) -> Date? {
   if given <= on { given.plus_months(agreement.notice_months) } else { none }
 }
 
-fn credit(agreement: Agreement, piece: Piece, milestone: Milestone, on: Date) -> Credit {
-  var builder = copy piece.builder
-  for today in earliest_date().through(on) {
-    if milestone.delivered == today { return :delivered(builder) }
-    for handover in piece.reassignments {
-      if handover.date == today { builder = handover.to }
-    }
-  }
-
+fn promise(agreement: Agreement, builder: Text, milestone: Milestone, on: Date) -> Credit {
   member =
     agreement.members.first_where(member => member.name == builder) else panic("it's a member")
   leaves = last_day(agreement, member, on) else return :promised(builder)
   if on < leaves and milestone.due <= leaves { :promised(builder) } else { :unassigned }
 }
 
+fn milestone_parts(
+  agreement: Agreement,
+  piece: Piece,
+  milestone: Milestone,
+  worth: Int,
+  on: Date,
+) -> List<Part> {
+  // This names the builder of each franc of assessed work, oldest first.
+  var work = List<Text>(), builder = copy piece.builder, delivery: Credit? = none
+  for today in earliest_date().through(on) {
+    for assessment in milestone.assessments {
+      if assessment.date != today { continue }
+      value = worth * assessment.percent.units / 10_000
+      while work.size > value { _ = work.pop() }
+      while work.size < value { work.push(builder) }
+    }
+
+    if milestone.delivered == today {
+      work.retain(name => name != builder)
+      delivery = :delivered(builder)
+      break
+    }
+
+    for handover in piece.reassignments {
+      if handover.date == today { builder = handover.to }
+    }
+  }
+
+  var parts = List<Part>()
+  for member in agreement.members {
+    francs = work.count(name => name == member.name)
+    if francs > 0 {
+      parts.push(Part { milestone: milestone.name, francs, credit: :assessed(member.name) })
+    }
+  }
+
+  credit = delivery else promise(agreement, builder, milestone, on)
+  parts + [Part { milestone: milestone.name, francs: worth - work.size, credit }]
+}
+
 fn valuation(agreement: Agreement, piece: Piece, on: Date) -> Valuation {
   worths = divide(piece.value, piece.milestones.map(milestone => milestone.percent.units))
-  parts = List.filled_by(worths.size, i => Part {
-    milestone: piece.milestones[i].name,
-    francs: worths[i],
-    credit: credit(agreement, piece, piece.milestones[i], on),
-  })
+  var parts = List<Part>()
+  for i, milestone in piece.milestones {
+    parts.append(milestone_parts(agreement, piece, milestone, worths[i], on))
+  }
 
   Valuation { name: piece.name, value: piece.value, parts }
 }
@@ -104,6 +135,9 @@ fn opening_account(member: Member, share: Int, parts: [Part], on: Date) -> Accou
       delivered: parts
         .filter(part => part.credit == :delivered(member.name))
         .sum(part => part.francs),
+      assessed: parts
+        .filter(part => part.credit == :assessed(member.name))
+        .sum(part => part.francs),
       promised: parts
         .filter(part => part.credit == :promised(member.name))
         .sum(part => part.francs),
@@ -116,7 +150,7 @@ fn opening_account(member: Member, share: Int, parts: [Part], on: Date) -> Accou
 }
 
 fn in_kind(account: Account) -> Int {
-  account.contribution.delivered + account.contribution.promised
+  account.contribution.delivered + account.contribution.assessed + account.contribution.promised
 }
 
 fn balance(account: Account) -> Int {

@@ -1,6 +1,7 @@
 // Builds a valid agreement from generated values, for the tests that try many of them.
 import time { Date }
-import ./agreement { Agreement, Call, Member, Milestone, Payment, Piece, Reassignment, Term }
+import ./agreement { Agreement, Assessment, Call, Member, Milestone, Payment, Piece }
+import ./agreement { Reassignment, Term }
 import ./money { Hundredths }
 import ./samples { day }
 
@@ -19,6 +20,10 @@ type Fraction = Int where 0 <= it <= 99
 // Two points that cut 100 percent into three parts.
 type Cuts = [(Percentage, Fraction); 2]
 
+// How complete a milestone is, in tens of percent and then in tenths and hundredths of one.
+type Progress = (Tens, Fraction)
+type Tens = Int where 0 <= it <= 10
+
 data MemberPlan {
   authors: Few,
   income: (Few, Fraction),
@@ -33,7 +38,8 @@ data PiecePlan {
   builder: Few,
   cuts: Cuts,
   milestones: [(Day, Day?); 3],  // When each is due, and when it's delivered.
-  handovers: [(Day, Few)?; 2],
+  handovers: [(Day, Few)?; 3],
+  assessments: [[(Day, Progress)?; 4]; 3],
 }
 
 pub data Plan {
@@ -82,6 +88,23 @@ fn member_from(plan: MemberPlan, index: Int) -> Member {
   }
 }
 
+// This leaves out the assessments that validation refuses.
+fn assessments_from(plan: [(Day, Progress)?], delivered: Day?) -> List<Assessment> {
+  var assessments = List<Assessment>()
+  for entry in plan {
+    some((assessed, (tens, fraction))) = entry else continue
+    date = assessed.date()
+    if delivered is some(last) and last.date() < date { continue }
+    if assessments.any(made => made.date == date) { continue }
+    assessments.push(Assessment {
+      date,
+      percent: min(quantity(10 * tens, fraction), quantity(100)),
+    })
+  }
+
+  assessments
+}
+
 // This leaves out the handovers that validation refuses.
 fn piece_from(plan: PiecePlan, index: Int, whole: Plan) -> Piece {
   var reassignments = List<Reassignment>()
@@ -103,6 +126,7 @@ fn piece_from(plan: PiecePlan, index: Int, whole: Plan) -> Piece {
     percent: percents(plan.cuts)[i],
     due: plan.milestones[i].0.date(),
     delivered: plan.milestones[i].1?.date(),
+    assessments: assessments_from(plan.assessments[i], plan.milestones[i].1),
   })
 
   Piece {
