@@ -5,6 +5,7 @@ import time { Date }
 import ./src/agreement as agreements
 import ./src/cash
 import ./src/equipment
+import ./src/missing
 import ./src/money
 import ./src/settlement
 import ./src/validation
@@ -44,6 +45,7 @@ pub type Request = cash.Request
 pub type Valuation = equipment.Valuation
 pub type Part = equipment.Part
 pub type Credit = equipment.Credit
+pub type MissingAssessment = missing.MissingAssessment
 pub type Problem = validation.Problem
 
 // The amounts in both.

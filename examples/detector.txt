@@ -29,3 +29,6 @@ Aarhus         2027-03-31  910,750
 Bologna        2027-03-31  897,500
 Coimbra        2027-06-30  107,480
 Zürich         2027-03-31  505,000
+
+Missing assessments  Milestone  Builder        Date
+Magnet               cryostat   Coimbra  2026-11-01

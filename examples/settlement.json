@@ -129,5 +129,13 @@
         }
       ]
     }
+  ],
+  "unassessed": [
+    {
+      "piece": "Magnet",
+      "milestone": "cryostat",
+      "builder": "Coimbra",
+      "date": "2026-11-01"
+    }
   ]
 }

@@ -52,3 +52,18 @@ pub fn Custody.builder(self, day: Date, when: TimeOfDay) -> Text {
 
   if made == 0 { @piece.builder } else { @in_order[made - 1].to }
 }
+
+pub data Handover { date: Date, old_builder: Text }
+
+// Returns the reassignments so far that changed the builder, earliest first.
+pub fn Custody.handovers(self, on: Date) -> List<Handover> {
+  var found = List<Handover>()
+  for reassignment in @in_order {
+    old_builder = @builder(reassignment.date, :during)
+    if reassignment.date <= on and reassignment.to != old_builder {
+      found.push(Handover { date: reassignment.date, old_builder })
+    }
+  }
+
+  found
+}

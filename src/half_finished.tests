@@ -3,6 +3,7 @@ import time { Date }
 import ./agreement { Agreement, Assessment, Call, Member, Milestone, Piece, Reassignment, Term }
 import ./cash { Request }
 import ./equipment { Credit }
+import ./missing { MissingAssessment }
 import ./samples { assessment, day }
 import ./settlement { Settlement, settle }
 
@@ -53,6 +54,14 @@ fn obligations(agreement: Agreement, on: Str) -> List<Int> {
   settled_on(agreement, on).accounts.map(account => Int(account.obligation))
 }
 
+fn unassessed(agreement: Agreement, on: Str) -> List<MissingAssessment> {
+  settled_on(agreement, on).unassessed
+}
+
+fn winding_by_a(date: Str) -> MissingAssessment {
+  MissingAssessment { piece: "Coil", milestone: "winding", builder: "A", date: day(date) }
+}
+
 test "an assessment turns part of a promise into assessed credit, and moves no cash" {
   agreement = coil([assessment("2025-03-01", 33.33)])
   expect parts(agreement, "2025-02-28") == [(150, :promised("A"))]
@@ -71,7 +80,7 @@ test "the old builder keeps its assessed work when the new one delivers" {
   expect parts(agreement, "2025-09-01") == [(60, :assessed("A")), (90, :delivered("B"))]
 
   on = each("2025-05-01", "2025-09-01")
-  expect cash_owed(agreement, on) == [140, 110, 200]
+  expect cash_owed(agreement, on) == [140, 110, 200] and unassessed(agreement, on).is_empty()
 }
 
 test "a fall takes the new builder's work before the old one's, and a later rise is new work" {
@@ -104,6 +113,7 @@ test "each builder has one part, in the members' order, however often it held th
   )
   expect parts(agreement, "2025-08-01")
     == [(30, :assessed("A")), (15, :assessed("B")), (75, :assessed("C")), (30, :promised("C"))]
+  expect unassessed(agreement, "2025-08-01").is_empty()
 }
 
 test "a leaver's assessed work stays in, and can still rise after its last day" {
@@ -119,6 +129,9 @@ test "a leaver's assessed work stays in, and can still rise after its last day" 
   expect parts(agreement, "2025-06-10") == [(120, :assessed("A")), (30, :unassigned)]
   expect obligations(agreement, "2025-06-10") == [120, 240, 240]
   expect settled_on(agreement, "2025-06-10").accounts[0].request is none
+
+  expect unassessed(agreement, "2025-05-26") == [winding_by_a("2025-05-26")]
+  expect unassessed(agreement, each("2025-05-25", "2025-06-10")).is_empty()
 }
 
 test "a rise that's dated after a handover goes to the new builder" {
@@ -130,6 +143,9 @@ test "a rise that's dated after a handover goes to the new builder" {
   expect parts(agreement, "2025-04-01")
     == [(30, :assessed("A")), (30, :assessed("B")), (90, :promised("B"))]
   expect parts(agreement, "2025-09-01") == [(30, :assessed("A")), (120, :delivered("B"))]
+
+  // The second reassignment isn't a handover.
+  expect unassessed(agreement, each("2025-04-01", "2025-09-01")) == [winding_by_a("2025-03-01")]
 }
 
 test "a builder's own assessed work becomes part of what it delivers" {

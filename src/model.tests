@@ -4,6 +4,7 @@ import time { Date }
 import ./agreement { Agreement, Member, Milestone, Payment, Piece }
 import ./cash { Request }
 import ./equipment { Credit, Part, Valuation }
+import ./missing { MissingAssessment }
 import ./plans { Day, Plan, earliest_date, latest_date }
 import ./settlement { Account, Contribution, Departure, Settlement }
 
@@ -100,6 +101,44 @@ fn valuation(agreement: Agreement, piece: Piece, on: Date) -> Valuation {
   }
 
   Valuation { name: piece.name, value: piece.value, parts }
+}
+
+fn unassessed(agreement: Agreement, piece: Piece, on: Date) -> List<MissingAssessment> {
+  var found = List<MissingAssessment>()
+  for milestone in piece.milestones {
+    // Each entry has a date, then 0 for a handover or 1 for a last day, and then the builder.
+    var entries = List<(Date, Int, Text)>(), builder = copy piece.builder, is_delivered = false
+    for today in earliest_date().through(on) {
+      if milestone.delivered == today { is_delivered = true }
+      for handover in piece.reassignments {
+        if handover.date != today or handover.to == builder { continue }
+        if not is_delivered and milestone.assessments.all(made => made.date != today) {
+          entries.push((today, 0, builder))
+        }
+
+        builder = handover.to
+      }
+    }
+
+    for member in agreement.members {
+      if member.name != builder or is_delivered { continue }
+      leaves = last_day(agreement, member, on) else continue
+      if leaves <= on and milestone.assessments.all(made => made.date < leaves or made.date > on) {
+        entries.push((leaves, 1, builder))
+      }
+    }
+
+    for (date, _, name) in entries.sorted() {
+      found.push(MissingAssessment {
+        piece: piece.name,
+        milestone: milestone.name,
+        builder: name,
+        date,
+      })
+    }
+  }
+
+  found
 }
 
 fn shares(agreement: Agreement) -> List<Int> {
@@ -236,7 +275,14 @@ fn model(agreement: Agreement, on: Date) -> Settlement {
   }
 
   gap = unfunded(agreement, accounts)
-  Settlement { on, budget: agreement.budget, unfunded: gap, accounts, equipment: pieces }
+  Settlement {
+    on,
+    budget: agreement.budget,
+    unfunded: gap,
+    accounts,
+    equipment: pieces,
+    unassessed: agreement.equipment.flat_map(piece => unassessed(agreement, piece, on)),
+  }
 }
 
 test "every field of a settlement agrees with the model" (plan: Plan, today: Day) {

@@ -1,6 +1,7 @@
 // Lays out a settlement as tables for people to read.
 import unicode { Align }
 import ./equipment { Credit, Valuation }
+import ./missing { MissingAssessment }
 import ./settlement { Account, Settlement }
 
 pub fn text(settled: Settlement) -> Text {
@@ -11,6 +12,7 @@ pub fn text(settled: Settlement) -> Text {
     pieces(settled.equipment),
     balances(settled.accounts),
     requests(settled.accounts),
+    unassessed(settled.unassessed),
   ]
 
   sections.filter(section => not section.is_empty()).join("\n")
@@ -70,6 +72,11 @@ fn requests(accounts: [Account]) -> Text {
   ]))
   if rows.is_empty() { return "No cash to request.\n" }
   section(["Next requests", "Due", "Amount"], rows)
+}
+
+fn unassessed(entries: [MissingAssessment]) -> Text {
+  rows = entries.map(entry => [entry.piece, entry.milestone, entry.builder, "{entry.date}"])
+  section(["Missing assessments", "Milestone", "Builder", "Date"], rows, text_columns: 3)
 }
 
 fn describe(credit: Credit) -> Text {

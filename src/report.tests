@@ -67,6 +67,10 @@ test "each figure is in its own column" {
     Next requests         Due  Amount
     C              2027-07-01   9,480
 
+    Missing assessments  Milestone  Builder        Date
+    magnet               coil       C        2027-05-26
+    magnet               tests      C        2027-05-26
+
     """
 }
 

@@ -8,6 +8,7 @@ import ./cash { Request, Target }
 import ./equipment { Credit, Part, Valuation }
 import ./fairness { Standing }
 import ./formula
+import ./missing { MissingAssessment }
 import ./money { Francs }
 import ./validation { Problem }
 import ./withdrawals { Notice, Position, Resettlement, Stake }
@@ -16,8 +17,9 @@ pub data Settlement {
   on: Date,
   budget: Francs,
   unfunded: Francs,
-  accounts: List<Account>,  // These two are in the agreement's order.
+  accounts: List<Account>,  // These three are in the agreement's order.
   equipment: List<Valuation>,
+  unassessed: List<MissingAssessment> = [],
 }
 
 pub Settlement is Json
@@ -92,7 +94,8 @@ pub fn settle(agreement: Agreement, on: Date) -> Settlement fails Problem {
   }
 
   prove standings(accounts, agreement, on) == withdrawals.standings(positions, stakes)
-  Settlement { on, budget: agreement.budget, unfunded, accounts, equipment: valuations }
+  unassessed = agreement.equipment.flat_map(piece => missing.assessments(piece, on, last_days))
+  Settlement { on, budget: agreement.budget, unfunded, accounts, equipment: valuations, unassessed }
 }
 
 fn contribution(member: Member, credits: Map<Credit, Francs>, on: Date) -> Contribution {

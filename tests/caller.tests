@@ -1,5 +1,6 @@
 // These tests import the library by name, so they see only what another project does.
 import shares { Account, Agreement, Call, Contribution, Departure, Member, Milestone, Part }
+import shares { Assessment, MissingAssessment }
 import shares { Payment, Piece, Reassignment, Request, Settlement, Term, Valuation }
 import time { Date }
 
@@ -92,7 +93,20 @@ test "a caller can write every part of an agreement, and name every part of its 
     unfunded: 110,
     accounts: [staying, leaving],
     equipment: [magnet],
+    unassessed: [MissingAssessment { piece: "magnet", milestone: "tests", builder: "B", date: on }],
   }
+}
+
+test "a caller can assess a milestone, and read the credit for it" {
+  on = day("2027-03-01")
+  var agreement = two_members()
+  agreement.equipment[0].milestones[1].assessments = [Assessment { date: on, percent: 30 }]
+  settled = shares.settle(agreement, on)
+  expect settled.equipment[0].parts[1]
+    == Part { milestone: "tests", francs: 15, credit: :assessed("B") }
+  expect settled.accounts[1].contribution
+    == Contribution { delivered: 50, assessed: 15, promised: 0, paid: 30 }
+  expect settled.accounts[1].contribution.total() == 95 and settled.unassessed.is_empty()
 }
 
 test "a caller can tell why an agreement is refused" {
