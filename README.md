@@ -2,7 +2,8 @@
 
 A Stet library, with a small command, that resettles a physics collaboration's cost sharing when an
 institute withdraws or equipment passes to another builder. From an agreement and a date, it works
-out revised obligations, credit for equipment, the next cash requests and any unfunded gap.
+out revised obligations, credit for equipment, the next cash requests, any unfunded gap and the
+assessments that are still needed.
 
     stet build src/shares/main.stet -o tmp/shares
     tmp/shares examples/detector.json --on 2027-01-06
@@ -21,8 +22,8 @@ whole program.
 ## The agreement
 [examples/detector.json](examples/detector.json) has every field. Amounts are whole francs, and
 percentages and measures may have two decimal places. Add to the file as things happen. A notice,
-delivery, reassignment or payment that's dated after `--on` doesn't count yet, though a mistake
-anywhere in the file is still refused.
+delivery, assessment, reassignment or payment that's dated after `--on` doesn't count yet, though a
+mistake anywhere in the file is still refused.
 
 Check names and dates with care, since a typing mistake in one may not be refused:
 - **Names are compared exactly.** "Magnet" and "magnet" are two pieces that each earn credit, and so
@@ -39,13 +40,24 @@ Check names and dates with care, since a typing mistake in one may not be refuse
 | `members` | Each one's `name` and `cap`, in francs or percent of its share, and any `measures`, `notice_given` and `payments`. A negative payment is a refund |
 | `equipment` | Each pledged piece's `name`, `value`, first `builder`, `milestones` that add up to 100 `percent`, and any `reassignments` |
 
+A milestone may have `assessments`, in any order. Each has a `date`, and the `percent` of that
+milestone that stood complete at the end of that day. Two on one day are refused, and so is one after
+the day of delivery.
+
+**Date a handover's assessment on the day of the handover,** since a rise that's dated later goes to
+the new builder. The settlement lists the assessments that are missing for a handover or for a
+departed builder's work, under Missing assessments, or as `unassessed` in JSON and in the library.
+
 ## How it's settled
 1. The formula gives each member a share of the budget.
-2. Each milestone is credited to whoever held the piece when it was delivered. The rest are promised
-   by its present builder, or need a new one if that builder leaves first.
+2. A rise in a milestone's assessed value is credited to whoever held the piece during that day, and
+   a fall comes off the most recent work first. The rest of the milestone is promised by the present
+   builder, or needs a new one if that builder leaves first. On delivery, other builders keep their
+   assessed credit, and whoever held the piece during that day gets all the rest as delivered.
 3. A departing member owes its obligation pro rata to the end of its notice, or what stays in if
-   that's more. That's its deliveries, what it still promises until its last day, and the cash that
-   it had paid by the day of its notice, or has paid now if refunds have made that less.
+   that's more. That's its deliveries and assessed work, what it still promises until its last day,
+   and the cash that it had paid by the day of its notice, or has paid now if refunds have made that
+   less.
    The remaining members take the gap by their shares, up to their caps.
 4. A member pays in cash what its equipment doesn't cover, following the calls. A departing member
    is asked at the first call before its last day that has something to ask of it. If there's none,

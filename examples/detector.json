@@ -46,7 +46,10 @@
       "milestones": [
         {"name": "design", "percent": 15, "due": "2025-09-30", "delivered": "2025-09-12"},
         {"name": "coil", "percent": 35, "due": "2026-09-30", "delivered": "2026-10-20"},
-        {"name": "cryostat", "percent": 50, "due": "2028-03-31"}
+        {
+          "name": "cryostat", "percent": 50, "due": "2028-03-31",
+          "assessments": [{"date": "2026-11-01", "percent": 40}]
+        }
       ],
       "reassignments": [{"date": "2026-11-01", "to": "Bologna"}]
     }

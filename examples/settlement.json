@@ -1,7 +1,7 @@
 {
   "on": "2027-01-06",
   "budget": 10000000,
-  "unfunded": 147520,
+  "unfunded": 15000,
   "accounts": [
     {
       "member": "Aarhus",
@@ -29,21 +29,21 @@
       "contribution": {
         "delivered": 0,
         "assessed": 0,
-        "promised": 600000,
+        "promised": 360000,
         "paid": 500000
       },
-      "cash_owed": 1650000,
+      "cash_owed": 1890000,
       "surplus": 0,
       "request": {
         "due": "2027-03-31",
-        "francs": 897500
+        "francs": 1053500
       }
     },
     {
       "member": "Coimbra",
       "share": 2300000,
       "cap": 230000,
-      "obligation": 1147480,
+      "obligation": 1280000,
       "departure": {
         "last_day": "2027-06-30",
         "obligation_at_notice": 2300000,
@@ -51,16 +51,12 @@
       },
       "contribution": {
         "delivered": 600000,
-        "assessed": 0,
+        "assessed": 240000,
         "promised": 0,
         "paid": 440000
       },
-      "cash_owed": 107480,
-      "surplus": 0,
-      "request": {
-        "due": "2027-06-30",
-        "francs": 107480
-      }
+      "cash_owed": 0,
+      "surplus": 0
     },
     {
       "member": "Zürich",
@@ -122,7 +118,14 @@
         },
         {
           "milestone": "cryostat",
-          "francs": 600000,
+          "francs": 240000,
+          "credit": {
+            "assessed": "Coimbra"
+          }
+        },
+        {
+          "milestone": "cryostat",
+          "francs": 360000,
           "credit": {
             "promised": "Bologna"
           }
@@ -130,12 +133,5 @@
       ]
     }
   ],
-  "unassessed": [
-    {
-      "piece": "Magnet",
-      "milestone": "cryostat",
-      "builder": "Coimbra",
-      "date": "2026-11-01"
-    }
-  ]
+  "unassessed": []
 }

@@ -1,11 +1,54 @@
 // The owner's worked examples of credit for half-finished work.
+import json
 import time { Date }
 import ./agreement { Agreement, Assessment, Call, Member, Milestone, Piece, Reassignment, Term }
 import ./cash { Request }
-import ./equipment { Credit }
+import ./equipment { Credit, Part }
 import ./missing { MissingAssessment }
 import ./samples { assessment, day }
 import ./settlement { Settlement, settle }
+
+const detector: Str = embed "../examples/detector.json"
+
+test "without the cryostat's assessment, Coimbra gets a bill, and the assessment is missing" {
+  var agreement = json.decode_strict<Agreement>(detector)
+  agreement.equipment[1].milestones[2].assessments.clear()
+  settled = settle(agreement, day("2027-01-06"))
+  expect settled.accounts.map(account => Int(account.obligation))
+    == [4_255_000, 2_750_000, 1_147_480, 1_700_000]
+  expect settled.unfunded == 147_520
+  expect settled.accounts.filter_map(account => account.request) == [
+    Request { due: day("2027-03-31"), francs: 910_750 },
+    Request { due: day("2027-03-31"), francs: 897_500 },
+    Request { due: day("2027-06-30"), francs: 107_480 },
+    Request { due: day("2027-03-31"), francs: 505_000 },
+  ]
+  expect settled.unassessed == [
+    MissingAssessment {
+      piece: "Magnet",
+      milestone: "cryostat",
+      builder: "Coimbra",
+      date: day("2026-11-01"),
+    },
+  ]
+}
+
+test "with it, Coimbra is credited for 40 percent of the cryostat, and owes nothing more" {
+  settled = settle(json.decode_strict<Agreement>(detector), day("2027-01-06"))
+  expect settled.equipment[1].parts[2..] == [
+    Part { milestone: "cryostat", francs: 240_000, credit: :assessed("Coimbra") },
+    Part { milestone: "cryostat", francs: 360_000, credit: :promised("Bologna") },
+  ]
+
+  coimbra = settled.accounts[2]
+  expect (coimbra.obligation, coimbra.cash_owed, coimbra.surplus) == (1_280_000, 0, 0)
+  expect coimbra.request is none and settled.unfunded == 15_000
+
+  bologna = settled.accounts[1]
+  expect bologna.obligation == 2_750_000
+  expect bologna.request == Request { due: day("2027-03-31"), francs: 1_053_500 }
+  expect settled.unassessed.is_empty()
+}
 
 // A, B and C have shares of 200. A pledges the Coil, which is worth 150 and has one milestone.
 fn coil(

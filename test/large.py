@@ -32,6 +32,12 @@ def milestone(n):
     fields = {"name": f"step {n}", "percent": 20, "due": day(rng.randrange(3650))}
     if rng.random() < 0.7:
         fields["delivered"] = day(rng.randrange(3650))
+    dates = [day(offset) for offset in rng.sample(range(3650), n)]
+    fields["assessments"] = [
+        {"date": when, "percent": rng.randint(0, 10000) / 100}
+        for when in dates
+        if when <= fields.get("delivered", when)
+    ]
     return fields
 
 
@@ -74,4 +80,6 @@ for pledged, valued in zip(agreement["equipment"], settled["equipment"]):
     credit = sum(part["francs"] for part in valued["parts"] if part["credit"] != "unassigned")
     assert credit <= pledged["value"]
     credited += credit
-assert credited == sum(a["contribution"]["delivered"] + a["contribution"]["promised"] for a in accounts)
+kinds = ["delivered", "assessed", "promised"]
+assert credited == sum(a["contribution"][kind] for a in accounts for kind in kinds)
+assert any(a["contribution"]["assessed"] for a in accounts) and settled["unassessed"]

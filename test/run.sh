@@ -24,7 +24,8 @@ expect_text() {
 }
 
 expect_exit 0 "$PROGRAM" "$example" --on 2027-01-06 --json
-expect_text out '"unfunded": 147520'
+expect_text out '"unfunded": 15000'
+expect_text out '"unassessed": []'
 
 expect_exit 0 "$PROGRAM" "$example" --on 2027-01-06
 diff "${example%.json}.txt" out

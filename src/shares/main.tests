@@ -16,8 +16,8 @@ test "the example settles, from a file or from standard input" with scenarios {
 
     settled = json.decode_strict<shares.Settlement>(output)
     expect settled.accounts.map(account => Int(account.obligation))
-      == [4_255_000, 2_750_000, 1_147_480, 1_700_000]
-    expect settled.unfunded == 147_520
+      == [4_255_000, 2_750_000, 1_280_000, 1_700_000]
+    expect settled.unfunded == 15_000
   })
 }
 
@@ -26,6 +26,30 @@ test "the JSON keeps its field names and layout" with scenarios {
   with_tool(() => {
     expect run_command("in --on 2027-01-06 --json") == CommandResult { stdout: example_settlement }
   })
+}
+
+test "a missing assessment keeps its field names too" with scenarios {
+  with_tool(() => {
+    input = example.replace(`{"date": "2026-11-01", "percent": 40}`, "")
+    output = run_command("--on 2027-01-06 --json", input: input).stdout.words().list().join("")
+    expect output.ends_with(
+      `"unassessed":[{"piece":"Magnet","milestone":"cryostat","builder":"Coimbra","date":"2026-11-01"}]}`
+    )
+  })
+}
+
+test "a settlement that was saved before there were assessments still reads" {
+  saved = `
+    {
+      "on": "2025-01-01", "budget": 5, "unfunded": 0, "equipment": [],
+      "accounts": [{
+        "member": "A", "share": 5, "cap": 0, "obligation": 5, "cash_owed": 0, "surplus": 0,
+        "contribution": {"delivered": 0, "promised": 0, "paid": 5}
+      }]
+    }
+    `
+  settled = json.decode_strict<shares.Settlement>(saved)
+  expect settled.accounts[0].contribution.assessed == 0 and settled.unassessed.is_empty()
 }
 
 test "without --json, it prints tables" with scenarios {
