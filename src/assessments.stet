@@ -36,15 +36,48 @@ pub spec fn work_by(
 
 // Returns each builder's assessed credit at the end of the day `on`, if that's above 0.
 pub fn credits(milestone: Milestone, worth: Francs, held: Custody, on: Date) -> Map<Text, Francs> {
+  claim result.values().sum() == value_after(history_of(milestone, on), worth)
+  claim every _, francs in result { francs > 0 }
+  claim if custody.has_distinct_dates(held.piece) {
+    every name: Text {
+      (result.get(name) else 0)
+        == work_by(name, worth, history_of(milestone, on), worth, held.piece)
+    }
+  }
+
   history = milestone.assessments
     .filter(assessment => assessment.date <= on)
     .sorted_by(assessment => assessment.date)
 
   // A fall comes off the most recent work, so a rise still stands as far as the lowest value since.
   var found = Map<Text, Francs>(), lowest = worth
+  prove history == history_of(milestone, on)
   for i, assessment in reverse history {
+    invariant found.values().sum() + min(lowest, value_after(history[..i], worth))
+      == value_after(history, worth)
+    invariant every _, francs in found { francs > 0 }
+    invariant if custody.has_distinct_dates(held.piece) {
+      every name: Text {
+        (found.get(name) else 0) + work_by(name, lowest, history[..i], worth, held.piece)
+          == work_by(name, worth, history, worth, held.piece)
+      }
+    }
+
+    spec ceiling = lowest
     lowest = min(lowest, value(assessment, worth))
     before = if i == 0 { 0 } else { value(history[i - 1], worth) }
+    prove before == value_after(history[..i], worth)
+    prove lowest == min(ceiling, value_after(history[..i + 1], worth))
+    prove every name: Text {
+      work_by(name, ceiling, history[..i + 1], worth, held.piece)
+        == work_by(name, lowest, history[..i], worth, held.piece)
+          + if holds(name, held.piece, assessment.date, :during) {
+            max(lowest - before, 0)
+          } else {
+            0
+          }
+    }
+
     if lowest > before {
       found.get_or_insert(held.builder(assessment.date, :during), 0) += lowest - before
     }
@@ -54,5 +87,7 @@ pub fn credits(milestone: Milestone, worth: Francs, held: Custody, on: Date) -> 
 }
 
 fn value(assessment: Assessment, worth: Francs) -> Francs {
+  claim result == worth * assessment.percent.units / 10_000 and result <= worth
+
   worth.mul_div(assessment.percent.units, money.hundred_percent, :floor) else never
 }

@@ -44,6 +44,9 @@ pub fn Custody.new(piece: Piece) -> Custody {
 
 pub fn Custody.builder(self, day: Date, when: TimeOfDay) -> Text {
   claim holds(result, @piece, day, when)
+  claim if has_distinct_dates(@piece) {
+    every name: Text { not holds(name, @piece, day, when) or name == result }
+  }
 
   made = @in_order.partition_point(reassignment => match when {
     :during => reassignment.date < day

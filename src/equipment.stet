@@ -57,18 +57,28 @@ pub fn value(
   places: Map<Text, Int>,
 ) -> Valuation {
   claim result.value == piece.value and result.parts.sum(part => part.francs) == piece.value
-  claim if piece.milestones.sum(milestone => milestone.percent.units) == 10_000
-      and custody.has_distinct_dates(piece) {
-    is_valuation_of(result, piece, on, last_days)
-  }
+  claim if can_value(piece) { is_valuation_of(result, piece, on, last_days) }
 
   worths = money.split(piece.value, piece.milestones.map(milestone => milestone.percent.units))
   held = Custody(piece)
   var parts = List<Part>()
+  spec var groups: [[Part]] = []
   for i, milestone in piece.milestones {
+    invariant parts.sum(part => part.francs) == worths[..i].sum()
+    invariant groups.size == i and parts == groups.flat_map(group => group)
+    invariant if can_value(piece) {
+      every j in 0..i {
+        are_parts_of(groups[j], piece.milestones[j], piece, on, last_days)
+      }
+    }
+
     rest = credit_for(held, milestone, on, last_days)
     assessed = assessments.credits(milestone, worths[i], held, on)
-    parts.append(divide(milestone.name, worths[i], assessed, rest, places))
+    group = divide(milestone.name, worths[i], assessed, rest, places)
+    prove if can_value(piece) { are_parts_of(group, milestone, piece, on, last_days) }
+
+    spec groups = groups + [group]
+    parts.append(group)
   }
 
   Valuation { name: piece.name, value: piece.value, parts }
@@ -82,8 +92,29 @@ fn divide(
   rest: Credit,
   places: Map<Text, Int>,
 ) -> List<Part> {
+  claim result.sum(part => part.francs) == worth
+  claim is_division(result, milestone, assessed, rest)
+
+  builders = assessed.keys().sorted_by(builder => places[builder])
   var parts = List<Part>()
-  for builder in assessed.keys().sorted_by(builder => places[builder]) {
+  for i, builder in builders {
+    invariant every part in parts {
+      part.milestone == milestone
+        and part.credit is :assessed(by)
+        and assessed.get(by) == part.francs
+    }
+
+    invariant rest is :delivered(_)
+      or parts.sum(part => part.francs) == builders[..i].sum(done => assessed.get(done) else 0)
+    invariant every name: Text {
+      total_of(parts, :assessed(name))
+        == if builders[..i].has(name) and rest != :delivered(name) {
+          assessed.get(name) else 0
+        } else {
+          0
+        }
+    }
+
     // The builder that delivers gets its own assessed work with the rest.
     if rest == :delivered(builder) { continue }
     parts.push(Part { milestone, francs: assessed[builder], credit: :assessed(builder) })

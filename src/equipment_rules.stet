@@ -1,6 +1,12 @@
 // What each milestone is worth and who gets it, as `value` claims it.
 part of equipment
 
+// Validation refuses any other piece.
+pub spec fn can_value(piece: Piece) -> Bool {
+  piece.milestones.sum(milestone => milestone.percent.units) == 10_000
+    and custody.has_distinct_dates(piece)
+}
+
 pub spec fn can_still_deliver(milestone: Milestone, last_day: Date?, on: Date) -> Bool {
   last_day is not some(day) or (on < day and milestone.due <= day)
 }
@@ -26,6 +32,10 @@ pub spec fn is_credit_for(
   }
 }
 
+pub spec fn total_of(parts: [Part], credit: Credit) -> Int {
+  parts.sum(part => if part.credit == credit { part.francs } else { 0 })
+}
+
 // A milestone's parts add up to its percent of the piece, rounded up or down. Each builder has its
 // assessed work, unless it delivered the milestone, and the last part is the rest.
 pub spec fn are_parts_of(
@@ -47,8 +57,7 @@ pub spec fn are_parts_of(
       or assessed.sum(part => part.francs) == assessments.value_after(history, worth))
     and every name: Text {
       work = assessments.work_by(name, worth, history, worth, piece)
-      assessed.sum(part => if part.credit == :assessed(name) { part.francs } else { 0 })
-        == if rest.credit == :delivered(name) { 0 } else { work }
+      total_of(assessed, :assessed(name)) == if rest.credit == :delivered(name) { 0 } else { work }
     }
 }
 
@@ -66,4 +75,25 @@ pub spec fn is_valuation_of(
         are_parts_of(groups[i], milestone, piece, on, last_days)
       }
   }
+}
+
+// This is a step toward `are_parts_of`.
+spec fn is_division(
+  parts: [Part],
+  milestone: Str,
+  credits: Map<Text, Francs>,
+  rest: Credit,
+) -> Bool {
+  last = parts.last() else return false
+  assessed = parts[..parts.size - 1]
+  last.credit == rest
+    and (every part in parts { part.milestone == milestone })
+    and (every part in assessed {
+      part.credit is :assessed(by) and credits.get(by) == part.francs
+    })
+    and (rest is :delivered(_) or assessed.sum(part => part.francs) == credits.values().sum())
+    and every name: Text {
+      total_of(assessed, :assessed(name))
+        == if rest == :delivered(name) { 0 } else { credits.get(name) else 0 }
+    }
 }
