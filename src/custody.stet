@@ -58,10 +58,42 @@ pub fn Custody.builder(self, day: Date, when: TimeOfDay) -> Text {
 
 pub data Handover { date: Date, old_builder: Text }
 
+// Whether this builder passed the piece to another at the end of this day.
+pub spec fn hands_over(name: Text, piece: Piece, day: Date) -> Bool {
+  holds(name, piece, day, :during) and any reassignment in piece.reassignments {
+    reassignment.date == day and reassignment.to != name
+  }
+}
+
+pub spec fn are_handovers(handovers: [Handover], piece: Piece, on: Date) -> Bool {
+  every handover: Handover {
+    handovers.has(handover)
+      == (handover.date <= on and hands_over(handover.old_builder, piece, handover.date))
+  }
+}
+
 // Returns the reassignments so far that changed the builder, earliest first.
 pub fn Custody.handovers(self, on: Date) -> List<Handover> {
+  claim if has_distinct_dates(@piece) { are_handovers(result, @piece, on) }
+
   var found = List<Handover>()
-  for reassignment in @in_order {
+  for j, reassignment in @in_order {
+    invariant every handover in found {
+      handover.date <= on and hands_over(handover.old_builder, @piece, handover.date)
+    }
+
+    invariant if has_distinct_dates(@piece) {
+      every i in 0..j {
+        every name: Text {
+          if @in_order[i].date <= on
+              and @in_order[i].to != name
+              and holds(name, @piece, @in_order[i].date, :during) {
+            found.has(Handover { date: @in_order[i].date, old_builder: name })
+          }
+        }
+      }
+    }
+
     old_builder = @builder(reassignment.date, :during)
     if reassignment.date <= on and reassignment.to != old_builder {
       found.push(Handover { date: reassignment.date, old_builder })

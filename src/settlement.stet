@@ -56,6 +56,7 @@ pub fn settle(agreement: Agreement, on: Date) -> Settlement fails Problem {
   claim if succeeds { follows_formula(result, agreement) }
   claim if succeeds { credits_each_piece_once(result, agreement) }
   claim if succeeds { values_milestones(result, agreement, on) }
+  claim if succeeds { lists_missing_assessments(result, agreement, on) }
   claim if succeeds { keeps_to_caps(result, agreement) }
   claim if succeeds { covers_budget(result, agreement) }
   claim if succeeds { funds_all_it_can(result, agreement, on) }
@@ -71,6 +72,7 @@ pub fn settle(agreement: Agreement, on: Date) -> Settlement fails Problem {
   places = agreement.places()
   valuations = agreement.equipment.map(piece => equipment.value(piece, on, last_days, places))
   credits = equipment.totals(valuations)
+  unassessed = missing.in_all(agreement.equipment, on, last_days)
   contributions = agreement.members.map(member => contribution(member, credits, on))
 
   stakes = stakes_of(agreement, contributions, on)
@@ -94,7 +96,6 @@ pub fn settle(agreement: Agreement, on: Date) -> Settlement fails Problem {
   }
 
   prove standings(accounts, agreement, on) == withdrawals.standings(positions, stakes)
-  unassessed = agreement.equipment.flat_map(piece => missing.assessments(piece, on, last_days))
   Settlement { on, budget: agreement.budget, unfunded, accounts, equipment: valuations, unassessed }
 }
 

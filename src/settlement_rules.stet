@@ -37,6 +37,14 @@ pub spec fn values_milestones(settled: Settlement, agreement: Agreement, on: Dat
   }
 }
 
+// Every assessment that's missing is listed, and no other.
+pub spec fn lists_missing_assessments(settled: Settlement, agreement: Agreement, on: Date) -> Bool {
+  any last_days: Map<Text, Date> {
+    agreement.are_last_days(last_days, on)
+      and missing.are_all_missing(settled.unassessed, agreement.equipment, on, last_days)
+  }
+}
+
 // So all the members' credit for one piece never comes to more than that piece's parts.
 pub proof fn no_piece_is_overcredited(members: [Member], parts: [Part]) {
   require has_distinct_names(members)
