@@ -72,6 +72,10 @@ The proofs run from the `Agreement` that `settle` is given to the `Settlement` t
   rounding every one up. They add up to the budget.
 - **Equipment.** Credit for one piece never totals more than its agreed value, however many builders
   it has. Each milestone is worth its percent, rounded up or down, and is credited as in step 2.
+- **Assessments.** Until delivery, a milestone's assessed parts add up to exactly the value of its
+  latest assessment that counts. After a builder's handover, one more assessment never raises its
+  assessed credit, and lowers it only by valuing the work below what it was at the handover
+  (src/assessments.stet). Every missing assessment is listed, and no other.
 - **Caps.** No member's obligation rises over its share by more than its cap. The part that's due in
   cash can rise by more, if the member's pledge lapses or passes to another builder.
 - **The budget.** Obligations plus the unfunded gap equal the budget. A gap is left unfunded only if
@@ -97,14 +101,16 @@ Arithmetic is checked for overflow at run time, so it would stop the program and
 amount. That a valid agreement never overflows or panics is only tested, with extreme values.
 
 These are tested on generated agreements of five members and three pieces:
-- Who gets each odd franc. Every field of the settlement is compared with a slow model
-  (src/model.tests).
+- Who gets each odd franc, and that assessed parts and missing assessments are in order, with no
+  repeats. Every field of the settlement is compared with a slow model (src/model.tests).
 - The other rules that compare two settlements (src/harm.tests). Leaving never gives a member a
   higher obligation than staying would. Its obligation is never higher than if no cash had moved
   since the day of its notice. Repaying a surplus changes nobody's obligation that day. Later events
-  don't count yet.
+  don't count yet. While a builder doesn't hold a piece, its whole credit for it never rises from one
+  settlement to the next, and falls only as above. Assessing a piece that's never reassigned, and
+  whose builder hasn't given notice, changes nobody's obligation, cash owed, surplus or request.
 - That the tables have each member's figures as they were settled.
 
-Examples alone test which problem a refusal names, reading an agreement, the equipment table, the
-JSON and the exit codes. test/large.py runs the built program on 2,000 members and 10,000 pieces,
-and test/package.sh uses the library from another project.
+Examples alone test which problem a refusal names, reading an agreement, the tables of equipment and
+missing assessments, the JSON and the exit codes. test/large.py runs the built program on 2,000
+members and 10,000 pieces, and test/package.sh uses the library from another project.

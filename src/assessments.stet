@@ -91,3 +91,76 @@ fn value(assessment: Assessment, worth: Francs) -> Francs {
 
   worth.mul_div(assessment.percent.units, money.hundred_percent, :floor) else never
 }
+
+// Rule 11, for assessed credit. `history[..handed]` are the assessments up to a builder's handover,
+// and it hasn't held the piece on the day of any since. The latest can't raise its credit, and can
+// only lower it by valuing the work below what it was at the handover.
+pub proof fn handed_over_work_is_safe(
+  name: Text,
+  history: [Assessment],
+  handed: Int,
+  worth: Francs,
+  piece: Piece,
+) {
+  require 0 <= handed < history.size
+  require every i in handed..history.size { not holds(name, piece, history[i].date, :during) }
+
+  spec was = work_by(name, worth, history[..history.size - 1], worth, piece)
+  spec now = work_by(name, worth, history, worth, piece)
+  claim now <= was
+  claim now == was or value_after(history, worth) < value_after(history[..handed], worth)
+
+  earlier = history[..history.size - 1]
+  top = min(worth, value_after(history, worth))
+  lower_has_no_more(name, top, worth, earlier, worth, piece)
+  prove earlier[..handed] == history[..handed]
+  prove value_after(history, worth) <= worth
+  if top >= value_after(history[..handed], worth) {
+    none_is_above_handover(name, top, worth, earlier, handed, worth, piece)
+  }
+}
+
+proof fn lower_has_no_more(
+  name: Text,
+  low: Int,
+  high: Int,
+  history: [Assessment],
+  worth: Int,
+  piece: Piece,
+) {
+  require low <= high
+  claim work_by(name, low, history, worth, piece) <= work_by(name, high, history, worth, piece)
+
+  if history.size > 0 {
+    top = value_after(history, worth)
+    lower_has_no_more(
+      name,
+      min(low, top),
+      min(high, top),
+      history[..history.size - 1],
+      worth,
+      piece,
+    )
+  }
+}
+
+proof fn none_is_above_handover(
+  name: Text,
+  low: Int,
+  high: Int,
+  history: [Assessment],
+  handed: Int,
+  worth: Int,
+  piece: Piece,
+) {
+  require 0 <= handed <= history.size, value_after(history[..handed], worth) <= low <= high
+  require every i in handed..history.size { not holds(name, piece, history[i].date, :during) }
+  claim work_by(name, low, history, worth, piece) == work_by(name, high, history, worth, piece)
+
+  top = value_after(history, worth)
+  if handed < history.size and low < top {
+    earlier = history[..history.size - 1]
+    prove earlier[..handed] == history[..handed]
+    none_is_above_handover(name, low, min(high, top), earlier, handed, worth, piece)
+  }
+}
