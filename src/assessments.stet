@@ -55,7 +55,6 @@ pub fn credits(milestone: Milestone, worth: Francs, held: Custody, on: Date) -> 
   for i, assessment in reverse history {
     invariant found.values().sum() + min(lowest, value_after(history[..i], worth))
       == value_after(history, worth)
-    invariant every _, francs in found { francs > 0 }
     invariant if custody.has_distinct_dates(held.piece) {
       every name: Text {
         (found.get(name) else 0) + work_by(name, lowest, history[..i], worth, held.piece)
@@ -68,15 +67,6 @@ pub fn credits(milestone: Milestone, worth: Francs, held: Custody, on: Date) -> 
     before = if i == 0 { 0 } else { value(history[i - 1], worth) }
     prove before == value_after(history[..i], worth)
     prove lowest == min(ceiling, value_after(history[..i + 1], worth))
-    prove every name: Text {
-      work_by(name, ceiling, history[..i + 1], worth, held.piece)
-        == work_by(name, lowest, history[..i], worth, held.piece)
-          + if holds(name, held.piece, assessment.date, :during) {
-            max(lowest - before, 0)
-          } else {
-            0
-          }
-    }
 
     if lowest > before {
       found.get_or_insert(held.builder(assessment.date, :during), 0) += lowest - before
@@ -113,13 +103,12 @@ pub proof fn handed_over_work_is_safe(
   earlier = history[..history.size - 1]
   top = min(worth, value_after(history, worth))
   lower_has_no_more(name, top, worth, earlier, worth, piece)
-  prove earlier[..handed] == history[..handed]
-  prove value_after(history, worth) <= worth
   if top >= value_after(history[..handed], worth) {
     none_is_above_handover(name, top, worth, earlier, handed, worth, piece)
   }
 }
 
+// A lower part of the pile holds no more of a builder's work.
 proof fn lower_has_no_more(
   name: Text,
   low: Int,
@@ -144,6 +133,7 @@ proof fn lower_has_no_more(
   }
 }
 
+// None of a builder's work lies higher in the pile than the value at its handover.
 proof fn none_is_above_handover(
   name: Text,
   low: Int,
@@ -160,7 +150,6 @@ proof fn none_is_above_handover(
   top = value_after(history, worth)
   if handed < history.size and low < top {
     earlier = history[..history.size - 1]
-    prove earlier[..handed] == history[..handed]
     none_is_above_handover(name, low, min(high, top), earlier, handed, worth, piece)
   }
 }

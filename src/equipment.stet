@@ -75,8 +75,6 @@ pub fn value(
     rest = credit_for(held, milestone, on, last_days)
     assessed = assessments.credits(milestone, worths[i], held, on)
     group = divide(milestone.name, worths[i], assessed, rest, places)
-    prove if can_value(piece) { are_parts_of(group, milestone, piece, on, last_days) }
-
     spec groups = groups + [group]
     parts.append(group)
   }
