@@ -17,8 +17,8 @@ None.
 8. Repaying a member's surplus changes nobody's obligation on the day of the repayment.
 9. While a member's obligation, credit and payments stay the same, and it gives no new notice, a
    later settlement never brings its request forward.
-10. A milestone's parts add up to its worth. Until delivery, its assessed parts add up to exactly the
-    value of its latest assessment that counts.
+10. A milestone's parts add up to its worth. Until delivery, its assessed parts add up to exactly
+    the value of its latest assessment that counts.
 11. While a builder doesn't hold a piece, its credit for it never rises, and falls only when an
     assessment values a milestone lower than at the handover.
 12. Assessing a piece that's never reassigned, and whose builder hasn't given notice, changes
