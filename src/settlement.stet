@@ -200,7 +200,7 @@ fn account(
     targets[0].request(cash_share, contribution.paid)
   }
 
-  Account {
+  settled = Account {
     member: member.name,
     share: stake.share,
     cap: stake.cap,
@@ -211,4 +211,12 @@ fn account(
     surplus: max(contribution.paid - cash_share, 0),
     request,
   }
+
+  // The rule and the code agree on what the member is short of at each target.
+  prove every target in targets {
+    max(short_of(settled, target.portion), 0)
+      == max(target.shortfall(cash_share, contribution.paid), 0)
+  }
+
+  settled
 }
