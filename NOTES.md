@@ -1,11 +1,16 @@
 # Notes
 
 ## Open questions
-None.
+- **What should happen to a restart fee that the old builder's credit doesn't cover?** The ticket
+  doesn't say. Moving all of it would break rule 13, so it moves only what there is, and the rest is
+  never owed. So a handover with nothing delivered, assessed or received moves no fee.
+- **Should an old builder that gets the piece back make up such a fee from its new work?** It
+  doesn't now, since the other builder's credit would then rise and fall with that work, against
+  rule 11.
 
 ## Rules that must always hold
 1. Credit for one piece of equipment never totals more than its agreed value, however many builders
-   it has.
+   it has. Here and below, credit includes restart fees.
 2. No member's increase exceeds its cap.
 3. Obligations plus the unfunded gap equal the project budget, in whole francs.
 4. No gap is left unfunded while a remaining member with a share could still take some of it.
@@ -23,6 +28,10 @@ None.
     assessment values a milestone lower than at the handover.
 12. Assessing a piece that's never reassigned, and whose builder hasn't given notice, changes
     nobody's obligation, cash owed, surplus or request.
+13. A restart fee moves credit within its own piece. It never touches credit for another piece, or
+    cash that has been paid, so nobody's credit for a piece is ever below 0.
+14. While no member has given notice, fees change nobody's obligation.
+15. Fees change no milestone's parts, and where none moves, they change no amount or request.
 
 ## Other rules
 - A notice period costs the obligation that the member had when it gave notice, pro rata for the
@@ -48,13 +57,25 @@ None.
   take from an earlier builder.
 - Assessed credit doesn't lapse, and counts like delivered credit in what stays in, balances and
   requests.
+- From a handover's date, its restart fee is credited to the new builder, out of the old builder's
+  credit for that piece. A reassignment to the same builder moves no fee.
+- Going by date, a fee moves no more than the old builder has left: what it had delivered or had
+  assessed by the end of that day, as far as that work still stands, plus the earlier fees that it
+  got for the piece, less those that it gave. Promised credit and later work never pay a fee.
+- So if an assessment takes away work that paid a fee, the old builder loses what it had kept first,
+  and then the fee shrinks, as may a later fee that was paid out of it. It doesn't grow back.
+- Fees count like delivered credit in what stays in, balances and requests. A fee doesn't lapse when
+  its new builder leaves or passes the piece on.
+- A piece lists each fee that moves more than 0, in date order, with the francs that it moves.
+- Two milestones of one piece may share a name.
 - A milestone has one part for each builder whose assessed credit is above 0, in the members' order,
   and then one for the rest, even if that's 0.
 - An assessment is missing for each handover so far, of each milestone that was undelivered at the
-  end of that day and has no assessment on that day. A reassignment to the same builder isn't a
-  handover. One is also missing for each undelivered milestone whose present builder's last day has
-  come, unless it has one that counts, dated on or after that day. They're listed by piece and
-  milestone, then by date, with a handover first in a tie, and change no amount.
+  end of that day and has no assessment on that day. No later assessment or delivery clears it. A
+  reassignment to the same builder isn't a handover. One is also missing for each undelivered
+  milestone whose present builder's last day has come, unless it has one that counts, dated on or
+  after that day. They're listed by piece and milestone, then by date, with a handover first in a
+  tie, and change no amount.
 - A cap limits the rise in a member's obligation over its original share, for all withdrawals
   together. It doesn't limit the cash that replaces a pledge the member hands over.
 - What a member pays and builds beyond its obligation is a surplus that the project owes it. A
