@@ -106,4 +106,8 @@ pub data Milestone {
 pub data Assessment { date: Date, percent: Percent }
 
 // The unfinished part of a piece passes to another builder at the end of this day.
-pub data Reassignment { date: Date, to: Name }
+pub data Reassignment {
+  date: Date,
+  to: Name,
+  restart_fee: Francs = 0,  // The new builder gets this out of the old one's credit for the piece.
+}

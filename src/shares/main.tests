@@ -78,7 +78,7 @@ test "a mistake in the agreement is named, and nothing is settled" with scenario
 }
 
 // Winding is delivered on 1 September, long after the day that's settled.
-fn settle_coil(assessments: Str) -> CommandResult {
+fn settle_coil(assessments: Str, reassignments: Str = "") -> CommandResult {
   agreement = `
     {
       "budget": 600, "start": "2025-01-01", "end": "2025-12-31", "notice_months": 1,
@@ -92,10 +92,11 @@ fn settle_coil(assessments: Str) -> CommandResult {
       "equipment": [{"name": "Coil", "value": 150, "builder": "A", "milestones": [{
         "name": "winding", "percent": 100, "due": "2025-10-31", "delivered": "2025-09-01",
         "assessments": [ASSESSMENTS]
-      }]}]
+      }], "reassignments": [REASSIGNMENTS]}]
     }
     `
-  run_command("--on 2025-01-01", input: agreement.replace("ASSESSMENTS", assessments))
+  input = agreement.replace("ASSESSMENTS", assessments).replace("REASSIGNMENTS", reassignments)
+  run_command("--on 2025-01-01", input: input)
 }
 
 test "a mistake in an assessment is refused, even before it counts" with scenarios {
@@ -116,6 +117,19 @@ test "a mistake in an assessment is refused, even before it counts" with scenari
     result = settle_coil(`{"date": "2025-03-01", "percent": N}`.replace("N", percent))
     expect result.exit_code == 1 and result.stdout == ""
     expect result.stderr.contains("equipment[0].milestones[0].assessments[0].percent")
+  })
+}
+
+test "a restart fee must be whole francs, 0 or more, even before it counts" with scenarios {
+  with_tool(() => {
+    handover = `{"date": "2025-03-01", "to": "B", "restart_fee": N}`
+    for fee in ["0", "20"] {
+      expect settle_coil("", handover.replace("N", fee)).exit_code == 0
+    }
+
+    result = settle_coil("", handover.replace("N", each("-1", "0.5")))
+    expect result.exit_code == 1 and result.stdout == ""
+    expect result.stderr.contains("equipment[0].reassignments[0].restart_fee")
   })
 }
 
