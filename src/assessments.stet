@@ -34,14 +34,20 @@ pub spec fn work_by(
     + if holds(name, piece, latest.date, :during) { rise } else { 0 }
 }
 
-// Returns each builder's assessed credit at the end of the day `on`, if that's above 0.
-pub fn credits(milestone: Milestone, worth: Francs, held: Custody, on: Date) -> Map<Text, Francs> {
-  claim result.values().sum() == value_after(history_of(milestone, on), worth)
-  claim every _, francs in result { francs > 0 }
+// Credit that a builder earned on one day.
+pub data Work { date: Date, builder: Text, francs: Francs }
+
+pub spec fn earned_by(name: Text, work: [Work]) -> Int {
+  work.sum(done => if done.builder == name { done.francs } else { 0 })
+}
+
+// Returns what still stands, at the end of the day `on`, of each rise in a milestone's value.
+pub fn standing_work(milestone: Milestone, worth: Francs, held: Custody, on: Date) -> List<Work> {
+  claim result.sum(done => done.francs) == value_after(history_of(milestone, on), worth)
+  claim every done in result { done.francs > 0 }
   claim if custody.has_distinct_dates(held.piece) {
     every name: Text {
-      (result.get(name) else 0)
-        == work_by(name, worth, history_of(milestone, on), worth, held.piece)
+      earned_by(name, result) == work_by(name, worth, history_of(milestone, on), worth, held.piece)
     }
   }
 
@@ -50,14 +56,14 @@ pub fn credits(milestone: Milestone, worth: Francs, held: Custody, on: Date) -> 
     .sorted_by(assessment => assessment.date)
 
   // A fall comes off the most recent work, so a rise still stands as far as the lowest value since.
-  var found = Map<Text, Francs>(), lowest = worth
+  var found = List<Work>(), lowest = worth
   prove history == history_of(milestone, on)
   for i, assessment in reverse history {
-    invariant found.values().sum() + min(lowest, value_after(history[..i], worth))
+    invariant found.sum(done => done.francs) + min(lowest, value_after(history[..i], worth))
       == value_after(history, worth)
     invariant if custody.has_distinct_dates(held.piece) {
       every name: Text {
-        (found.get(name) else 0) + work_by(name, lowest, history[..i], worth, held.piece)
+        earned_by(name, found) + work_by(name, lowest, history[..i], worth, held.piece)
           == work_by(name, worth, history, worth, held.piece)
       }
     }
@@ -69,11 +75,27 @@ pub fn credits(milestone: Milestone, worth: Francs, held: Custody, on: Date) -> 
     prove lowest == min(ceiling, value_after(history[..i + 1], worth))
 
     if lowest > before {
-      found.get_or_insert(held.builder(assessment.date, :during), 0) += lowest - before
+      date = assessment.date
+      found.push(Work { date, builder: held.builder(date, :during), francs: lowest - before })
     }
   }
 
   found
+}
+
+// Adds up the work of each builder that has some.
+pub fn credits(work: [Work]) -> Map<Text, Francs> {
+  claim result.values().sum() == work.sum(done => done.francs)
+  claim if every done in work { done.francs > 0 } {
+    every _, francs in result { francs > 0 }
+  }
+
+  claim every name: Text { (result.get(name) else 0) == earned_by(name, work) }
+
+  var sums = Map<Text, Francs>()
+  for done in work { sums.get_or_insert(done.builder, 0) += done.francs }
+
+  sums
 }
 
 fn value(assessment: Assessment, worth: Francs) -> Francs {

@@ -2,14 +2,18 @@ import ./agreement { Reassignment }
 import ./samples { assessment, day, magnet }
 
 // C holds the magnet until the end of 1 March, then B until the end of 1 May, and then C again.
-fn credited(assessments: List<Assessment>, worth: Francs = 100) -> Map<Text, Francs> {
+fn standing(assessments: List<Assessment>, worth: Francs = 100) -> List<Work> {
   var piece = magnet()
   piece.milestones[1].assessments = assessments
   piece.reassignments = [
     Reassignment { date: day("2027-03-01"), to: "B" },
     Reassignment { date: day("2027-05-01"), to: "C" },
   ]
-  credits(piece.milestones[1], worth, Custody(piece), day("2027-06-01"))
+  standing_work(piece.milestones[1], worth, Custody(piece), day("2027-06-01"))
+}
+
+fn credited(assessments: List<Assessment>, worth: Francs = 100) -> Map<Text, Francs> {
+  credits(standing(assessments, worth))
 }
 
 test "an assessment is rounded down, and counts from its date" {
@@ -42,6 +46,18 @@ test "a rise after a fall is new work" {
     assessment("2027-03-20", 40),
   ]
   expect credited(rebuilt) == Map.of_pairs([("B", 40)])
+}
+
+test "what stands of each rise keeps its date" {
+  work = standing([
+    assessment("2027-03-01", 40),
+    assessment("2027-04-01", 30),
+    assessment("2027-05-10", 70),
+  ])
+  expect work.sorted_by(done => done.date) == [
+    Work { date: day("2027-03-01"), builder: "C", francs: 30 },
+    Work { date: day("2027-05-10"), builder: "C", francs: 40 },
+  ]
 }
 
 test "the largest worth doesn't overflow" {

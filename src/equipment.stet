@@ -73,7 +73,7 @@ pub fn value(
     }
 
     rest = credit_for(held, milestone, on, last_days)
-    assessed = assessments.credits(milestone, worths[i], held, on)
+    assessed = assessments.credits(assessments.standing_work(milestone, worths[i], held, on))
     group = divide(milestone.name, worths[i], assessed, rest, places)
     spec groups = groups + [group]
     parts.append(group)
