@@ -7,6 +7,7 @@ import ./src/cash
 import ./src/equipment
 import ./src/missing
 import ./src/money
+import ./src/restart
 import ./src/settlement
 import ./src/validation
 
@@ -45,6 +46,7 @@ pub type Request = cash.Request
 pub type Valuation = equipment.Valuation
 pub type Part = equipment.Part
 pub type Credit = equipment.Credit
+pub type Fee = restart.Fee
 pub type MissingAssessment = missing.MissingAssessment
 pub type Problem = validation.Problem
 

@@ -12,6 +12,7 @@
         "delivered": 600000,
         "assessed": 0,
         "promised": 900000,
+        "fees": 0,
         "paid": 880000
       },
       "cash_owed": 1875000,
@@ -30,6 +31,7 @@
         "delivered": 0,
         "assessed": 0,
         "promised": 360000,
+        "fees": 0,
         "paid": 500000
       },
       "cash_owed": 1890000,
@@ -53,6 +55,7 @@
         "delivered": 600000,
         "assessed": 240000,
         "promised": 0,
+        "fees": 0,
         "paid": 440000
       },
       "cash_owed": 0,
@@ -67,6 +70,7 @@
         "delivered": 0,
         "assessed": 0,
         "promised": 0,
+        "fees": 0,
         "paid": 600000
       },
       "cash_owed": 1100000,
@@ -96,7 +100,8 @@
             "promised": "Aarhus"
           }
         }
-      ]
+      ],
+      "fees": []
     },
     {
       "name": "Magnet",
@@ -130,7 +135,8 @@
             "promised": "Bologna"
           }
         }
-      ]
+      ],
+      "fees": []
     }
   ],
   "unassessed": []

@@ -3,11 +3,12 @@ part equipment_rules
 
 import time { Date }
 import ./agreement { Milestone, Piece }
-import ./assessments
+import ./assessments { Work }
 import ./custody { Custody, holds }
 import ./money { Francs }
+import ./restart { Fee }
 
-pub data Valuation { name: Text, value: Francs, parts: List<Part> }
+pub data Valuation { name: Text, value: Francs, parts: List<Part>, fees: List<Fee> = [] }
 
 // Some or all of a milestone's worth. It has one credit, so two builders can't both be paid for it.
 pub data Part { milestone: Text, francs: Francs, credit: Credit }
@@ -61,7 +62,7 @@ pub fn value(
 
   worths = money.split(piece.value, piece.milestones.map(milestone => milestone.percent.units))
   held = Custody(piece)
-  var parts = List<Part>()
+  var parts = List<Part>(), work = List<Work>()
   spec var groups: [[Part]] = []
   for i, milestone in piece.milestones {
     invariant parts.sum(part => part.francs) == worths[..i].sum()
@@ -73,13 +74,42 @@ pub fn value(
     }
 
     rest = credit_for(held, milestone, on, last_days)
-    assessed = assessments.credits(assessments.standing_work(milestone, worths[i], held, on))
-    group = divide(milestone.name, worths[i], assessed, rest, places)
+    assessed = assessments.standing_work(milestone, worths[i], held, on)
+    group = divide(milestone.name, worths[i], assessments.credits(assessed), rest, places)
     spec groups = groups + [group]
     parts.append(group)
+    work.append(with_delivery(assessed, milestone, worths[i], rest))
   }
 
-  Valuation { name: piece.name, value: piece.value, parts }
+  Valuation { name: piece.name, value: piece.value, parts, fees: restart.fees(held, work, on) }
+}
+
+// Adds what a milestone's delivery has earned, which is all that wasn't assessed before it.
+fn with_delivery(
+  take assessed: List<Work>,
+  milestone: Milestone,
+  worth: Francs,
+  rest: Credit,
+) -> List<Work> {
+  if rest is :delivered(builder) and milestone.delivered is some(date) {
+    francs = worth - assessed.sum(done => done.francs)
+    return assessed + [Work { date, builder, francs }]
+  }
+
+  assessed
+}
+
+// Adds up the restart fees that each builder got, less those that it gave, over all the pieces.
+pub fn net_fees(valuations: [Valuation]) -> Map<Text, Int> {
+  var sums = Map<Text, Int>()
+  for valuation in valuations {
+    for fee in valuation.fees {
+      sums.get_or_insert(fee.old_builder, 0) -= fee.francs
+      sums.get_or_insert(fee.new_builder, 0) += fee.francs
+    }
+  }
+
+  sums
 }
 
 // Divides a milestone into each builder's assessed work, in the members' order, and then the rest.

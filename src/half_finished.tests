@@ -1,12 +1,12 @@
 // The owner's worked examples of credit for half-finished work.
 import json
-import time { Date }
-import ./agreement { Agreement, Assessment, Call, Member, Milestone, Piece, Reassignment, Term }
+import ./agreement { Agreement }
 import ./cash { Request }
-import ./equipment { Credit, Part }
+import ./equipment { Part }
 import ./missing { MissingAssessment }
 import ./samples { assessment, day }
-import ./settlement { Settlement, settle }
+import ./settlement { settle }
+import ./worked { cash_owed, coil, obligations, parts, settled_on }
 
 const detector: Str = embed "../examples/detector.json"
 
@@ -48,53 +48,6 @@ test "with it, Coimbra is credited for 40 percent of the cryostat, and owes noth
   expect bologna.obligation == 2_750_000
   expect bologna.request == Request { due: day("2027-03-31"), francs: 1_053_500 }
   expect settled.unassessed.is_empty()
-}
-
-// A, B and C have shares of 200. A pledges the Coil, which is worth 150 and has one milestone.
-fn coil(
-  assessments: List<Assessment>,
-  passes: List<(Text, Text)> = [],
-  delivered: Date? = none,
-) -> Agreement {
-  winding = Milestone {
-    name: "winding",
-    percent: 100,
-    due: day("2025-10-31"),
-    delivered,
-    assessments,
-  }
-
-  reassignments = passes.map(((date, to)) => Reassignment { date: day(date), to })
-  Agreement {
-    budget: 600,
-    start: day("2025-01-01"),
-    end: day("2025-12-31"),
-    notice_months: 1,
-    formula: [Term { percent: 100, by: :equal_parts }],
-    calls: [Call { due: day("2025-12-31"), percent: 100 }],
-    members: ["A", "B", "C"].map(name => Member { name, cap: :percent(100) }),
-    equipment: [
-      Piece { name: "Coil", value: 150, builder: "A", milestones: [winding], reassignments },
-    ],
-  }
-}
-
-fn settled_on(agreement: Agreement, on: Str) -> Settlement {
-  settled = settle(agreement, day(on))
-  expect settled.unfunded == 0
-  settled
-}
-
-fn parts(agreement: Agreement, on: Str) -> List<(Int, Credit)> {
-  settled_on(agreement, on).equipment[0].parts.map(part => (Int(part.francs), part.credit))
-}
-
-fn cash_owed(agreement: Agreement, on: Str) -> List<Int> {
-  settled_on(agreement, on).accounts.map(account => Int(account.cash_owed))
-}
-
-fn obligations(agreement: Agreement, on: Str) -> List<Int> {
-  settled_on(agreement, on).accounts.map(account => Int(account.obligation))
 }
 
 fn unassessed(agreement: Agreement, on: Str) -> List<MissingAssessment> {

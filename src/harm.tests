@@ -230,8 +230,8 @@ test "a member that pays each request is never asked twice, and ends up owing no
 
 // A member's obligation, credit, payments and last day.
 fn situation(account: Account) -> (Int, Int, Int, Date?) {
-  Contribution { delivered, assessed, promised, paid } = account.contribution
-  (account.obligation, delivered + assessed + promised, paid, account.departure?.last_day)
+  Contribution { delivered, assessed, promised, fees, paid } = account.contribution
+  (account.obligation, delivered + assessed + promised + fees, paid, account.departure?.last_day)
 }
 
 test "while nothing changes for a member, its request is never brought forward" (

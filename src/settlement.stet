@@ -38,13 +38,19 @@ pub data Account {
 
 pub data Departure { last_day: Date, obligation_at_notice: Francs, notice_charge: Francs }
 
-// What counts toward an obligation: equipment that's delivered, assessed or still promised, and
-// cash.
-pub data Contribution { delivered: Francs, assessed: Francs = 0, promised: Francs, paid: Int }
+// What counts toward an obligation: equipment that's delivered, assessed or still promised, restart
+// fees, and cash.
+pub data Contribution {
+  delivered: Francs,
+  assessed: Francs = 0,
+  promised: Francs,
+  fees: Int = 0,  // What it got, less what it gave.
+  paid: Int,
+}
 
 pub fn Contribution.total(self) -> Int { @in_kind() + @paid }
 
-fn Contribution.in_kind(self) -> Int { @delivered + @assessed + @promised }
+fn Contribution.in_kind(self) -> Int { @delivered + @assessed + @promised + @fees }
 
 // Settles the agreement as it stands at the end of the day `on`. A notice, a delivery, an
 // assessment, a reassignment or a payment with a later date doesn't count yet.
@@ -72,8 +78,9 @@ pub fn settle(agreement: Agreement, on: Date) -> Settlement fails Problem {
   places = agreement.places()
   valuations = agreement.equipment.map(piece => equipment.value(piece, on, last_days, places))
   credits = equipment.totals(valuations)
+  fees = equipment.net_fees(valuations)
   unassessed = missing.in_all(agreement.equipment, on, last_days)
-  contributions = agreement.members.map(member => contribution(member, credits, on))
+  contributions = agreement.members.map(member => contribution(member, credits, fees, on))
 
   stakes = stakes_of(agreement, contributions, on)
   Resettlement { positions, unfunded } = withdrawals.resettle(stakes)
@@ -99,11 +106,17 @@ pub fn settle(agreement: Agreement, on: Date) -> Settlement fails Problem {
   Settlement { on, budget: agreement.budget, unfunded, accounts, equipment: valuations, unassessed }
 }
 
-fn contribution(member: Member, credits: Map<Credit, Francs>, on: Date) -> Contribution {
+fn contribution(
+  member: Member,
+  credits: Map<Credit, Francs>,
+  fees: Map<Text, Int>,
+  on: Date,
+) -> Contribution {
   Contribution {
     delivered: credits.get(:delivered(member.name)) else 0,
     assessed: credits.get(:assessed(member.name)) else 0,
     promised: credits.get(:promised(member.name)) else 0,
+    fees: fees.get(member.name) else 0,
     paid: paid_by(member, on),
   }
 }

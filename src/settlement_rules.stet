@@ -137,7 +137,7 @@ pub spec fn days_through(last_day: Date, agreement: Agreement) -> Int {
 }
 
 pub spec fn equipment_in(contribution: Contribution) -> Int {
-  contribution.delivered + contribution.assessed + contribution.promised
+  contribution.delivered + contribution.assessed + contribution.promised + contribution.fees
 }
 
 // A departing member's equipment stays in. So does the cash that it had paid by the end of the day
@@ -222,8 +222,9 @@ pub spec fn asks_only_for_debts(settled: Settlement, agreement: Agreement, on: D
 }
 
 pub spec fn is_balanced(account: Account) -> Bool {
-  Contribution { delivered, assessed, promised, paid } = account.contribution
-  delivered + assessed + promised + paid + account.cash_owed == account.obligation + account.surplus
+  Contribution { delivered, assessed, promised, fees, paid } = account.contribution
+  delivered + assessed + promised + fees + paid + account.cash_owed
+      == account.obligation + account.surplus
     and (account.cash_owed == 0 or account.surplus == 0)
 }
 

@@ -1,6 +1,6 @@
 // These tests import the library by name, so they see only what another project does.
 import shares { Account, Agreement, Call, Contribution, Departure, Member, Milestone, Part }
-import shares { Assessment, MissingAssessment }
+import shares { Assessment, Fee, MissingAssessment }
 import shares { Payment, Piece, Reassignment, Request, Settlement, Term, Valuation }
 import time { Date }
 
@@ -107,6 +107,18 @@ test "a caller can assess a milestone, and read the credit for it" {
   expect settled.accounts[1].contribution
     == Contribution { delivered: 50, assessed: 15, promised: 0, paid: 30 }
   expect settled.accounts[1].contribution.total() == 95 and settled.unassessed.is_empty()
+}
+
+test "a caller can agree a restart fee, and read what it moved" {
+  on = day("2027-03-01")
+  var agreement = two_members()
+  agreement.equipment[0].reassignments = [Reassignment { date: on, to: "A", restart_fee: 10 }]
+  settled = shares.settle(agreement, on)
+  expect settled.equipment[0].fees
+    == [Fee { date: on, old_builder: "B", new_builder: "A", francs: 10 }]
+  expect settled.accounts[1].contribution
+    == Contribution { delivered: 50, promised: 0, fees: -10, paid: 30 }
+  expect settled.accounts.map(account => account.contribution.total()) == [60, 70]
 }
 
 test "a caller can tell why an agreement is refused" {

@@ -38,10 +38,11 @@ test "a missing assessment keeps its field names too" with scenarios {
   })
 }
 
-test "a settlement that was saved before there were assessments still reads" {
+test "a settlement that was saved before there were assessments or fees still reads" {
   saved = `
     {
-      "on": "2025-01-01", "budget": 5, "unfunded": 0, "equipment": [],
+      "on": "2025-01-01", "budget": 5, "unfunded": 0,
+      "equipment": [{"name": "Coil", "value": 0, "parts": []}],
       "accounts": [{
         "member": "A", "share": 5, "cap": 0, "obligation": 5, "cash_owed": 0, "surplus": 0,
         "contribution": {"delivered": 0, "promised": 0, "paid": 5}
@@ -50,6 +51,7 @@ test "a settlement that was saved before there were assessments still reads" {
     `
   settled = json.decode_strict<shares.Settlement>(saved)
   expect settled.accounts[0].contribution.assessed == 0 and settled.unassessed.is_empty()
+  expect settled.accounts[0].contribution.fees == 0 and settled.equipment[0].fees.is_empty()
 }
 
 test "without --json, it prints tables" with scenarios {
