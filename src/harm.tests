@@ -1,7 +1,7 @@
 // What would wrong a member, whatever the rules say. Most of these compare two settlements, which
 // the claims of `settle` don't.
 import time { Date }
-import ./agreement { Assessment, Cap, Months, Payment, Piece }
+import ./agreement { Agreement, Assessment, Cap, Months, Payment, Piece }
 import ./equipment { Part, Valuation }
 import ./money { Francs, Quantity }
 import ./plans { Day, Plan, all_dates, latest_date }
@@ -187,6 +187,81 @@ test "once a piece has passed on, a builder gains nothing, and loses only work t
   }
 }
 
+fn credit_with_fees(name: Text, piece: Valuation) -> Int {
+  got = piece.fees.filter(fee => fee.new_builder == name).sum(fee => fee.francs)
+  gave = piece.fees.filter(fee => fee.old_builder == name).sum(fee => fee.francs)
+  credit_of(name, piece.parts) + got - gave
+}
+
+// Whether an assessment on this day values a milestone lower than it was at a handover.
+fn is_work_undone(piece: Piece, valuation: Valuation, handed_over: Date, on: Date) -> Bool {
+  piece.milestones.any(milestone => {
+    worth = parts_for(milestone.name, valuation).sum(part => part.francs)
+    milestone.assessments.any(assessment => assessment.date == on)
+      and assessed_value(milestone.assessments, worth, on)
+        < assessed_value(milestone.assessments, worth, handed_over)
+  })
+}
+
+test "with fees too, a past builder gains nothing, and loses only when work is undone" (
+  plan: Plan,
+) {
+  agreement = plan.agreement()
+  dates = all_dates()
+  history = dates.map(on => settle(agreement, on).equipment)
+  for i, piece in agreement.equipment {
+    for member in agreement.members {
+      var handed_over = dates[0]
+      for step in 1..dates.size {
+        on = dates[step]
+        if holder(piece, on) == member.name { continue }
+        if holder(piece, dates[step - 1]) == member.name {
+          handed_over = on
+          continue
+        }
+
+        now = credit_with_fees(member.name, history[step][i])
+        was = credit_with_fees(member.name, history[step - 1][i])
+        expect now == was
+          or (now < was and is_work_undone(piece, history[step][i], handed_over, on))
+      }
+    }
+  }
+}
+
+test "no fee takes more than a builder's credit for its piece" (plan: Plan, today: Day) {
+  agreement = plan.agreement()
+  for piece in settle(agreement, today.date()).equipment {
+    credits = agreement.members.map(member => credit_with_fees(member.name, piece))
+    expect credits.all(francs => francs >= 0) and credits.sum() <= piece.value
+  }
+}
+
+fn without_fees(agreement: Agreement) -> Agreement {
+  var bare = copy agreement
+  for edit piece in bare.equipment {
+    for edit reassignment in piece.reassignments { reassignment.restart_fee = 0 }
+  }
+
+  bare
+}
+
+test "fees change no part or payment, and no obligation until someone gives notice" (
+  plan: Plan,
+  today: Day,
+) {
+  var agreement = plan.agreement()
+  on = today.date()
+  charged = settle(agreement, on)
+  bare = settle(without_fees(agreement), on)
+  expect charged.equipment.map(piece => Valuation { ..piece, fees: [] }) == bare.equipment
+  expect charged.accounts.map(account => Contribution { ..account.contribution, fees: 0 })
+    == bare.accounts.map(account => account.contribution)
+
+  for edit member in agreement.members { member.notice_given = none }
+  expect obligations(settle(agreement, on)) == obligations(settle(without_fees(agreement), on))
+}
+
 test "assessing a piece that stays with a remaining builder moves nobody's money" (
   plan: Plan,
   today: Day,
@@ -266,6 +341,7 @@ type Extreme =
   | cap(Cap)
   | measure(Quantity)
   | payment(Int)
+  | restart_fee(Francs)
   | notice_months(Months)
   | start(Year)
   | end(Year)
@@ -287,6 +363,11 @@ test "an extreme agreement is refused or settled to the franc, and never overflo
       :cap(cap) => agreement.members[i].cap = cap
       :measure(figure) => agreement.members[i].measures["income"] = figure
       :payment(francs) => agreement.members[i % 2].payments[i / 2].francs = francs
+      :restart_fee(francs) => {
+        for edit reassignment in agreement.equipment[i % 3].reassignments {
+          reassignment.restart_fee = francs
+        }
+      }
       :notice_months(months) => agreement.notice_months = months
       :start(year) => agreement.start = end_of(year)
       :end(year) => agreement.end = end_of(year)

@@ -6,6 +6,7 @@ import ./cash { Request }
 import ./equipment { Credit, Part, Valuation }
 import ./missing { MissingAssessment }
 import ./plans { Day, Plan, earliest_date, latest_date }
+import ./restart { Fee }
 import ./settlement { Account, Contribution, Departure, Settlement }
 
 fn divide(amount: Int, weights: [Int]) -> List<Int> {
@@ -53,25 +54,32 @@ fn promise(agreement: Agreement, builder: Text, milestone: Milestone, on: Date) 
   if on < leaves and milestone.due <= leaves { :promised(builder) } else { :unassigned }
 }
 
+// One franc of delivered or assessed credit.
+data Franc { builder: Text, earned: Date }
+
+// This also adds the milestone's delivered and assessed credit to `standing`.
 fn milestone_parts(
   agreement: Agreement,
   piece: Piece,
   milestone: Milestone,
   worth: Int,
   on: Date,
+  edit standing: List<Franc>,
 ) -> List<Part> {
-  // This names the builder of each franc of assessed work, oldest first.
-  var work = List<Text>(), builder = copy piece.builder, delivery: Credit? = none
+  // This has each franc of assessed work, oldest first.
+  var work = List<Franc>(), builder = copy piece.builder, delivery: Credit? = none
   for today in earliest_date().through(on) {
     for assessment in milestone.assessments {
       if assessment.date != today { continue }
       value = worth * assessment.percent.units / 10_000
       while work.size > value { _ = work.pop() }
-      while work.size < value { work.push(builder) }
+      while work.size < value { work.push(Franc { builder, earned: today }) }
     }
 
     if milestone.delivered == today {
-      work.retain(name => name != builder)
+      standing.extend(work.filter(franc => franc.builder == builder))
+      standing.grow_by(worth - work.size, Franc { builder, earned: today })
+      work.retain(franc => franc.builder != builder)
       delivery = :delivered(builder)
       break
     }
@@ -81,9 +89,10 @@ fn milestone_parts(
     }
   }
 
+  standing.extend(work)
   var parts = List<Part>()
   for member in agreement.members {
-    francs = work.count(name => name == member.name)
+    francs = work.count(franc => franc.builder == member.name)
     if francs > 0 {
       parts.push(Part { milestone: milestone.name, francs, credit: :assessed(member.name) })
     }
@@ -93,14 +102,39 @@ fn milestone_parts(
   parts + [Part { milestone: milestone.name, francs: worth - work.size, credit }]
 }
 
-fn valuation(agreement: Agreement, piece: Piece, on: Date) -> Valuation {
-  worths = divide(piece.value, piece.milestones.map(milestone => milestone.percent.units))
-  var parts = List<Part>()
-  for i, milestone in piece.milestones {
-    parts.append(milestone_parts(agreement, piece, milestone, worths[i], on))
+// Hands a fee over one franc at a time, while the old builder has one that was earned by that day.
+fn fees(piece: Piece, take standing: List<Franc>, on: Date) -> List<Fee> {
+  var found = List<Fee>(), builder = copy piece.builder, credit = standing
+  for today in earliest_date().through(on) {
+    for handover in piece.reassignments {
+      if handover.date != today or handover.to == builder { continue }
+      var francs = 0
+      for edit franc in credit {
+        if francs < handover.restart_fee and franc.builder == builder and franc.earned <= today {
+          franc.builder = handover.to
+          francs += 1
+        }
+      }
+
+      if francs > 0 {
+        found.push(Fee { date: today, old_builder: builder, new_builder: handover.to, francs })
+      }
+
+      builder = handover.to
+    }
   }
 
-  Valuation { name: piece.name, value: piece.value, parts }
+  found
+}
+
+fn valuation(agreement: Agreement, piece: Piece, on: Date) -> Valuation {
+  worths = divide(piece.value, piece.milestones.map(milestone => milestone.percent.units))
+  var parts = List<Part>(), standing = List<Franc>()
+  for i, milestone in piece.milestones {
+    parts.append(milestone_parts(agreement, piece, milestone, worths[i], on, edit standing))
+  }
+
+  Valuation { name: piece.name, value: piece.value, parts, fees: fees(piece, standing, on) }
 }
 
 fn unassessed(agreement: Agreement, piece: Piece, on: Date) -> List<MissingAssessment> {
@@ -160,7 +194,7 @@ fn cash_by(member: Member, today: Date) -> Int {
 }
 
 // A member's account before any withdrawal, with nothing asked of it yet.
-fn opening_account(member: Member, share: Int, parts: [Part], on: Date) -> Account {
+fn opening_account(member: Member, share: Int, parts: [Part], moved: [Fee], on: Date) -> Account {
   Account {
     member: member.name,
     share,
@@ -180,6 +214,8 @@ fn opening_account(member: Member, share: Int, parts: [Part], on: Date) -> Accou
       promised: parts
         .filter(part => part.credit == :promised(member.name))
         .sum(part => part.francs),
+      fees: moved.filter(fee => fee.new_builder == member.name).sum(fee => fee.francs)
+        - moved.filter(fee => fee.old_builder == member.name).sum(fee => fee.francs),
       paid: cash_by(member, on),
     },
     cash_owed: 0,
@@ -189,7 +225,8 @@ fn opening_account(member: Member, share: Int, parts: [Part], on: Date) -> Accou
 }
 
 fn in_kind(account: Account) -> Int {
-  account.contribution.delivered + account.contribution.assessed + account.contribution.promised
+  Contribution { delivered, assessed, promised, .. } = account.contribution
+  delivered + assessed + promised + account.contribution.fees
 }
 
 fn balance(account: Account) -> Int {
@@ -258,9 +295,10 @@ fn request(agreement: Agreement, account: Account, on: Date) -> Request? {
 fn model(agreement: Agreement, on: Date) -> Settlement {
   pieces = agreement.equipment.map(piece => valuation(agreement, piece, on))
   parts = pieces.flat_map(piece => piece.parts)
+  moved = pieces.flat_map(piece => piece.fees)
   var accounts = List<Account>()
   for i, share in shares(agreement) {
-    accounts.push(opening_account(agreement.members[i], share, parts, on))
+    accounts.push(opening_account(agreement.members[i], share, parts, moved, on))
   }
 
   withdraw(edit accounts, agreement, on)

@@ -37,8 +37,8 @@ data PiecePlan {
   value: u8,
   builder: Few,
   cuts: Cuts,
-  milestones: [(Day, Day?); 3],  // When each is due, and when it's delivered.
-  handovers: [(Day, Few)?; 3],
+  milestones: [(Day, Day?); 3],     // When each is due, and when it's delivered.
+  handovers: [(Day, Few, u8)?; 3],  // When, to whom, and for what fee.
   assessments: [[(Day, Progress)?; 4]; 3],
 }
 
@@ -109,7 +109,7 @@ fn assessments_from(plan: [(Day, Progress)?], delivered: Day?) -> List<Assessmen
 fn piece_from(plan: PiecePlan, index: Int, whole: Plan) -> Piece {
   var reassignments = List<Reassignment>()
   for handover in plan.handovers {
-    some((handed, to)) = handover else continue
+    some((handed, to, restart_fee)) = handover else continue
     date = handed.date()
     if whole.members[to % 5].notice is some(given)
         and given.date().plus_months(whole.notice_months) is some(last_day)
@@ -118,7 +118,7 @@ fn piece_from(plan: PiecePlan, index: Int, whole: Plan) -> Piece {
     }
 
     if reassignments.any(made => made.date == date) { continue }
-    reassignments.push(Reassignment { date, to: "m{to % 5}" })
+    reassignments.push(Reassignment { date, to: "m{to % 5}", restart_fee })
   }
 
   milestones = List.filled_by(3, i => Milestone {
