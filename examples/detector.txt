@@ -19,11 +19,11 @@ Magnet     coil       delivered by Coimbra  420,000
 Magnet     cryostat   assessed for Coimbra  240,000
 Magnet     cryostat   promised by Bologna   360,000
 
-Balances  Delivered  Assessed  Promised     Paid  Cash owed  Surplus
-Aarhus      600,000         0   900,000  880,000  1,875,000        0
-Bologna           0         0   360,000  500,000  1,890,000        0
-Coimbra     600,000   240,000         0  440,000          0        0
-Zürich            0         0         0  600,000  1,100,000        0
+Balances  Delivered  Assessed  Promised  Fees     Paid  Cash owed  Surplus
+Aarhus      600,000         0   900,000     0  880,000  1,875,000        0
+Bologna           0         0   360,000     0  500,000  1,890,000        0
+Coimbra     600,000   240,000         0     0  440,000          0        0
+Zürich            0         0         0     0  600,000  1,100,000        0
 
 Next requests         Due     Amount
 Aarhus         2027-03-31    910,750

@@ -10,6 +10,7 @@ pub fn text(settled: Settlement) -> Text {
     obligations(settled),
     departures(settled.accounts),
     pieces(settled.equipment),
+    restart_fees(settled.equipment),
     balances(settled.accounts),
     requests(settled.accounts),
     unassessed(settled.unassessed),
@@ -51,17 +52,32 @@ fn pieces(valuations: [Valuation]) -> Text {
   section(["Equipment", "Milestone", "Credit", "Value"], rows, text_columns: 3)
 }
 
+fn restart_fees(valuations: [Valuation]) -> Text {
+  rows = valuations.flat_map(valuation => valuation.fees.map(fee => [
+    valuation.name,
+    fee.old_builder,
+    fee.new_builder,
+    "{fee.date}",
+    fee.francs.with_commas(),
+  ]))
+  section(["Restart fees", "From", "To", "Date", "Amount"], rows, text_columns: 3)
+}
+
 fn balances(accounts: [Account]) -> Text {
   rows = accounts.map(account => [
     account.member,
     account.contribution.delivered.with_commas(),
     account.contribution.assessed.with_commas(),
     account.contribution.promised.with_commas(),
+    account.contribution.fees.with_commas(),
     account.contribution.paid.with_commas(),
     account.cash_owed.with_commas(),
     account.surplus.with_commas(),
   ])
-  section(["Balances", "Delivered", "Assessed", "Promised", "Paid", "Cash owed", "Surplus"], rows)
+  section(
+    ["Balances", "Delivered", "Assessed", "Promised", "Fees", "Paid", "Cash owed", "Surplus"],
+    rows,
+  )
 }
 
 fn requests(accounts: [Account]) -> Text {

@@ -1,4 +1,4 @@
-import ./agreement { Agreement, Payment }
+import ./agreement { Agreement, Payment, Reassignment }
 import ./plans { Day, Plan }
 import ./samples { assessment, day, magnet, three_members }
 
@@ -32,6 +32,24 @@ test "assessed work has a row of its own, before the rest of its milestone" {
   ]
 }
 
+test "restart fees follow the equipment, once there are any" {
+  var agreement = Agreement { ..three_members(), equipment: [magnet()] }
+  agreement.equipment[0].reassignments = [
+    Reassignment { date: day("2027-07-01"), to: "B", restart_fee: 15 },
+  ]
+  expect report_on(agreement).contains("""
+    promised by B      30
+
+    Restart fees  From  To        Date  Amount
+    magnet        C     B   2027-07-01      15
+
+    Balances
+    """)
+
+  agreement.equipment[0].reassignments[0].date = day("2027-07-02")
+  expect not report_on(agreement).contains("Restart fees")
+}
+
 // A has overpaid. B leaves after C, and has paid more than its notice charge.
 test "each figure is in its own column" {
   var agreement = Agreement { ..three_members(), budget: 100_000, equipment: [magnet()] }
@@ -59,10 +77,10 @@ test "each figure is in its own column" {
     magnet     coil       needs a builder     50
     magnet     tests      needs a builder     30
 
-    Balances  Delivered  Assessed  Promised    Paid  Cash owed  Surplus
-    A                 0         0         0  56,234          0    1,234
-    B                 0         0         0  31,000          0        0
-    C                20         0         0  -1,500      9,480        0
+    Balances  Delivered  Assessed  Promised  Fees    Paid  Cash owed  Surplus
+    A                 0         0         0     0  56,234          0    1,234
+    B                 0         0         0     0  31,000          0        0
+    C                20         0         0     0  -1,500      9,480        0
 
     Next requests         Due  Amount
     C              2027-07-01   9,480
@@ -96,7 +114,9 @@ test "the tables have every member's figures, as they were settled" (plan: Plan,
     owed.push("{member} {share} {cap} {plus}{obligation - share} {obligation}")
 
     in_kind = "{contribution.delivered} {contribution.assessed} {contribution.promised}"
-    standing.push("{member} {in_kind} {contribution.paid} {cash_owed} {surplus}")
+    standing.push(
+      "{member} {in_kind} {contribution.fees} {contribution.paid} {cash_owed} {surplus}"
+    )
     if account.departure is some(left) {
       leaving.push("{member} {left.last_day} {left.obligation_at_notice} {left.notice_charge}")
     }
@@ -104,10 +124,17 @@ test "the tables have every member's figures, as they were settled" (plan: Plan,
     if account.request is some(request) { asked.push("{member} {request.due} {request.francs}") }
   }
 
+  moved = settled.equipment.flat_map(
+    piece => piece.fees.map(
+      fee => "{piece.name} {fee.old_builder} {fee.new_builder} {fee.date} {fee.francs}"
+    )
+  )
+
   report = text(settled)
   totals: List<Text> = ["Unfunded gap {settled.unfunded}", "Budget {settled.budget}"]
   expect rows_of(report, "Obligations") == owed + totals
   expect rows_of(report, "Departures") == leaving
+  expect rows_of(report, "Restart fees") == moved
   expect rows_of(report, "Balances") == standing
   expect rows_of(report, "Next requests") == asked
 }
