@@ -2,8 +2,8 @@
 
 A Stet library, with a small command, that resettles a physics collaboration's cost sharing when an
 institute withdraws or equipment passes to another builder. From an agreement and a date, it works
-out revised obligations, credit for equipment, the next cash requests, any unfunded gap and the
-assessments that are still needed.
+out revised obligations, credit for equipment, restart fees, the next cash requests, any unfunded
+gap and the assessments that are still needed.
 
     stet build src/shares/main.stet -o tmp/shares
     tmp/shares examples/detector.json --on 2027-01-06
@@ -48,16 +48,28 @@ the day of delivery.
 the new builder. The settlement lists the assessments that are missing for a handover or for a
 departed builder's work, under Missing assessments, or as `unassessed` in JSON and in the library.
 
+A reassignment may have a `restart_fee`, in whole francs, for shipping the piece, retooling and
+learning its design. From the reassignment's date, the new builder is credited with the fee, out of
+the old builder's credit for that piece. The milestones' parts stay as they are. Each member's `fees`
+are what it got less what it gave, and each piece lists the `fees` that moved, which the tables show
+under Restart fees. A reassignment to the same builder moves nothing.
+
+**A fee moves no more than the old builder's credit for the piece at the handover.** So it may be
+less than was agreed, and is nothing if no work was delivered or assessed, and no earlier fee
+received. It shrinks if a later assessment takes that credit away, and never grows back.
+
 ## How it's settled
 1. The formula gives each member a share of the budget.
 2. A rise in a milestone's assessed value is credited to whoever held the piece during that day, and
    a fall comes off the most recent work first. The rest of the milestone is promised by the present
    builder, or needs a new one if that builder leaves first. On delivery, other builders keep their
    assessed credit, and whoever held the piece during that day gets all the rest as delivered.
+   Restart fees then move credit between the piece's builders, in date order. They count like
+   delivered credit, and don't lapse when the new builder leaves or passes the piece on.
 3. A departing member owes its obligation pro rata to the end of its notice, or what stays in if
-   that's more. That's its deliveries and assessed work, what it still promises until its last day,
-   and the cash that it had paid by the day of its notice, or has paid now if refunds have made that
-   less.
+   that's more. That's its deliveries, assessed work and net fees, what it still promises until its
+   last day, and the cash that it had paid by the day of its notice, or has paid now if refunds have
+   made that less.
    The remaining members take the gap by their shares, up to their caps.
 4. A member pays in cash what its equipment doesn't cover, following the calls. A departing member
    is asked at the first call before its last day that has something to ask of it. If there's none,

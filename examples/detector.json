@@ -51,7 +51,7 @@
           "assessments": [{"date": "2026-11-01", "percent": 40}]
         }
       ],
-      "reassignments": [{"date": "2026-11-01", "to": "Bologna"}]
+      "reassignments": [{"date": "2026-11-01", "to": "Bologna", "restart_fee": 50000}]
     }
   ]
 }

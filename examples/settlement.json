@@ -1,7 +1,7 @@
 {
   "on": "2027-01-06",
   "budget": 10000000,
-  "unfunded": 15000,
+  "unfunded": 65000,
   "accounts": [
     {
       "member": "Aarhus",
@@ -31,21 +31,21 @@
         "delivered": 0,
         "assessed": 0,
         "promised": 360000,
-        "fees": 0,
+        "fees": 50000,
         "paid": 500000
       },
-      "cash_owed": 1890000,
+      "cash_owed": 1840000,
       "surplus": 0,
       "request": {
         "due": "2027-03-31",
-        "francs": 1053500
+        "francs": 1021000
       }
     },
     {
       "member": "Coimbra",
       "share": 2300000,
       "cap": 230000,
-      "obligation": 1280000,
+      "obligation": 1230000,
       "departure": {
         "last_day": "2027-06-30",
         "obligation_at_notice": 2300000,
@@ -55,7 +55,7 @@
         "delivered": 600000,
         "assessed": 240000,
         "promised": 0,
-        "fees": 0,
+        "fees": -50000,
         "paid": 440000
       },
       "cash_owed": 0,
@@ -136,7 +136,14 @@
           }
         }
       ],
-      "fees": []
+      "fees": [
+        {
+          "date": "2026-11-01",
+          "old_builder": "Coimbra",
+          "new_builder": "Bologna",
+          "francs": 50000
+        }
+      ]
     }
   ],
   "unassessed": []

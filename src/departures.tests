@@ -38,9 +38,10 @@ fn outcome(agreement: Agreement, on: Str) -> (List<Int>, Int) {
 }
 
 test "a final bill that's paid twice is a surplus, and repaying it moves no obligation" {
-  // Without the cryostat's assessment, Coimbra has a final bill of 107,480.
+  // Without the cryostat's assessment and the restart fee, Coimbra has a final bill of 107,480.
   var agreement = json.decode_strict<Agreement>(detector)
   agreement.equipment[1].milestones[2].assessments.clear()
+  agreement.equipment[1].reassignments[0].restart_fee = 0
   agreement.members[2].payments += [
     payment("2027-06-15", 107_480),
     payment("2027-06-22", 107_480),

@@ -10,8 +10,15 @@ import ./worked { cash_owed, coil, obligations, parts, settled_on }
 
 const detector: Str = embed "../examples/detector.json"
 
-test "without the cryostat's assessment, Coimbra gets a bill, and the assessment is missing" {
+// These examples are from before the Magnet's handover had a fee.
+fn detector_without_fee() -> Agreement {
   var agreement = json.decode_strict<Agreement>(detector)
+  agreement.equipment[1].reassignments[0].restart_fee = 0
+  agreement
+}
+
+test "without the cryostat's assessment, Coimbra gets a bill, and the assessment is missing" {
+  var agreement = detector_without_fee()
   agreement.equipment[1].milestones[2].assessments.clear()
   settled = settle(agreement, day("2027-01-06"))
   expect settled.accounts.map(account => Int(account.obligation))
@@ -34,7 +41,7 @@ test "without the cryostat's assessment, Coimbra gets a bill, and the assessment
 }
 
 test "with it, Coimbra is credited for 40 percent of the cryostat, and owes nothing more" {
-  settled = settle(json.decode_strict<Agreement>(detector), day("2027-01-06"))
+  settled = settle(detector_without_fee(), day("2027-01-06"))
   expect settled.equipment[1].parts[2..] == [
     Part { milestone: "cryostat", francs: 240_000, credit: :assessed("Coimbra") },
     Part { milestone: "cryostat", francs: 360_000, credit: :promised("Bologna") },

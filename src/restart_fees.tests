@@ -1,10 +1,14 @@
 // The owner's worked examples of restart fees, and then fees that the old builder can't cover.
+import json
 import ./agreement { Agreement, Assessment, Milestone, Payment, Piece, Reassignment }
 import ./cash { Request }
 import ./money { Francs }
 import ./restart { Fee }
 import ./samples { assessment, day }
+import ./settlement { settle }
 import ./worked { cash_owed, coil, obligations, parts, settled_on }
+
+const detector: Str = embed "../examples/detector.json"
 
 fn pass(date: Str, to: Str, restart_fee: Francs) -> Reassignment {
   Reassignment { date: day(date), to, restart_fee }
@@ -26,6 +30,25 @@ fn entries(agreement: Agreement, on: Str) -> List<Fee> {
 
 fn fees(agreement: Agreement, on: Str) -> List<Int> {
   settled_on(agreement, on).accounts.map(account => account.contribution.fees)
+}
+
+test "Coimbra's fee to Bologna lowers its obligation, and Bologna's request" {
+  var agreement = json.decode_strict<Agreement>(detector)
+  on = day("2027-01-06")
+  settled = settle(agreement, on)
+  expect settled.equipment[1].fees == [entry("2026-11-01", "Coimbra", "Bologna", 50_000)]
+
+  coimbra = settled.accounts[2]
+  expect (coimbra.contribution.fees, coimbra.obligation) == (-50_000, 1_230_000)
+  expect (coimbra.cash_owed, coimbra.surplus) == (0, 0)
+  expect coimbra.request is none and settled.unfunded == 65_000
+
+  bologna = settled.accounts[1]
+  expect (bologna.contribution.fees, bologna.obligation) == (50_000, 2_750_000)
+  expect bologna.request == Request { due: day("2027-03-31"), francs: 1_021_000 }
+
+  agreement.equipment[1].reassignments[0].restart_fee = 0
+  expect settled.equipment[1].parts == settle(agreement, on).equipment[1].parts
 }
 
 test "a fee counts from the handover, and leaves the parts as they are" {

@@ -6,6 +6,7 @@ import os
 import random
 import subprocess
 import sys
+from collections import Counter
 from datetime import date, timedelta
 
 count = int(sys.argv[1]) if len(sys.argv) > 1 else 2000
@@ -48,7 +49,11 @@ def piece(i):
         "builder": f"m{rng.randrange(count)}",
         "milestones": [milestone(n) for n in range(5)],
         "reassignments": [
-            {"date": day(offset), "to": f"m{rng.randrange(1, count, 4)}"}
+            {
+                "date": day(offset),
+                "to": f"m{rng.randrange(1, count, 4)}",
+                "restart_fee": rng.randint(0, 10**5),
+            }
             for offset in rng.sample(range(3650), i % 4)
         ],
     }
@@ -80,6 +85,17 @@ for pledged, valued in zip(agreement["equipment"], settled["equipment"]):
     credit = sum(part["francs"] for part in valued["parts"] if part["credit"] != "unassigned")
     assert credit <= pledged["value"]
     credited += credit
-kinds = ["delivered", "assessed", "promised"]
+
+    by_builder = Counter()
+    for part in valued["parts"]:
+        if part["credit"] != "unassigned":
+            (builder,) = part["credit"].values()
+            by_builder[builder] += part["francs"]
+    for fee in valued["fees"]:
+        by_builder[fee["old_builder"]] -= fee["francs"]
+        by_builder[fee["new_builder"]] += fee["francs"]
+    assert all(francs >= 0 for francs in by_builder.values())
+kinds = ["delivered", "assessed", "promised", "fees"]
 assert credited == sum(a["contribution"][kind] for a in accounts for kind in kinds)
 assert any(a["contribution"]["assessed"] for a in accounts) and settled["unassessed"]
+assert any(a["contribution"]["fees"] for a in accounts)

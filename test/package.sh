@@ -14,7 +14,7 @@ sed 's|^import shares|import detector/shares|' "$library/examples/what_if.stet" 
 stet run > printed
 
 diff - printed <<END
-Without Aarhus, 1,704,417 francs are unfunded.
-Without Bologna, 1,106,868 francs are unfunded.
-Without Zürich, 689,973 francs are unfunded.
+Without Aarhus, 1,754,417 francs are unfunded.
+Without Bologna, 1,156,868 francs are unfunded.
+Without Zürich, 739,973 francs are unfunded.
 END

@@ -24,7 +24,7 @@ expect_text() {
 }
 
 expect_exit 0 "$PROGRAM" "$example" --on 2027-01-06 --json
-expect_text out '"unfunded": 15000'
+expect_text out '"unfunded": 65000'
 expect_text out '"unassessed": []'
 
 expect_exit 0 "$PROGRAM" "$example" --on 2027-01-06

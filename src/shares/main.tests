@@ -16,8 +16,8 @@ test "the example settles, from a file or from standard input" with scenarios {
 
     settled = json.decode_strict<shares.Settlement>(output)
     expect settled.accounts.map(account => Int(account.obligation))
-      == [4_255_000, 2_750_000, 1_280_000, 1_700_000]
-    expect settled.unfunded == 15_000
+      == [4_255_000, 2_750_000, 1_230_000, 1_700_000]
+    expect settled.unfunded == 65_000
   })
 }
 
