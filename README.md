@@ -83,7 +83,15 @@ The proofs run from the `Agreement` that `settle` is given to the `Settlement` t
 - **Shares.** Each is what the formula gives, somewhere between rounding every division down and
   rounding every one up. They add up to the budget.
 - **Equipment.** Credit for one piece never totals more than its agreed value, however many builders
-  it has. Each milestone is worth its percent, rounded up or down, and is credited as in step 2.
+  and fees it has. Each milestone is worth its percent, rounded up or down, and is credited as in
+  step 2.
+- **Restart fees.** A fee never takes a builder's credit for its piece below 0, and a member's fees
+  are just what the pieces' entries give it and take from it. Each entry is for a handover so far,
+  and they're in date order. Each handover moves its whole fee, or else all that the old builder had
+  by then, of its work that stands and its earlier fees (src/restart_rules.stet). The proof only
+  places a builder's work on days when it held the piece. So if it held the piece twice, which work
+  came before the handover is only tested. Until someone gives notice, every obligation is the
+  member's share, whatever the fees.
 - **Assessments.** Until delivery, a milestone's assessed parts add up to exactly the value of its
   latest assessment that counts. After a builder's handover, one more assessment never raises its
   assessed credit, and lowers it only by valuing the work below what it was at the handover
@@ -118,10 +126,11 @@ These are tested on generated agreements of five members and three pieces:
 - The other rules that compare two settlements (src/harm.tests). Leaving never gives a member a
   higher obligation than staying would. Its obligation is never higher than if no cash had moved
   since the day of its notice. Repaying a surplus changes nobody's obligation that day. Later events
-  don't count yet. While a builder doesn't hold a piece, its whole credit for it never rises from one
-  settlement to the next, and falls only as above. Assessing a piece that's never reassigned, and
-  whose builder hasn't given notice, changes nobody's obligation, cash owed, surplus or request.
-- That the tables have each member's figures as they were settled.
+  don't count yet. While a builder doesn't hold a piece, its whole credit for it, fees included,
+  never rises from one settlement to the next, and falls only as above. Assessing a piece that's
+  never reassigned, and whose builder hasn't given notice, changes nobody's obligation, cash owed,
+  surplus or request. Fees change no milestone's parts.
+- That the tables have each member's figures, and each fee, as they were settled.
 
 Examples alone test which problem a refusal names, reading an agreement, the tables of equipment and
 missing assessments, the JSON and the exit codes. test/large.py runs the built program on 2,000

@@ -44,20 +44,20 @@ pub spec fn earned_by(name: Text, work: [Work]) -> Int {
 // Returns what still stands, at the end of the day `on`, of each rise in a milestone's value.
 pub fn standing_work(milestone: Milestone, worth: Francs, held: Custody, on: Date) -> List<Work> {
   claim result.sum(done => done.francs) == value_after(history_of(milestone, on), worth)
-  claim every done in result { done.francs > 0 }
+  claim every done in result {
+    done.francs > 0 and holds(done.builder, held.piece, done.date, :during)
+  }
+
   claim if custody.has_distinct_dates(held.piece) {
     every name: Text {
       earned_by(name, result) == work_by(name, worth, history_of(milestone, on), worth, held.piece)
     }
   }
 
-  history = milestone.assessments
-    .filter(assessment => assessment.date <= on)
-    .sorted_by(assessment => assessment.date)
+  history = so_far(milestone, on)
 
   // A fall comes off the most recent work, so a rise still stands as far as the lowest value since.
   var found = List<Work>(), lowest = worth
-  prove history == history_of(milestone, on)
   for i, assessment in reverse history {
     invariant found.sum(done => done.francs) + min(lowest, value_after(history[..i], worth))
       == value_after(history, worth)
@@ -81,6 +81,14 @@ pub fn standing_work(milestone: Milestone, worth: Francs, held: Custody, on: Dat
   }
 
   found
+}
+
+fn so_far(milestone: Milestone, on: Date) -> List<Assessment> {
+  claim result == history_of(milestone, on)
+
+  milestone.assessments
+    .filter(assessment => assessment.date <= on)
+    .sorted_by(assessment => assessment.date)
 }
 
 // Adds up the work of each builder that has some.

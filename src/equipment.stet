@@ -59,6 +59,8 @@ pub fn value(
 ) -> Valuation {
   claim result.value == piece.value and result.parts.sum(part => part.francs) == piece.value
   claim if can_value(piece) { is_valuation_of(result, piece, on, last_days) }
+  claim if can_value(piece) { has_fees_of(result, piece, on) }
+  claim overdraws_nobody(result)
 
   worths = money.split(piece.value, piece.milestones.map(milestone => milestone.percent.units))
   held = Custody(piece)
@@ -72,6 +74,8 @@ pub fn value(
         are_parts_of(groups[j], piece.milestones[j], piece, on, last_days)
       }
     }
+
+    invariant is_record_of(work, parts, piece)
 
     rest = credit_for(held, milestone, on, last_days)
     assessed = assessments.standing_work(milestone, worths[i], held, on)
@@ -101,9 +105,24 @@ fn with_delivery(
 
 // Adds up the restart fees that each builder got, less those that it gave, over all the pieces.
 pub fn net_fees(valuations: [Valuation]) -> Map<Text, Int> {
+  claim every name: Text {
+    (result.get(name) else 0)
+      == valuations.sum(valuation => restart.gain_from(valuation.fees, name))
+  }
+
   var sums = Map<Text, Int>()
-  for valuation in valuations {
-    for fee in valuation.fees {
+  for i, valuation in valuations {
+    invariant every name: Text {
+      (sums.get(name) else 0) == valuations[..i].sum(done => restart.gain_from(done.fees, name))
+    }
+
+    for j, fee in valuation.fees {
+      invariant every name: Text {
+        (sums.get(name) else 0)
+          == valuations[..i].sum(done => restart.gain_from(done.fees, name))
+            + restart.gain_from(valuation.fees[..j], name)
+      }
+
       sums.get_or_insert(fee.old_builder, 0) -= fee.francs
       sums.get_or_insert(fee.new_builder, 0) += fee.francs
     }
@@ -120,8 +139,14 @@ fn divide(
   rest: Credit,
   places: Map<Text, Int>,
 ) -> List<Part> {
+  proved require rest is not :assessed(_)
   claim result.sum(part => part.francs) == worth
   claim is_division(result, milestone, assessed, rest)
+  claim every name: Text {
+    earned_in(result, name)
+      == (assessed.get(name) else 0)
+        + if rest == :delivered(name) { worth - assessed.values().sum() } else { 0 }
+  }
 
   builders = assessed.keys().sorted_by(builder => places[builder])
   var parts = List<Part>()
@@ -143,11 +168,21 @@ fn divide(
         }
     }
 
+    invariant parts.sum(part => part.francs)
+        + (if rest is :delivered(by) and builders[..i].has(by) {
+          assessed.get(by) else 0
+        } else {
+          0
+        })
+      == builders[..i].sum(done => assessed.get(done) else 0)
+
     // The builder that delivers gets its own assessed work with the rest.
     if rest == :delivered(builder) { continue }
     parts.push(Part { milestone, francs: assessed[builder], credit: :assessed(builder) })
   }
 
+  prove builders.sum(done => assessed.get(done) else 0) == assessed.values().sum()
+  prove every name: Text { total_of(parts, :delivered(name)) == 0 }
   parts.push(Part { milestone, francs: worth - parts.sum(part => part.francs), credit: rest })
   parts
 }

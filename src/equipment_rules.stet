@@ -77,6 +77,32 @@ pub spec fn is_valuation_of(
   }
 }
 
+// A builder's delivered and assessed credit.
+pub spec fn earned_in(parts: [Part], name: Text) -> Int {
+  total_of(parts, :delivered(name)) + total_of(parts, :assessed(name))
+}
+
+// Whether `work` is just the delivered and assessed credit in these parts, each on a day when its
+// builder held the piece.
+pub spec fn is_record_of(work: [Work], parts: [Part], piece: Piece) -> Bool {
+  (every done in work { holds(done.builder, piece, done.date, :during) })
+    and every name: Text { assessments.earned_by(name, work) == earned_in(parts, name) }
+}
+
+pub spec fn has_fees_of(valuation: Valuation, piece: Piece, on: Date) -> Bool {
+  any work: List<Work> {
+    is_record_of(work, valuation.parts, piece)
+      and restart.are_fees_of(valuation.fees, piece, work, on)
+  }
+}
+
+// No builder gives more in fees than it has delivered, had assessed and got in fees for the piece.
+pub spec fn overdraws_nobody(valuation: Valuation) -> Bool {
+  every name: Text {
+    earned_in(valuation.parts, name) + restart.gain_from(valuation.fees, name) >= 0
+  }
+}
+
 // This is a step toward `are_parts_of`.
 spec fn is_division(
   parts: [Part],

@@ -3,13 +3,14 @@ part settlement_rules
 
 import json { Json }
 import time { Date }
-import ./agreement { Agreement, Call, Cap, Member, has_distinct_names }
+import ./agreement { Agreement, Call, Cap, Member, Piece, has_distinct_names }
 import ./cash { Request, Target }
 import ./equipment { Credit, Part, Valuation }
 import ./fairness { Standing }
 import ./formula
 import ./missing { MissingAssessment }
 import ./money { Francs }
+import ./restart { Fee }
 import ./validation { Problem }
 import ./withdrawals { Notice, Position, Resettlement, Stake }
 
@@ -62,6 +63,8 @@ pub fn settle(agreement: Agreement, on: Date) -> Settlement fails Problem {
   claim if succeeds { follows_formula(result, agreement) }
   claim if succeeds { credits_each_piece_once(result, agreement) }
   claim if succeeds { values_milestones(result, agreement, on) }
+  claim if succeeds { moves_fees(result, agreement, on) }
+  claim if succeeds { keeps_fees_within_pieces(result) }
   claim if succeeds { lists_missing_assessments(result, agreement, on) }
   claim if succeeds { keeps_to_caps(result, agreement) }
   claim if succeeds { covers_budget(result, agreement) }

@@ -10,7 +10,7 @@ pub spec fn has_countable_caps(agreement: Agreement) -> Bool {
 }
 
 // 1. A piece's parts add up to its agreed value, each is credited to one builder at most, and a
-// member's credit is just the parts that name it.
+// member's credit is just the parts and fees that name it.
 pub spec fn credits_each_piece_once(settled: Settlement, agreement: Agreement) -> Bool {
   settled.equipment.size == agreement.equipment.size
     and has_distinct_names(agreement.members)
@@ -24,6 +24,8 @@ pub spec fn credits_each_piece_once(settled: Settlement, agreement: Agreement) -
           == settled.equipment.sum(piece => piece.worth(:assessed(account.member)))
         and account.contribution.promised
           == settled.equipment.sum(piece => piece.worth(:promised(account.member)))
+        and account.contribution.fees
+          == settled.equipment.sum(piece => restart.gain_from(piece.fees, account.member))
     }
 }
 
@@ -35,6 +37,19 @@ pub spec fn values_milestones(settled: Settlement, agreement: Agreement, on: Dat
       equipment.is_valuation_of(settled.equipment[i], piece, on, last_days)
     }
   }
+}
+
+// Each handover so far moves its fee, as far as the old builder's credit goes, and nothing else
+// does.
+pub spec fn moves_fees(settled: Settlement, agreement: Agreement, on: Date) -> Bool {
+  settled.equipment.size == agreement.equipment.size and every i, piece in agreement.equipment {
+    equipment.has_fees_of(settled.equipment[i], piece, on)
+  }
+}
+
+// 13. Nobody's credit for a piece is below 0, so a fee can't reach its other pieces or its cash.
+pub spec fn keeps_fees_within_pieces(settled: Settlement) -> Bool {
+  every piece in settled.equipment { equipment.overdraws_nobody(piece) }
 }
 
 // Every assessment that's missing is listed, and no other.
@@ -60,6 +75,30 @@ pub proof fn no_piece_is_overcredited(members: [Member], parts: [Part]) {
     (member, part) => credit_of(part, member.name),
     member => credit_in(parts, member.name),
     part => members.sum(member => credit_of(part, member.name)),
+  )
+}
+
+// A piece's fees add nothing to that, since a member gives all that another gets.
+pub proof fn fees_add_no_credit(fees: [Fee], piece: Piece, agreement: Agreement, on: Date) {
+  spec members = agreement.members
+
+  require has_distinct_names(members), validation.has_valid_builders(piece, agreement)
+  require every fee in fees { restart.is_agreed(fee, piece, on) }
+
+  claim members.sum(member => restart.gain_from(fees, member.name)) <= 0
+
+  prove every fee in fees {
+    any member in members { member.name == fee.old_builder }
+  }
+
+  prove every fee in fees { members.sum(member => fee.gain(member.name)) <= 0 }
+
+  sum_by_rows_or_columns(
+    members,
+    fees,
+    (member, fee) => fee.gain(member.name),
+    member => restart.gain_from(fees, member.name),
+    fee => members.sum(member => fee.gain(member.name)),
   )
 }
 
@@ -180,6 +219,26 @@ pub spec fn charges_for_notice(settled: Settlement, agreement: Agreement, on: Da
       not has_given_notice(member, on) and account.obligation >= account.share
     }
   }
+}
+
+// 14. By what `settle` claims, every obligation is the formula's share until someone gives notice,
+// whatever the fees.
+pub proof fn only_notice_moves_obligations(settled: Settlement, agreement: Agreement, on: Date) {
+  require covers_budget(settled, agreement), charges_for_notice(settled, agreement, on)
+  require every member in agreement.members { not has_given_notice(member, on) }
+  claim every account in settled.accounts { account.obligation == account.share }
+
+  none_is_raised(settled.accounts)
+}
+
+// If no obligation is below its share, and they add up to no more, then none is above it.
+proof fn none_is_raised(accounts: [Account]) {
+  require every account in accounts { account.obligation >= account.share }
+  claim accounts.sum(account => account.obligation) >= accounts.sum(account => account.share)
+  claim accounts.sum(account => account.obligation) > accounts.sum(account => account.share)
+    or every account in accounts { account.obligation == account.share }
+
+  if accounts.size > 0 { none_is_raised(accounts[..accounts.size - 1]) }
 }
 
 pub spec fn standing(account: Account, member: Member, on: Date) -> Standing {
