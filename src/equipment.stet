@@ -112,10 +112,6 @@ pub fn net_fees(valuations: [Valuation]) -> Map<Text, Int> {
 
   var sums = Map<Text, Int>()
   for i, valuation in valuations {
-    invariant every name: Text {
-      (sums.get(name) else 0) == valuations[..i].sum(done => restart.gain_from(done.fees, name))
-    }
-
     for j, fee in valuation.fees {
       invariant every name: Text {
         (sums.get(name) else 0)

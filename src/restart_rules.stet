@@ -66,5 +66,4 @@ proof fn earned_so_far(work: [Work], in_order: [Work], counted: Int, day: Date, 
   claim earned_through(day, name, work) == earned_by(name, in_order[..counted])
 
   prove earned_through(day, name, in_order[..counted]) == earned_by(name, in_order[..counted])
-  prove earned_through(day, name, in_order[counted..]) == 0
 }

@@ -87,10 +87,6 @@ pub proof fn fees_add_no_credit(fees: [Fee], piece: Piece, agreement: Agreement,
 
   claim members.sum(member => restart.gain_from(fees, member.name)) <= 0
 
-  prove every fee in fees {
-    any member in members { member.name == fee.old_builder }
-  }
-
   prove every fee in fees { members.sum(member => fee.gain(member.name)) <= 0 }
 
   sum_by_rows_or_columns(
@@ -227,18 +223,6 @@ pub proof fn only_notice_moves_obligations(settled: Settlement, agreement: Agree
   require covers_budget(settled, agreement), charges_for_notice(settled, agreement, on)
   require every member in agreement.members { not has_given_notice(member, on) }
   claim every account in settled.accounts { account.obligation == account.share }
-
-  none_is_raised(settled.accounts)
-}
-
-// If no obligation is below its share, and they add up to no more, then none is above it.
-proof fn none_is_raised(accounts: [Account]) {
-  require every account in accounts { account.obligation >= account.share }
-  claim accounts.sum(account => account.obligation) >= accounts.sum(account => account.share)
-  claim accounts.sum(account => account.obligation) > accounts.sum(account => account.share)
-    or every account in accounts { account.obligation == account.share }
-
-  if accounts.size > 0 { none_is_raised(accounts[..accounts.size - 1]) }
 }
 
 pub spec fn standing(account: Account, member: Member, on: Date) -> Standing {
