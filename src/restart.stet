@@ -74,7 +74,6 @@ pub fn fees(held: Custody, work: [Work], on: Date) -> List<Fee> {
         and moved_on(date, moved) == 0
     }
 
-    spec earlier = moved
     if francs > 0 and reassignment.to != old_builder {
       credit[old_builder] -= francs
       credit.get_or_insert(reassignment.to, 0) += francs
