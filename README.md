@@ -85,25 +85,28 @@ The proofs run from the `Agreement` that `settle` is given to the `Settlement` t
 - **Equipment.** Credit for one piece never totals more than its agreed value, however many builders
   and fees it has. Each milestone is worth its percent, rounded up or down, and is credited as in
   step 2.
-- **Restart fees.** A fee never takes a builder's credit for its piece below 0, and a member's fees
-  are just what the pieces' entries give it and take from it. Each entry is for a handover so far,
-  and they're in date order. Each handover moves its whole fee, or else all that the old builder had
-  by then, of its work that stands and its earlier fees (src/restart_rules.stet). The proof only
-  places a builder's work on days when it held the piece. So if it held the piece twice, which work
-  came before the handover is only tested. Until someone gives notice, every obligation is the
-  member's share, whatever the fees.
+- **Restart fees.** Each handover so far moves its whole fee, or all that the old builder had for
+  the piece by then if that's less (src/restart_rules.stet). That's its work that still stands, and
+  its net fees from earlier handovers. If a builder holds a piece more than once, which of its work
+  came before a handover is only tested. No other fee moves, and none takes a builder's credit for
+  the piece below 0. A piece lists its fees in date order, and a member's `fees` are what those
+  lists give it, less what they take. Until someone gives notice, every obligation is the member's
+  share, whatever the fees.
 - **Assessments.** Until delivery, a milestone's assessed parts add up to exactly the value of its
-  latest assessment that counts. After a builder's handover, one more assessment never raises its
-  assessed credit, and lowers it only by valuing the work below what it was at the handover
-  (src/assessments.stet). Every missing assessment is listed, and no other.
+  latest assessment that counts. Once a builder has handed a piece over, and until it gets it back,
+  the next assessment by date never raises its assessed credit. It lowers that credit only by
+  valuing the work below what it was at the handover (src/assessments.stet). An assessment that's
+  entered late, but dated on or before the handover, can raise or lower it.
+- **Missing assessments.** Every one is listed, and no other. If two milestones of a piece share a
+  name and lack the same assessment, only one entry for the two is proved.
 - **Caps.** No member's obligation rises over its share by more than its cap. The part that's due in
   cash can rise by more, if the member's pledge lapses or passes to another builder.
 - **The budget.** Obligations plus the unfunded gap equal the budget. A gap is left unfunded only if
   every remaining member with a share is at its cap.
-- **Gaps.** A member's increase, up to its own notice, is its part by share of what earlier leavers
-  left unpaid, within the caps. So the first to give notice is charged on its share alone. The proof
-  allows a franc or two of rounding for every member at each earlier notice, and would let all of
-  that fall on one large member (src/fairness.stet). The exact francs are only tested.
+- **Gaps.** What leavers leave unpaid is divided by share, within the caps, among the members that
+  hadn't yet given notice. So the first to give notice is charged on its share alone. The exact
+  francs are only tested: for each earlier notice, the proof lets one member's part be off by a
+  franc or two for every member of the collaboration (src/fairness.stet).
 - **Notice.** The charge is the obligation at notice, pro rata by day and rounded down. A departing
   member owes exactly that, or what stays in (step 3) if that's more, up to its obligation at
   notice.
