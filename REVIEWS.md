@@ -47,3 +47,51 @@ day with a fee of 20.
 7. **A surplus can rest on a promise.** Say the Coil is worth 300, and is never assessed or
    reassigned. A can be repaid a surplus of 100 before it has built anything. If it then gives
    notice on 04-26, the project has to collect 180 from it.
+
+## 2027-01-07, second review, of commit 6f59eb9
+**No bug found.** The first review compared single settlements with a model. This one looked at how
+settlements relate to each other, at the tables, and at other shapes of input.
+
+### What was tried
+- 4,000 random agreements of up to 12 members, through the built command. Rules 1, 5, 7, 8, 11, 12,
+  13 and 15 of NOTES.md were checked directly, with no model. All held. Deleting later events or
+  shuffling the dated lists changed nothing, and reversing the members moved only odd francs. Every
+  cell of every table matched the JSON.
+- Files as other programs write them: a byte order mark, CR LF, UTF-16, nulls, numbers in quotes,
+  `500.000`, dates with times or in other orders, a measure given twice, and a cap of both kinds.
+  Also a million nested brackets, and odd options. Each was settled rightly or refused.
+- Edges: notice at a month's end, on a leap day and in 9999, a budget of 0, everyone leaving, and a
+  budget, measures and fees at the 64-bit limit.
+- The library from another project, with each of the example's members giving notice on each of
+  1,900 days. Each agreement read back from its JSON, and each settlement added up. The 335 that
+  were refused are as many as the days on which Bologna would leave before it gets the Magnet.
+- Size: 5,000 members with stepped caps, 5,000 leavers with 10,000 calls, 1,000 terms, 500,000
+  payments, 500,000 assessments made or missing, and 100,000 members. Each took under a second.
+
+### For the owner to decide
+These follow README.md and NOTES.md, and aren't among the seven above. Each starts from the same
+budget, dates and members, with no equipment unless it names the Coil. The Coil is then A's, and is
+neither assessed nor reassigned unless the case says so.
+
+8. **Paying on time makes leaving dearer.** Put the one call on 01-31. B pays its 200 then, and A
+   pays nothing. Both give notice on 04-26. B's obligation stays at 200. A's falls to 80, though it
+   was 200 in arrears the day before, and C's rises to 320. Should calls that were due before a
+   notice stay owed?
+9. **A promise never expires if its builder stays.** A never builds the Coil, and everyone pays what
+   it's asked. On 2030-01-01, four years after the project's end, A still has 150 of credit. Nobody
+   owes anything, there's no gap, and nothing says that the Coil is overdue. Should it be flagged?
+10. **A leaver can earn full credit for a piece that it never delivers.** A gives notice on 01-01,
+    so its last day is 02-01, and it owes 17 in cash. The Coil is assessed at 100 percent on 11-01.
+    A is then credited with 150 and owes nothing, while the Coil "needs a builder" for 0 francs.
+11. **A missed call stops being due.** With calls of 50 percent on 01-31 and 12-31, A is asked for
+    100 on 01-31. If it doesn't pay, then on 02-01 it's asked for 200 by 12-31, and nothing says
+    that 100 of that is late.
+12. **One notice can get the whole file refused.** The Coil is planned to pass to B on 09-01, and B
+    then gives notice on 04-26. No day can be settled, not even 01-01, until the reassignment is
+    deleted. A caller that asks what happens if each member leaves, as examples/what_if.stet does,
+    has to expect that failure.
+13. **A gap can stay unfunded beside an unused cap.** A and B have shares of 300, and C has 0. B's
+    cap is 0, and C's is 500 francs. When A gives notice on 04-26, 180 is unfunded and C takes none.
+14. **Odd francs add up against whoever is listed first.** Take 200 equal members, a budget of
+    100,000,000, a project of ten years and a year's notice. The last 50 give notice 30 days apart,
+    from the first day. The first member then owes 609,672, and the 150th owes 609,632.
