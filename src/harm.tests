@@ -52,6 +52,38 @@ test "no member owes more for what it has paid or been refunded since its notice
   }
 }
 
+// Returns the agreement with a member's payments replaced: on the day of each call before its
+// notice, it pays what it's asked for then.
+fn paying_each_call(agreement: Agreement, at: Int, given: Date) -> Agreement {
+  var paying = copy agreement
+  paying.members[at].payments.clear()
+  for on in agreement.calls.map(call => call.due).filter(due => due < given).sorted() {
+    asked = settle(paying, on).accounts[at].request else continue
+    paying.members[at].payments.push(Payment { date: on, francs: asked.francs })
+  }
+
+  paying
+}
+
+test "a member that skips calls and then gives notice puts no more on the others" (plan: Plan) {
+  for i, member in plan.agreement().members {
+    given = member.notice_given else continue
+
+    // Arrears leave out what earlier notices and handovers add to a request.
+    var agreement = plan.agreement()
+    for edit piece in agreement.equipment { piece.reassignments.clear() }
+    for edit other in agreement.members {
+      if other.notice_given is some(earlier) and earlier < given { other.notice_given = none }
+    }
+
+    var skipping = paying_each_call(agreement, i, given)
+    owed = obligations(settle(skipping, latest_date()))
+    while skipping.members[i].payments.pop() is not none {
+      expect obligations(settle(skipping, latest_date())) == owed
+    }
+  }
+}
+
 test "repaying a surplus, or part of it, changes nobody's obligation" (
   plan: Plan,
   today: Day,

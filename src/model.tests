@@ -233,7 +233,22 @@ fn balance(account: Account) -> Int {
   account.obligation - in_kind(account) - account.contribution.paid
 }
 
-fn depart(edit account: Account, agreement: Agreement, leaves: Date, cash_at_notice: Int) {
+fn arrears(agreement: Agreement, member: Member, share: Int, given: Date) -> Int {
+  var cash_share = share
+  for piece in agreement.equipment {
+    so_far = piece.reassignments.filter(handover => handover.date <= given)
+    builders = so_far.map(handover => handover.to) + [piece.builder]
+    if builders.has(member.name) { cash_share -= piece.value }
+  }
+
+  past = agreement.calls.filter(call => call.due < given)
+  called = (cash_share * past.sum(call => call.percent.units)).floor_div(10_000)
+  if called > 0 and cash_by(member, given) < called { called - cash_by(member, given) } else { 0 }
+}
+
+fn depart(edit account: Account, agreement: Agreement, member: Member, given: Date) {
+  leaves = last_day(agreement, member, given) else panic("it has given notice")
+  unpaid = arrears(agreement, member, account.share, given)
   project = agreement.start.through(agreement.end)
   charge = account.obligation * project.count(today => today <= leaves) / project.size
   account.departure = Departure {
@@ -242,7 +257,7 @@ fn depart(edit account: Account, agreement: Agreement, leaves: Date, cash_at_not
     notice_charge: charge,
   }
 
-  stays_in = in_kind(account) + min(cash_at_notice, account.contribution.paid)
+  stays_in = in_kind(account) + min(cash_by(member, given), account.contribution.paid) + unpaid
   if stays_in < account.obligation { account.obligation = max(charge, stays_in) }
 }
 
@@ -254,9 +269,7 @@ fn withdraw(edit accounts: List<Account>, agreement: Agreement, on: Date) {
   for today in earliest_date().through(on) {
     if not agreement.members.any(member => member.notice_given == today) { continue }
     for i, member in agreement.members {
-      if member.notice_given != today { continue }
-      leaves = last_day(agreement, member, on) else panic("it has given notice")
-      depart(edit accounts[i], agreement, leaves, cash_by(member, today))
+      if member.notice_given == today { depart(edit accounts[i], agreement, member, today) }
     }
 
     weights =
