@@ -1,6 +1,11 @@
 # Notes
 
 ## Open questions
+- **Should a leaver with arrears that's refunded after its notice get a second bill?** It does now.
+  Say 200 was called, and it paid 100, gave notice and was refunded 50. Its obligation is 150, and
+  its bill is 100. Paying that undoes the refund, so its obligation is 200 again, and it's asked for
+  50 more. A refund that's larger than the arrears takes several bills. Rules 16 and 18 together
+  leave no other answer. A leaver with no arrears still settles by paying one final bill.
 - **What should happen to a restart fee that the old builder's credit doesn't cover?** The ticket
   doesn't say. Moving all of it would break rule 13, so it moves only what there is, and the rest is
   never owed. So a handover with nothing delivered, assessed or received moves no fee.
@@ -32,15 +37,26 @@
     cash that has been paid, so nobody's credit for a piece is ever below 0.
 14. While no member has given notice, fees change nobody's obligation.
 15. Fees change no milestone's parts, and where none moves, they change no amount or request.
+16. Had a departing member paid its arrears on the day of its notice, every obligation would be the
+    same.
+17. A member that paid each request for the calls due before its notice, in full and on time, and
+    was refunded nothing, has no arrears.
+18. Where no departing member has arrears, the rule for them changes no amount or request.
 
 ## Other rules
 - A notice period costs the obligation that the member had when it gave notice, pro rata for the
   days from the project's start to the end of its notice. That includes what it took on from earlier
   withdrawals.
 - A departing member owes that charge, or what stays in if that's more, up to its obligation at
-  notice. What stays in is its credit for equipment, plus its cash, net of refunds, at the end of
-  the day of its notice, or on the settlement day if that's less. So a refund after notice can lower
-  its obligation as far as the charge, and a later payment can only undo that.
+  notice. What stays in is its credit for equipment and its arrears at notice, plus its cash, net of
+  refunds, at the end of the day of its notice, or on the settlement day if that's less. So a refund
+  after notice can lower its obligation as far as the charge, and a later payment can only undo
+  that.
+- For its arrears at notice, take its original share, less the whole value of every piece that it
+  had held by the end of its notice day, each counted once. The cash called is the percent of that
+  which the calls due before that day add up to, rounded down. If that's above 0, its arrears are
+  whatever its net cash at the end of that day falls short of it. Otherwise it has none. Paying
+  them later leaves the figure as it is.
 - All of a departing member's payments count toward its balance. If it overpays, or pays its final
   bill and then delivers late, what's beyond its obligation is a surplus.
 - The obligation at notice is worked out afresh in each settlement. It moves with what earlier

@@ -68,12 +68,19 @@ received. It shrinks if a later assessment takes that credit away, and never gro
    delivered credit, and don't lapse when the new builder leaves or passes the piece on.
 3. A departing member owes its obligation pro rata to the end of its notice, or what stays in if
    that's more. That's its deliveries, assessed work and net fees, what it still promises until its
-   last day, and the cash that it had paid by the day of its notice, or has paid now if refunds have
-   made that less.
+   last day, its arrears at notice, and the cash that it had paid by the day of its notice, or has
+   paid now if refunds have made that less.
    The remaining members take the gap by their shares, up to their caps.
 4. A member pays in cash what its equipment doesn't cover, following the calls. A departing member
    is asked at the first call before its last day that has something to ask of it. If there's none,
    it gets its final bill. After the project's last call, everyone's balance is due at once.
+
+**Arrears at notice** are what a departing member's net cash, at the end of the day of its notice,
+fell short of the calls that were due before that day. They're in the table Departures, and are
+`arrears_at_notice` in JSON and in the library. For this, the calls are taken on its original share,
+less the whole value of every piece that it had held by then. **So arrears leave out what it took on
+from earlier withdrawals, and cash that replaced a pledge.** A member that was asked for those and
+didn't pay may still owe less on leaving than one that paid.
 
 [NOTES.md](NOTES.md) has the detailed rules.
 

@@ -8,8 +8,8 @@ Zürich        1,500,000  200,000    +200,000   1,700,000
 Unfunded gap                                      65,000
 Budget                                        10,000,000
 
-Departures    Last day  Owed at notice  Notice charge
-Coimbra     2027-06-30       2,300,000      1,147,480
+Departures    Last day  Owed at notice  Notice charge  Arrears
+Coimbra     2027-06-30       2,300,000      1,147,480        0
 
 Equipment  Milestone  Credit                  Value
 Tracker    sensors    delivered by Aarhus   600,000

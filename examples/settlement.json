@@ -49,7 +49,8 @@
       "departure": {
         "last_day": "2027-06-30",
         "obligation_at_notice": 2300000,
-        "notice_charge": 1147480
+        "notice_charge": 1147480,
+        "arrears_at_notice": 0
       },
       "contribution": {
         "delivered": 600000,

@@ -1,7 +1,7 @@
 // What would wrong a member, whatever the rules say. Most of these compare two settlements, which
 // the claims of `settle` don't.
 import time { Date }
-import ./agreement { Agreement, Assessment, Cap, Months, Payment, Piece }
+import ./agreement { Agreement, Assessment, Cap, Member, Months, Payment, Piece }
 import ./equipment { Part, Valuation }
 import ./money { Francs, Quantity }
 import ./plans { Day, Plan, all_dates, latest_date }
@@ -81,6 +81,32 @@ test "a member that skips calls and then gives notice puts no more on the others
     while skipping.members[i].payments.pop() is not none {
       expect obligations(settle(skipping, latest_date())) == owed
     }
+  }
+}
+
+test "had a leaver paid its arrears on the day of its notice, every obligation would be the same" (
+  plan: Plan,
+  today: Day,
+) {
+  agreement = plan.agreement()
+  settled = settle(agreement, today.date())
+  for i, account in settled.accounts {
+    departure = account.departure else continue
+    date = agreement.members[i].notice_given else panic("it has given notice")
+    var paid_up = copy agreement
+    paid_up.members[i].payments.push(Payment { date, francs: departure.arrears_at_notice })
+    after = settle(paid_up, today.date())
+    expect obligations(after) == obligations(settled)
+    expect after.accounts[i].departure?.arrears_at_notice == 0
+  }
+}
+
+test "a member that paid each request before its notice has no arrears" (plan: Plan) {
+  agreement = plan.agreement()
+  for i, member in agreement.members {
+    given = member.notice_given else continue
+    account = settle(paying_each_call(agreement, i, given), latest_date()).accounts[i]
+    expect account.departure?.arrears_at_notice == 0
   }
 }
 
@@ -315,15 +341,37 @@ test "assessing a piece that stays with a remaining builder moves nobody's money
   }
 }
 
+// What a leaver has been refunded of the cash that it had paid at notice.
+pub fn refund_to_undo(member: Member, account: Account) -> Int {
+  given = member.notice_given else return 0
+  at_notice = member.payments.filter(payment => payment.date <= given).sum(paid => paid.francs)
+  max(at_notice - account.contribution.paid, 0)
+}
+
+// When such a leaver pays, it undoes the refund and so raises its obligation. NOTES.md asks whether
+// it should.
+pub fn is_refunded_in_arrears(member: Member, account: Account) -> Bool {
+  account.departure is some(left)
+    and left.arrears_at_notice > 0
+    and refund_to_undo(member, account) > 0
+}
+
 test "a member that pays each request is never asked twice, and ends up owing nothing" (
   plan: Plan,
 ) {
   var agreement = plan.agreement()
   for on in agreement.calls.map(call => call.due).sorted() + [latest_date()] {
-    for i, account in settle(agreement, on).accounts {
-      if account.request is some(asked) and asked.due == on {
-        agreement.members[i].payments.push(Payment { date: on, francs: asked.francs })
+    // Only undoing such a refund can bring another round of requests.
+    loop {
+      var undoes_refund = false
+      for i, account in settle(agreement, on).accounts {
+        if account.request is some(asked) and asked.due == on {
+          if is_refunded_in_arrears(agreement.members[i], account) { undoes_refund = true }
+          agreement.members[i].payments.push(Payment { date: on, francs: asked.francs })
+        }
       }
+
+      if not undoes_refund { break }
     }
 
     expect settle(agreement, on).accounts.all(account => account.request?.due != on)

@@ -4,6 +4,7 @@ import time { Date }
 import ./agreement { Agreement, Member, Milestone, Payment, Piece }
 import ./cash { Request }
 import ./equipment { Credit, Part, Valuation }
+import ./harm { is_refunded_in_arrears, refund_to_undo }
 import ./missing { MissingAssessment }
 import ./plans { Day, Plan, earliest_date, latest_date }
 import ./restart { Fee }
@@ -255,6 +256,7 @@ fn depart(edit account: Account, agreement: Agreement, member: Member, given: Da
     last_day: leaves,
     obligation_at_notice: account.obligation,
     notice_charge: charge,
+    arrears_at_notice: unpaid,
   }
 
   stays_in = in_kind(account) + min(cash_by(member, given), account.contribution.paid) + unpaid
@@ -345,15 +347,22 @@ test "paying the last requests settles each account, and changes nobody's obliga
   var agreement = plan.agreement()
   on = latest_date()
   before = settlement.settle(agreement, on)
+
+  // If a leaver with arrears has been refunded, obligations move just by the refunds being undone.
+  var undone = copy agreement, can_move = false
   for i, account in before.accounts {
-    if account.request is some(asked) {
-      agreement.members[i].payments.push(Payment { date: on, francs: asked.francs })
-    }
+    asked = account.request else continue
+    if is_refunded_in_arrears(agreement.members[i], account) { can_move = true }
+    francs = min(asked.francs, refund_to_undo(agreement.members[i], account))
+    undone.members[i].payments.push(Payment { date: on, francs })
+    agreement.members[i].payments.push(Payment { date: on, francs: asked.francs })
   }
 
+  expected = if can_move { settlement.settle(undone, on).accounts } else { before.accounts }
   for i, account in settlement.settle(agreement, on).accounts {
-    expect account.cash_owed == 0 and account.request is none
-    expect account.obligation == before.accounts[i].obligation
-    expect account.surplus == before.accounts[i].surplus
+    expect account.obligation == expected[i].obligation
+    owed = account.obligation - before.accounts[i].obligation - before.accounts[i].surplus
+    expect (account.cash_owed, account.surplus) == (max(owed, 0), max(-owed, 0))
+    expect (account.request is none) == (owed <= 0)
   }
 }

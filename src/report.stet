@@ -38,8 +38,9 @@ fn departures(accounts: [Account]) -> Text {
     "{departure.last_day}",
     departure.obligation_at_notice.with_commas(),
     departure.notice_charge.with_commas(),
+    departure.arrears_at_notice.with_commas(),
   ]))
-  section(["Departures", "Last day", "Owed at notice", "Notice charge"], rows)
+  section(["Departures", "Last day", "Owed at notice", "Notice charge", "Arrears"], rows)
 }
 
 fn pieces(valuations: [Valuation]) -> Text {

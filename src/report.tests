@@ -68,9 +68,9 @@ test "each figure is in its own column" {
     Unfunded gap                            6,000
     Budget                                100,000
 
-    Departures    Last day  Owed at notice  Notice charge
-    B           2027-10-01          33,000         24,772
-    C           2027-05-26          20,000          8,000
+    Departures    Last day  Owed at notice  Notice charge  Arrears
+    B           2027-10-01          33,000         24,772        0
+    C           2027-05-26          20,000          8,000    6,475
 
     Equipment  Milestone  Credit           Value
     magnet     design     delivered by C      20
@@ -118,7 +118,8 @@ test "the tables have every member's figures, as they were settled" (plan: Plan,
       "{member} {in_kind} {contribution.fees} {contribution.paid} {cash_owed} {surplus}"
     )
     if account.departure is some(left) {
-      leaving.push("{member} {left.last_day} {left.obligation_at_notice} {left.notice_charge}")
+      charged = "{left.obligation_at_notice} {left.notice_charge} {left.arrears_at_notice}"
+      leaving.push("{member} {left.last_day} {charged}")
     }
 
     if account.request is some(request) { asked.push("{member} {request.due} {request.francs}") }

@@ -4,6 +4,7 @@ part settlement_rules
 import json { Json }
 import time { Date }
 import ./agreement { Agreement, Call, Cap, Member, Piece, has_distinct_names }
+import ./arrears
 import ./cash { Request, Target }
 import ./equipment { Credit, Part, Valuation }
 import ./fairness { Standing }
@@ -37,7 +38,12 @@ pub data Account {
   request: Request?,
 }
 
-pub data Departure { last_day: Date, obligation_at_notice: Francs, notice_charge: Francs }
+pub data Departure {
+  last_day: Date,
+  obligation_at_notice: Francs,
+  notice_charge: Francs,
+  arrears_at_notice: Francs = 0,  // What it was short of the calls then, even if it has paid since.
+}
 
 // What counts toward an obligation: equipment that's delivered, assessed or still promised, restart
 // fees, and cash.
@@ -131,7 +137,7 @@ fn paid_by(member: Member, day: Date) -> Int {
 
 fn stakes_of(agreement: Agreement, contributions: [Contribution], on: Date) -> List<Stake>
     fails Problem {
-  proved require validation.has_valid_formula(agreement)
+  proved require validation.has_valid_formula(agreement), has_distinct_names(agreement.members)
   claim if has_countable_caps(agreement) { succeeds }
   claim if succeeds {
     result.size == agreement.members.size
@@ -139,15 +145,18 @@ fn stakes_of(agreement: Agreement, contributions: [Contribution], on: Date) -> L
       and every i, stake in result {
         is_stake_of(stake, agreement.members[i], agreement, on)
           and counts_contribution(stake.notice, contributions[i], agreement.members[i])
+          and counts_arrears(stake.notice, stake.share, agreement.members[i], agreement)
       }
   }
 
   shares = formula.shares(agreement)
+  held = arrears.values_held(agreement)
   var stakes = List<Stake>()
   for i, member in agreement.members {
     invariant stakes.size == i and stakes.sum(stake => stake.share) == shares[..i].sum()
 
-    notice = notice_of(agreement, member, contributions[i], on)
+    cash_share = shares[i] - (held.get(member.name) else 0)
+    notice = notice_of(agreement, member, contributions[i], cash_share, on)
     stakes.push(Stake { share: shares[i], cap: cap_in_francs(member, shares[i]), notice })
   }
 
@@ -166,10 +175,12 @@ fn cap_in_francs(member: Member, share: Francs) -> Francs fails Problem {
   }
 }
 
+// `cash_share` is the member's share, less the pieces that it had held by the day of its notice.
 fn notice_of(
   agreement: Agreement,
   member: Member,
   contribution: Contribution,
+  cash_share: Int,
   on: Date,
 ) -> Notice? {
   claim is_notice_of(result, member, agreement, on)
@@ -183,9 +194,10 @@ fn notice_of(
   days_served = (time.days_between(agreement.start, last_day) + 1).clamp(0, project_days)
 
   // Cash that's paid after notice only counts toward the balance, unless it replaces a refund.
-  cash_kept = min(paid_by(member, given), contribution.paid)
-  stays_in = contribution.in_kind() + cash_kept
-  Notice { given, last_day, days_served, project_days, stays_in }
+  paid_at_notice = paid_by(member, given)
+  stays_in = contribution.in_kind() + min(paid_at_notice, contribution.paid)
+  unpaid = arrears.at_notice(cash_share, paid_at_notice, agreement.calls, given)
+  Notice { given, last_day, days_served, project_days, stays_in, arrears: unpaid }
 }
 
 fn account(
@@ -207,6 +219,7 @@ fn account(
     last_day: notice.last_day,
     obligation_at_notice,
     notice_charge: notice.charge(obligation_at_notice),
+    arrears_at_notice: notice.arrears,
   })
 
   cash_share = position.obligation - contribution.in_kind()

@@ -20,8 +20,13 @@ test "a withdrawal changes nothing until notice is given" {
 test "a departing member pays for its notice, and the others take what their caps allow" {
   after = settle(with_withdrawal(), day("2027-02-26"))
   expect after.obligations() == [550, 330, 80] and after.unfunded == 40
-  expect after.accounts[2].departure
-    == Departure { last_day: day("2027-05-26"), obligation_at_notice: 200, notice_charge: 80 }
+  expect after.accounts[2].departure == Departure {
+    last_day: day("2027-05-26"),
+    obligation_at_notice: 200,
+    notice_charge: 80,
+    arrears_at_notice: 25,
+  }
+
   expect after.accounts[2].contribution == Contribution { delivered: 20, promised: 0, paid: 0 }
 }
 
@@ -29,8 +34,13 @@ test "a later notice is charged on the share and what the member took on before"
   var agreement = with_withdrawal()
   agreement.members[1].notice_given = day("2027-07-19")  // It ends on day 292, at 80 percent.
   settled = settle(agreement, day("2027-07-19"))
-  expect settled.accounts[1].departure
-    == Departure { last_day: day("2027-10-19"), obligation_at_notice: 330, notice_charge: 264 }
+  expect settled.accounts[1].departure == Departure {
+    last_day: day("2027-10-19"),
+    obligation_at_notice: 330,
+    notice_charge: 264,
+    arrears_at_notice: 180,
+  }
+
   expect settled.obligations() == [550, 264, 80] and settled.unfunded == 106
 }
 
@@ -42,10 +52,19 @@ test "what an earlier leaver pays or gets back afterward changes a later leaver'
     Payment { date: day("2027-01-15"), francs: 140 },
     Payment { date: day("2027-11-01"), francs: -80 },
   ]
-  expect settle(agreement, day("2027-10-31")).accounts[1].departure
-    == Departure { last_day: day("2027-10-19"), obligation_at_notice: 315, notice_charge: 252 }
-  expect settle(agreement, day("2027-11-01")).accounts[1].departure
-    == Departure { last_day: day("2027-10-19"), obligation_at_notice: 330, notice_charge: 264 }
+  expect settle(agreement, day("2027-10-31")).accounts[1].departure == Departure {
+    last_day: day("2027-10-19"),
+    obligation_at_notice: 315,
+    notice_charge: 252,
+    arrears_at_notice: 180,
+  }
+
+  expect settle(agreement, day("2027-11-01")).accounts[1].departure == Departure {
+    last_day: day("2027-10-19"),
+    obligation_at_notice: 330,
+    notice_charge: 264,
+    arrears_at_notice: 180,
+  }
 }
 
 test "cash and equipment that a departing member has put in narrow the gap" {
@@ -129,8 +148,10 @@ test "equipment beyond an obligation is a surplus, until it's paid back" {
 test "a departing member's overdue promise counts until its last day, and then cash is due" {
   var agreement = with_withdrawal()
   agreement.equipment[0].milestones[1].due = day("2027-03-01")
+
+  // It has delivered 20, and has arrears of 25.
   before = settle(agreement, day("2027-05-25")).accounts[2]
-  expect (before.obligation, before.contribution.promised, before.cash_owed) == (80, 50, 10)
+  expect (before.obligation, before.contribution.promised, before.cash_owed) == (95, 50, 25)
   expect settle(agreement, day("2027-05-26")).accounts[2].request
     == Request { due: day("2027-05-26"), francs: 60 }
 }

@@ -183,17 +183,26 @@ pub spec fn what_stays_in(contribution: Contribution, member: Member) -> Int {
   equipment_in(contribution) + min(at_notice, contribution.paid)
 }
 
+// A member's arrears are what its cash at notice fell short of the earlier calls, on its share less
+// every piece that it had held.
+pub spec fn has_arrears(member: Member, francs: Int, share: Int, agreement: Agreement) -> Bool {
+  given = member.notice_given else return false
+  cash_share = share - arrears.value_held(member.name, agreement.equipment, given)
+  paid = member.payments.sum(payment => if payment.date <= given { payment.francs } else { 0 })
+  arrears.are_arrears(francs, cash_share, arrears.portion_before(given, agreement.calls), paid)
+}
+
 // The charge is the obligation at notice, pro rata by day and rounded down. The member owes that,
-// or what stays in if that's more, up to the obligation that it had.
+// or what stays in with its arrears if that's more, up to the obligation that it had.
 pub spec fn is_charged(
   account: Account,
   departure: Departure,
   member: Member,
   agreement: Agreement,
 ) -> Bool {
-  Departure { last_day, obligation_at_notice, notice_charge } = departure
+  Departure { last_day, obligation_at_notice, notice_charge, arrears_at_notice } = departure
   days = days_in_project(agreement)
-  stays_in = what_stays_in(account.contribution, member)
+  stays_in = what_stays_in(account.contribution, member) + arrears_at_notice
   notice_charge * days
       <= obligation_at_notice * days_through(last_day, agreement)
       < (notice_charge + 1) * days
@@ -210,6 +219,7 @@ pub spec fn charges_for_notice(settled: Settlement, agreement: Agreement, on: Da
       has_given_notice(member, on)
         and is_last_day(departure.last_day, member, agreement)
         and account.share <= departure.obligation_at_notice
+        and has_arrears(member, departure.arrears_at_notice, account.share, agreement)
         and is_charged(account, departure, member, agreement)
     } else {
       not has_given_notice(member, on) and account.obligation >= account.share
@@ -371,6 +381,10 @@ spec fn counts_contribution(found: Notice?, contribution: Contribution, member: 
   found is not some(notice) or notice.stays_in == what_stays_in(contribution, member)
 }
 
+spec fn counts_arrears(found: Notice?, share: Int, member: Member, agreement: Agreement) -> Bool {
+  found is not some(notice) or has_arrears(member, notice.arrears, share, agreement)
+}
+
 spec fn is_account_of(
   account: Account,
   member: Member,
@@ -389,6 +403,7 @@ spec fn is_account_of(
     and (account.departure is not some(departure)
       or (departure.obligation_at_notice == stake.share + position.increase
         and stake.notice is some(notice)
+        and departure.arrears_at_notice == notice.arrears
         and departure.notice_charge
           == departure.obligation_at_notice * notice.days_served / notice.project_days))
 }

@@ -121,6 +121,13 @@ test "a caller can agree a restart fee, and read what it moved" {
   expect settled.accounts.map(account => account.contribution.total()) == [60, 70]
 }
 
+test "a caller can read a leaver's arrears" {
+  var agreement = two_members()
+  agreement.calls[0].due = day("2027-01-31")
+  leaving = shares.settle(agreement, day("2027-03-01")).accounts[1]
+  expect leaving.departure?.arrears_at_notice == 70 and leaving.obligation == 150
+}
+
 test "a caller can tell why an agreement is refused" {
   var agreement = two_members()
   agreement.equipment[0].builder = "X"

@@ -54,6 +54,20 @@ test "a settlement that was saved before there were assessments or fees still re
   expect settled.accounts[0].contribution.fees == 0 and settled.equipment[0].fees.is_empty()
 }
 
+test "a departure that was saved before there were arrears still reads" {
+  saved = `
+    {
+      "on": "2025-05-01", "budget": 5, "unfunded": 3, "equipment": [],
+      "accounts": [{
+        "member": "A", "share": 5, "cap": 0, "obligation": 2, "cash_owed": 0, "surplus": 0,
+        "departure": {"last_day": "2025-05-26", "obligation_at_notice": 5, "notice_charge": 2},
+        "contribution": {"delivered": 0, "promised": 0, "paid": 2}
+      }]
+    }
+    `
+  expect json.decode_strict<shares.Settlement>(saved).accounts[0].departure?.arrears_at_notice == 0
+}
+
 test "without --json, it prints tables" with scenarios {
   with_tool(() => {
     expect run_command("in --on 2027-01-06") == CommandResult { stdout: example_report }

@@ -1,0 +1,78 @@
+// Works out what a departing member had left unpaid of the calls when it gave notice.
+import time { Date }
+import ./agreement { Agreement, Call, Piece, has_distinct_names }
+import ./money { Francs }
+
+// Whether a member pledged the piece, or had taken it over by the end of this day.
+pub spec fn has_held(name: Text, piece: Piece, day: Date) -> Bool {
+  name == piece.builder or any reassignment in piece.reassignments {
+    reassignment.to == name and reassignment.date <= day
+  }
+}
+
+pub spec fn value_held(name: Text, pieces: [Piece], day: Date) -> Int {
+  pieces.sum(piece => if has_held(name, piece, day) { piece.value } else { 0 })
+}
+
+pub spec fn are_values_held(values: Map<Text, Francs>, agreement: Agreement) -> Bool {
+  every member in agreement.members {
+    member.notice_given is not some(given)
+      or (values.get(member.name) else 0) == value_held(member.name, agreement.equipment, given)
+  }
+}
+
+// Adds up, for each member that gives notice, the whole value of every piece that it had held by
+// the end of that day.
+pub fn values_held(agreement: Agreement) -> Map<Text, Francs> {
+  claim if has_distinct_names(agreement.members) { are_values_held(result, agreement) }
+
+  var notices = Map<Text, Date>()
+  for member in agreement.members {
+    if member.notice_given is some(given) { notices[member.name] = given }
+  }
+
+  var values = Map<Text, Francs>()
+  for piece in agreement.equipment {
+    for name in leavers_that_held(piece, notices) { values.get_or_insert(name, 0) += piece.value }
+  }
+
+  values
+}
+
+// This is a Set, so that a piece counts once for a builder that got it back.
+fn leavers_that_held(piece: Piece, notices: Map<Text, Date>) -> Set<Text> {
+  claim every name: Text {
+    result.has(name) == (notices.get(name) is some(given) and has_held(name, piece, given))
+  }
+
+  var names = Set<Text>()
+  if notices.has(piece.builder) { names.add(piece.builder) }
+  for reassignment in piece.reassignments {
+    if notices.get(reassignment.to) is some(given) and reassignment.date <= given {
+      names.add(reassignment.to)
+    }
+  }
+
+  names
+}
+
+// How much of a member's cash the calls before this day ask for, in hundredths of a percent.
+pub spec fn portion_before(day: Date, calls: [Call]) -> Int {
+  calls.sum(call => if call.due < day { call.percent.units } else { 0 })
+}
+
+pub spec fn are_arrears(francs: Int, cash_share: Int, portion: Int, paid: Int) -> Bool {
+  called = cash_share * portion / 10_000
+  francs == if called > 0 { max(called - paid, 0) } else { 0 }
+}
+
+// `cash_share` is the member's original share less the pieces that it had held, and may be
+// negative. `paid` is its net cash at the end of the day of its notice.
+pub fn at_notice(cash_share: Int, paid: Int, calls: [Call], given: Date) -> Francs {
+  claim are_arrears(result, cash_share, portion_before(given, calls), paid)
+
+  portion = calls.sum(call => if call.due < given { call.percent.units } else { 0 })
+  called = cash_share.mul_div(portion, money.hundred_percent, :floor)
+    else panic("validation checks that the calls add up to 100 percent")
+  if called > 0 and called > paid { called - paid } else { 0 }
+}
