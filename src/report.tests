@@ -139,3 +139,25 @@ test "the tables have every member's figures, as they were settled" (plan: Plan,
   expect rows_of(report, "Balances") == standing
   expect rows_of(report, "Next requests") == asked
 }
+
+// Generated milestones have distinct names.
+test "every promise that's past its due day is pointed out, and nothing else" (
+  plan: Plan,
+  today: Day,
+) {
+  agreement = plan.agreement()
+  settled = settlement.settle(agreement, today.date())
+  var late = List<Text>()
+  for i, piece in agreement.equipment {
+    for part in settled.equipment[i].parts {
+      :promised(builder) = part.credit else continue
+      due = piece.milestones.first_where(milestone => milestone.name == part.milestone)?.due
+        else panic("a part is of a milestone")
+      if due < settled.on {
+        late.push("{piece.name} {part.milestone} {builder} {due} {part.francs}")
+      }
+    }
+  }
+
+  expect rows_of(text(settled), "Overdue milestones") == late
+}
