@@ -92,6 +92,9 @@
   milestone whose present builder's last day has come, unless it has one that counts, dated on or
   after that day. They're listed by piece and milestone, then by date, with a handover first in a
   tie, and change no amount.
+- A milestone is overdue if its rest is still promised and its due day is before the settlement day.
+  It's listed in the agreement's order, with its present builder and the francs still promised, even
+  if that's 0. The promise still counts as credit. One that needs a builder isn't listed.
 - A cap limits the rise in a member's obligation over its original share, for all withdrawals
   together. It doesn't limit the cash that replaces a pledge the member hands over.
 - What a member pays and builds beyond its obligation is a surplus that the project owes it. A

@@ -3,7 +3,7 @@
 A Stet library, with a small command, that resettles a physics collaboration's cost sharing when an
 institute withdraws or equipment passes to another builder. From an agreement and a date, it works
 out revised obligations, credit for equipment, restart fees, the next cash requests, any unfunded
-gap and the assessments that are still needed.
+gap, the assessments that are still needed and the milestones that are overdue.
 
     stet build src/shares/main.stet -o tmp/shares
     tmp/shares examples/detector.json --on 2027-01-06
@@ -47,6 +47,10 @@ the day of delivery.
 **Date a handover's assessment on the day of the handover,** since a rise that's dated later goes to
 the new builder. The settlement lists the assessments that are missing for a handover or for a
 departed builder's work, under Missing assessments, or as `unassessed` in JSON and in the library.
+
+**A promise counts as credit even when it's late.** From the day after a milestone is `due`, and for
+as long as its rest is promised, the settlement lists it under Overdue milestones, or as `overdue`
+in JSON and in the library. An entry has the present builder, and the francs still promised.
 
 A reassignment may have a `restart_fee`, in whole francs, for shipping the piece, retooling and
 learning its design. From the reassignment's date, the new builder is credited with the fee, out of

@@ -7,6 +7,7 @@ import ./src/cash
 import ./src/equipment
 import ./src/missing
 import ./src/money
+import ./src/overdue
 import ./src/restart
 import ./src/settlement
 import ./src/validation
@@ -48,6 +49,7 @@ pub type Part = equipment.Part
 pub type Credit = equipment.Credit
 pub type Fee = restart.Fee
 pub type MissingAssessment = missing.MissingAssessment
+pub type OverdueMilestone = overdue.OverdueMilestone
 pub type Problem = validation.Problem
 
 // The amounts in both.

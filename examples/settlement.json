@@ -147,5 +147,6 @@
       ]
     }
   ],
-  "unassessed": []
+  "unassessed": [],
+  "overdue": []
 }

@@ -61,6 +61,11 @@ pub spec fn are_parts_of(
     }
 }
 
+// Each milestone has one part that isn't assessed work, which is its rest.
+pub spec fn rests_of(parts: [Part]) -> [Part] {
+  parts.filter(part => part.credit is not :assessed(_))
+}
+
 // A piece's parts are those of each of its milestones in turn.
 pub spec fn is_valuation_of(
   valuation: Valuation,

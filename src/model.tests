@@ -6,6 +6,7 @@ import ./cash { Request }
 import ./equipment { Credit, Part, Valuation }
 import ./harm { is_refunded_in_arrears, refund_to_undo }
 import ./missing { MissingAssessment }
+import ./overdue { OverdueMilestone }
 import ./plans { Day, Plan, earliest_date, latest_date }
 import ./restart { Fee }
 import ./settlement { Account, Contribution, Departure, Settlement }
@@ -176,6 +177,26 @@ fn unassessed(agreement: Agreement, piece: Piece, on: Date) -> List<MissingAsses
   found
 }
 
+// A milestone's last part is its rest. Generated milestones have distinct names.
+fn late(agreement: Agreement, piece: Piece, on: Date) -> List<OverdueMilestone> {
+  parts = valuation(agreement, piece, on).parts
+  var found = List<OverdueMilestone>()
+  for milestone in piece.milestones {
+    rest = parts.last_where(part => part.milestone == milestone.name) else panic("it has a rest")
+    :promised(builder) = rest.credit else continue
+    if on <= milestone.due { continue }
+    found.push(OverdueMilestone {
+      piece: piece.name,
+      milestone: milestone.name,
+      builder,
+      due: milestone.due,
+      francs: rest.francs,
+    })
+  }
+
+  found
+}
+
 fn shares(agreement: Agreement) -> List<Int> {
   var totals = agreement.members.map(_ => 0)
   for t, pot in divide(agreement.budget, agreement.formula.map(term => term.percent.units)) {
@@ -335,6 +356,7 @@ fn model(agreement: Agreement, on: Date) -> Settlement {
     accounts,
     equipment: pieces,
     unassessed: agreement.equipment.flat_map(piece => unassessed(agreement, piece, on)),
+    overdue: agreement.equipment.flat_map(piece => late(agreement, piece, on)),
   }
 }
 

@@ -2,6 +2,7 @@
 import unicode { Align }
 import ./equipment { Credit, Valuation }
 import ./missing { MissingAssessment }
+import ./overdue { OverdueMilestone }
 import ./settlement { Account, Settlement }
 
 pub fn text(settled: Settlement) -> Text {
@@ -14,6 +15,7 @@ pub fn text(settled: Settlement) -> Text {
     balances(settled.accounts),
     requests(settled.accounts),
     unassessed(settled.unassessed),
+    overdue_milestones(settled.overdue),
   ]
 
   sections.filter(section => not section.is_empty()).join("\n")
@@ -94,6 +96,17 @@ fn requests(accounts: [Account]) -> Text {
 fn unassessed(entries: [MissingAssessment]) -> Text {
   rows = entries.map(entry => [entry.piece, entry.milestone, entry.builder, "{entry.date}"])
   section(["Missing assessments", "Milestone", "Builder", "Date"], rows, text_columns: 3)
+}
+
+fn overdue_milestones(entries: [OverdueMilestone]) -> Text {
+  rows = entries.map(entry => [
+    entry.piece,
+    entry.milestone,
+    entry.builder,
+    "{entry.due}",
+    entry.francs.with_commas(),
+  ])
+  section(["Overdue milestones", "Milestone", "Builder", "Due", "Promised"], rows, text_columns: 3)
 }
 
 fn describe(credit: Credit) -> Text {

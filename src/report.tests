@@ -32,6 +32,18 @@ test "assessed work has a row of its own, before the rest of its milestone" {
   ]
 }
 
+test "overdue milestones come last, after any missing assessments" {
+  var agreement = Agreement { ..three_members(), equipment: [magnet()] }
+  agreement.equipment[0].reassignments = [Reassignment { date: day("2027-03-01"), to: "B" }]
+  expect report_on(agreement).ends_with("""
+    magnet               tests      C        2027-03-01
+
+    Overdue milestones  Milestone  Builder         Due  Promised
+    magnet              coil       B        2027-06-01        50
+
+    """)
+}
+
 test "restart fees follow the equipment, once there are any" {
   var agreement = Agreement { ..three_members(), equipment: [magnet()] }
   agreement.equipment[0].reassignments = [

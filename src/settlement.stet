@@ -11,6 +11,7 @@ import ./fairness { Standing }
 import ./formula
 import ./missing { MissingAssessment }
 import ./money { Francs }
+import ./overdue { OverdueMilestone }
 import ./restart { Fee }
 import ./validation { Problem }
 import ./withdrawals { Notice, Position, Resettlement, Stake }
@@ -19,9 +20,10 @@ pub data Settlement {
   on: Date,
   budget: Francs,
   unfunded: Francs,
-  accounts: List<Account>,  // These three are in the agreement's order.
+  accounts: List<Account>,  // These four are in the agreement's order.
   equipment: List<Valuation>,
   unassessed: List<MissingAssessment> = [],
+  overdue: List<OverdueMilestone> = [],
 }
 
 pub Settlement is Json
@@ -72,6 +74,7 @@ pub fn settle(agreement: Agreement, on: Date) -> Settlement fails Problem {
   claim if succeeds { moves_fees(result, agreement, on) }
   claim if succeeds { keeps_fees_within_pieces(result) }
   claim if succeeds { lists_missing_assessments(result, agreement, on) }
+  claim if succeeds { lists_overdue_milestones(result, agreement, on) }
   claim if succeeds { keeps_to_caps(result, agreement) }
   claim if succeeds { covers_budget(result, agreement) }
   claim if succeeds { funds_all_it_can(result, agreement, on) }
@@ -89,6 +92,7 @@ pub fn settle(agreement: Agreement, on: Date) -> Settlement fails Problem {
   credits = equipment.totals(valuations)
   fees = equipment.net_fees(valuations)
   unassessed = missing.in_all(agreement.equipment, on, last_days)
+  late = overdue.in_all(agreement.equipment, valuations, on)
   contributions = agreement.members.map(member => contribution(member, credits, fees, on))
 
   stakes = stakes_of(agreement, contributions, on)
@@ -112,7 +116,15 @@ pub fn settle(agreement: Agreement, on: Date) -> Settlement fails Problem {
   }
 
   prove standings(accounts, agreement, on) == withdrawals.standings(positions, stakes)
-  Settlement { on, budget: agreement.budget, unfunded, accounts, equipment: valuations, unassessed }
+  Settlement {
+    on,
+    budget: agreement.budget,
+    unfunded,
+    accounts,
+    equipment: valuations,
+    unassessed,
+    overdue: late,
+  }
 }
 
 fn contribution(

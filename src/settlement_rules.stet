@@ -60,6 +60,11 @@ pub spec fn lists_missing_assessments(settled: Settlement, agreement: Agreement,
   }
 }
 
+// Every milestone that's past its due day and still promised is listed, and no other.
+pub spec fn lists_overdue_milestones(settled: Settlement, agreement: Agreement, on: Date) -> Bool {
+  overdue.are_all_overdue(settled.overdue, agreement.equipment, settled.equipment, on)
+}
+
 // So all the members' credit for one piece never comes to more than that piece's parts.
 pub proof fn no_piece_is_overcredited(members: [Member], parts: [Part]) {
   require has_distinct_names(members)

@@ -1,6 +1,6 @@
 // These tests import the library by name, so they see only what another project does.
 import shares { Account, Agreement, Call, Contribution, Departure, Member, Milestone, Part }
-import shares { Assessment, Fee, MissingAssessment }
+import shares { Assessment, Fee, MissingAssessment, OverdueMilestone }
 import shares { Payment, Piece, Reassignment, Request, Settlement, Term, Valuation }
 import time { Date }
 
@@ -126,6 +126,12 @@ test "a caller can read a leaver's arrears" {
   agreement.calls[0].due = day("2027-01-31")
   leaving = shares.settle(agreement, day("2027-03-01")).accounts[1]
   expect leaving.departure?.arrears_at_notice == 70 and leaving.obligation == 150
+}
+
+test "a caller can read what's overdue" {
+  due = day("2027-10-01")
+  expect shares.settle(two_members(), day("2027-10-02")).overdue
+    == [OverdueMilestone { piece: "magnet", milestone: "tests", builder: "A", due, francs: 50 }]
 }
 
 test "a caller can tell why an agreement is refused" {

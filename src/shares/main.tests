@@ -33,7 +33,16 @@ test "a missing assessment keeps its field names too" with scenarios {
     input = example.replace(`{"date": "2026-11-01", "percent": 40}`, "")
     output = run_command("--on 2027-01-06 --json", input: input).stdout.words().list().join("")
     expect output.ends_with(
-      `"unassessed":[{"piece":"Magnet","milestone":"cryostat","builder":"Coimbra","date":"2026-11-01"}]}`
+      `"unassessed":[{"piece":"Magnet","milestone":"cryostat","builder":"Coimbra","date":"2026-11-01"}],"overdue":[]}`
+    )
+  })
+}
+
+test "so does an overdue milestone" with scenarios {
+  with_tool(() => {
+    output = run_command("in --on 2028-04-01 --json").stdout.words().list().join("")
+    expect output.ends_with(
+      `"overdue":[{"piece":"Magnet","milestone":"cryostat","builder":"Bologna","due":"2028-03-31","francs":360000}]}`
     )
   })
 }
@@ -52,6 +61,7 @@ test "a settlement that was saved before there were assessments or fees still re
   settled = json.decode_strict<shares.Settlement>(saved)
   expect settled.accounts[0].contribution.assessed == 0 and settled.unassessed.is_empty()
   expect settled.accounts[0].contribution.fees == 0 and settled.equipment[0].fees.is_empty()
+  expect settled.overdue.is_empty()
 }
 
 test "a departure that was saved before there were arrears still reads" {

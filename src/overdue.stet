@@ -1,0 +1,63 @@
+// Lists the milestones that are late and still count as promised. They change no amount.
+import time { Date }
+import ./agreement { Piece }
+import ./equipment { Valuation }
+import ./money { Francs }
+
+// `francs` is what the present builder still promises, which leaves out assessed work.
+pub data OverdueMilestone { piece: Text, milestone: Text, builder: Text, due: Date, francs: Francs }
+
+// Whether the entry is for a milestone of this piece that was due before `on`, and whose rest is
+// still promised.
+pub spec fn is_overdue(entry: OverdueMilestone, piece: Piece, valued: Valuation, on: Date) -> Bool {
+  entry.piece == piece.name and entry.due < on and any i, milestone in piece.milestones {
+    entry.milestone == milestone.name
+      and entry.due == milestone.due
+      and equipment.rests_of(valued.parts).get(i) is some(rest)
+      and rest.credit == :promised(entry.builder)
+      and rest.francs == entry.francs
+  }
+}
+
+fn in_piece(piece: Piece, valued: Valuation, on: Date) -> List<OverdueMilestone> {
+  claim every entry: OverdueMilestone { result.has(entry) == is_overdue(entry, piece, valued, on) }
+
+  // Milestones may share a name, so each is matched with its rest by position.
+  rests = valued.parts.filter(part => part.credit is not :assessed(_))
+  var found = List<OverdueMilestone>()
+  for i, milestone in piece.milestones {
+    if milestone.due < on and rests[i].credit is :promised(builder) {
+      found.push(OverdueMilestone {
+        piece: piece.name,
+        milestone: milestone.name,
+        builder,
+        due: milestone.due,
+        francs: rests[i].francs,
+      })
+    }
+  }
+
+  found
+}
+
+pub spec fn are_all_overdue(
+  entries: [OverdueMilestone],
+  pieces: [Piece],
+  valuations: [Valuation],
+  on: Date,
+) -> Bool {
+  valuations.size == pieces.size and every entry: OverdueMilestone {
+    entries.has(entry) == any i, piece in pieces { is_overdue(entry, piece, valuations[i], on) }
+  }
+}
+
+// Returns what's overdue at the end of the day `on`, in the agreement's order.
+pub fn in_all(pieces: [Piece], valuations: [Valuation], on: Date) -> List<OverdueMilestone> {
+  require valuations.size == pieces.size
+  claim are_all_overdue(result, pieces, valuations, on)
+
+  var found = List<OverdueMilestone>()
+  for i, piece in pieces { found.append(in_piece(piece, valuations[i], on)) }
+
+  found
+}
