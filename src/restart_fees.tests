@@ -3,6 +3,7 @@ import json
 import ./agreement { Agreement, Assessment, Milestone, Payment, Piece, Reassignment }
 import ./cash { Request }
 import ./money { Francs }
+import ./report
 import ./restart { Fee }
 import ./samples { assessment, day }
 import ./settlement { settle }
@@ -154,4 +155,20 @@ test "a delivery on the day of the handover pays a fee, even if two milestones s
   })
 
   expect entries(agreement, on) == [entry(on, "A", "B", 105)]
+}
+
+test "a fee that falls short is shown beside what was agreed, even if nothing moves" {
+  agreement = passed(
+    [pass("2025-03-01", "B", 100)],
+    [assessment("2025-03-01", 40), assessment("2025-04-01", 0), assessment("2025-04-02", 40)],
+  )
+  expect entries(agreement, "2025-02-28").is_empty()
+
+  (on, moved) = each(("2025-03-01", "60"), ("2025-04-02", " 0"))
+  expect cash_owed(agreement, on) == [200, 50, 200]
+  expect report.text(settled_on(agreement, on)).contains("""
+    Restart fees  From  To        Date  Agreed  Amount
+    Coil          A     B   2025-03-01     100      {moved}
+
+    """)
 }
