@@ -173,3 +173,22 @@ test "every promise that's past its due day is pointed out, and nothing else" (
 
   expect rows_of(text(settled), "Overdue milestones") == late
 }
+
+test "every fee that was agreed for a handover so far is shown in full" (plan: Plan, today: Day) {
+  agreement = plan.agreement()
+  var agreed = List<Text>()
+  for piece in agreement.equipment {
+    var builder = copy piece.builder
+    for Reassignment { date, to, restart_fee } in piece.reassignments.sorted_by(made => made.date) {
+      if date <= today.date() and to != builder and restart_fee > 0 {
+        agreed.push("{piece.name} {builder} {to} {date} {restart_fee}")
+      }
+
+      builder = to
+    }
+  }
+
+  // The first five columns leave out what moved.
+  rows = rows_of(text(settlement.settle(agreement, today.date())), "Restart fees")
+  expect rows.map(row => row.words().list()[..5].join(" ")) == agreed
+}
