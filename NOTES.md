@@ -82,7 +82,8 @@
   and then the fee shrinks, as may a later fee that was paid out of it. It doesn't grow back.
 - Fees count like delivered credit in what stays in, balances and requests. A fee doesn't lapse when
   its new builder leaves or passes the piece on.
-- A piece lists each fee that moves more than 0, in date order, with the francs that it moves.
+- A piece lists every handover so far whose agreed fee is above 0, in date order, with what was
+  agreed and the francs that move, even if that's 0.
 - Two milestones of one piece may share a name.
 - A milestone has one part for each builder whose assessed credit is above 0, in the members' order,
   and then one for the rest, even if that's 0.

@@ -55,8 +55,9 @@ in JSON and in the library. An entry has the present builder, and the francs sti
 A reassignment may have a `restart_fee`, in whole francs, for shipping the piece, retooling and
 learning its design. From the reassignment's date, the new builder is credited with the fee, out of
 the old builder's credit for that piece. The milestones' parts stay as they are. Each member's
-`fees` are what it got less what it gave, and each piece lists the `fees` that moved, which the
-tables show under Restart fees. A reassignment to the same builder moves nothing.
+`fees` are what it got less what it gave, and each piece lists the `fees` of its handovers so far,
+which the tables show under Restart fees. An entry has what was `agreed` and the `francs` that moved,
+even if nothing did. A reassignment to the same builder moves nothing, and isn't listed.
 
 **A fee moves no more than the old builder's credit for the piece at the handover.** So it may be
 less than was agreed, and is nothing if no work was delivered or assessed, and no earlier fee

@@ -19,8 +19,8 @@ Magnet     coil       delivered by Coimbra  420,000
 Magnet     cryostat   assessed for Coimbra  240,000
 Magnet     cryostat   promised by Bologna   360,000
 
-Restart fees  From     To             Date  Amount
-Magnet        Coimbra  Bologna  2026-11-01  50,000
+Restart fees  From     To             Date  Agreed  Amount
+Magnet        Coimbra  Bologna  2026-11-01  50,000  50,000
 
 Balances  Delivered  Assessed  Promised     Fees     Paid  Cash owed  Surplus
 Aarhus      600,000         0   900,000        0  880,000  1,875,000        0

@@ -142,6 +142,7 @@
           "date": "2026-11-01",
           "old_builder": "Coimbra",
           "new_builder": "Bologna",
+          "agreed": 50000,
           "francs": 50000
         }
       ]

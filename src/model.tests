@@ -118,8 +118,15 @@ fn fees(piece: Piece, take standing: List<Franc>, on: Date) -> List<Fee> {
         }
       }
 
-      if francs > 0 {
-        found.push(Fee { date: today, old_builder: builder, new_builder: handover.to, francs })
+      agreed = handover.restart_fee
+      if agreed > 0 {
+        found.push(Fee {
+          date: today,
+          old_builder: builder,
+          new_builder: handover.to,
+          agreed,
+          francs,
+        })
       }
 
       builder = handover.to

@@ -61,9 +61,10 @@ fn restart_fees(valuations: [Valuation]) -> Text {
     fee.old_builder,
     fee.new_builder,
     "{fee.date}",
+    fee.agreed.with_commas(),
     fee.francs.with_commas(),
   ]))
-  section(["Restart fees", "From", "To", "Date", "Amount"], rows, text_columns: 3)
+  section(["Restart fees", "From", "To", "Date", "Agreed", "Amount"], rows, text_columns: 3)
 }
 
 fn balances(accounts: [Account]) -> Text {

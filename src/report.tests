@@ -52,8 +52,8 @@ test "restart fees follow the equipment, once there are any" {
   expect report_on(agreement).contains("""
     promised by B      30
 
-    Restart fees  From  To        Date  Amount
-    magnet        C     B   2027-07-01      15
+    Restart fees  From  To        Date  Agreed  Amount
+    magnet        C     B   2027-07-01      15      15
 
     Balances
     """)
@@ -139,7 +139,7 @@ test "the tables have every member's figures, as they were settled" (plan: Plan,
 
   moved = settled.equipment.flat_map(
     piece => piece.fees.map(
-      fee => "{piece.name} {fee.old_builder} {fee.new_builder} {fee.date} {fee.francs}"
+      fee => "{piece.name} {fee.old_builder} {fee.new_builder} {fee.date} {fee.agreed} {fee.francs}"
     )
   )
 

@@ -7,11 +7,16 @@ import ./assessments { Work, earned_by }
 import ./custody { Custody, holds }
 import ./money { Francs }
 
-// `francs` is what moved, which is less than was agreed if the old builder's credit fell short.
-pub data Fee { date: Date, old_builder: Text, new_builder: Text, francs: Francs }
+pub data Fee {
+  date: Date,
+  old_builder: Text,
+  new_builder: Text,
+  agreed: Francs = 0,  // This is only 0 in a saved settlement from before it was recorded.
+  francs: Francs,      // What moved, which is less if the old builder's credit fell short.
+}
 
-// Returns the fees that move more than 0 by the end of the day `on`, earliest first. `work` is all
-// the delivered and assessed credit that stands for the piece on that day.
+// Returns the fee of each handover that has one, by the end of the day `on`, earliest first. `work`
+// is all the delivered and assessed credit that stands for the piece on that day.
 pub fn fees(held: Custody, work: [Work], on: Date) -> List<Fee> {
   claim every name: Text { earned_by(name, work) + gain_from(result, name) >= 0 }
   claim if custody.has_distinct_dates(held.piece) { are_fees_of(result, held.piece, work, on) }
@@ -62,7 +67,8 @@ pub fn fees(held: Custody, work: [Work], on: Date) -> List<Fee> {
     }
 
     old_builder = held.builder(date, :during)
-    francs = min(reassignment.restart_fee, credit.get(old_builder) else 0)
+    agreed = reassignment.restart_fee
+    francs = min(agreed, credit.get(old_builder) else 0)
     prove every name: Text {
       earned_through(date, name, work) == earned_by(name, in_order[..counted])
     } by {
@@ -74,10 +80,10 @@ pub fn fees(held: Custody, work: [Work], on: Date) -> List<Fee> {
         and moved_on(date, moved) == 0
     }
 
-    if francs > 0 and reassignment.to != old_builder {
-      credit[old_builder] -= francs
+    if reassignment.to != old_builder {
+      credit.get_or_insert(old_builder, 0) -= francs
       credit.get_or_insert(reassignment.to, 0) += francs
-      moved.push(Fee { date, old_builder, new_builder: reassignment.to, francs })
+      moved.push(Fee { date, old_builder, new_builder: reassignment.to, agreed, francs })
     }
 
     prove if is_valid { is_paid(reassignment, moved, held.piece, work) }

@@ -28,7 +28,7 @@ test "a fee of 0, or to the same builder, moves nothing" {
 
 test "a fee moves no more than the old builder has" {
   expect moved([(3, "B", each(30, 31, Int.max_value()))], [(2, "C", 30)]) == [("C", "B", 30)]
-  expect moved([(3, "B", 20)], [(4, "B", 50)]).is_empty()
+  expect moved([(3, "B", 20)], [(4, "B", 50)]) == [("C", "B", 0)]
 }
 
 test "a fee that a builder got can pay the next, in whatever order they're listed" {

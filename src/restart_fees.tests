@@ -21,8 +21,15 @@ fn passed(reassignments: List<Reassignment>, assessments: List<Assessment>) -> A
   agreement
 }
 
-fn entry(date: Str, old_builder: Str, new_builder: Str, francs: Francs) -> Fee {
-  Fee { date: day(date), old_builder, new_builder, francs }
+// All of the fee moves, unless `moved` says otherwise.
+fn entry(
+  date: Str,
+  old_builder: Str,
+  new_builder: Str,
+  agreed: Francs,
+  moved: Francs? = none,
+) -> Fee {
+  Fee { date: day(date), old_builder, new_builder, agreed, francs: moved else agreed }
 }
 
 fn entries(agreement: Agreement, on: Str) -> List<Fee> {
@@ -112,11 +119,12 @@ test "a fee takes nothing from the old builder's other piece, or from its cash" 
   agreement.members[0].payments = [Payment { date: day(on), francs: 30 }]
   frame = Milestone { name: "all", percent: 100, due: day(on), delivered: day(on) }
   agreement.equipment.push(Piece { name: "Frame", value: 70, builder: "A", milestones: [frame] })
-  expect entries(agreement, on) == [entry(on, "A", "B", 60)]
+  expect entries(agreement, on) == [entry(on, "A", "B", 100, moved: 60)]
   expect cash_owed(agreement, on) == [100, 50, 200]
 
   agreement.equipment[0].milestones[0].assessments.clear()
-  expect entries(agreement, on).is_empty() and cash_owed(agreement, on) == [100, 50, 200]
+  expect entries(agreement, on) == [entry(on, "A", "B", 100, moved: 0)]
+  expect cash_owed(agreement, on) == [100, 50, 200]
 }
 
 test "a fall takes what the old builder kept and then the fees, which don't grow back" {
@@ -154,7 +162,7 @@ test "a delivery on the day of the handover pays a fee, even if two milestones s
     delivered: day(on),
   })
 
-  expect entries(agreement, on) == [entry(on, "A", "B", 105)]
+  expect entries(agreement, on) == [entry(on, "A", "B", 150, moved: 105)]
 }
 
 test "a fee that falls short is shown beside what was agreed, even if nothing moves" {
@@ -164,11 +172,21 @@ test "a fee that falls short is shown beside what was agreed, even if nothing mo
   )
   expect entries(agreement, "2025-02-28").is_empty()
 
-  (on, moved) = each(("2025-03-01", "60"), ("2025-04-02", " 0"))
+  (on, moved) = each(("2025-03-01", 60), ("2025-04-02", 0))
+  expect entries(agreement, on) == [entry("2025-03-01", "A", "B", 100, moved)]
   expect cash_owed(agreement, on) == [200, 50, 200]
   expect report.text(settled_on(agreement, on)).contains("""
     Restart fees  From  To        Date  Agreed  Amount
-    Coil          A     B   2025-03-01     100      {moved}
+    Coil          A     B   2025-03-01     100      {"{moved}".pad_start(2)}
 
     """)
+}
+
+test "a fee that moved nothing is still listed after the piece has come back and been delivered" {
+  var agreement = passed([pass("2025-03-01", "B", 20), pass("2025-06-01", "A", 0)], [])
+  on = "2025-09-01"
+  agreement.equipment[0].milestones[0].due = day("2025-02-01")
+  agreement.equipment[0].milestones[0].delivered = day(on)
+  expect entries(agreement, on) == [entry("2025-03-01", "A", "B", 20, moved: 0)]
+  expect settled_on(agreement, on).overdue.is_empty() and cash_owed(agreement, on) == [50, 200, 200]
 }

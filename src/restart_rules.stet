@@ -8,15 +8,17 @@ pub spec fn Fee.gain(self, name: Text) -> Int {
 
 pub spec fn gain_from(moved: [Fee], name: Text) -> Int { moved.sum(fee => fee.gain(name)) }
 
-// A fee that's listed is for a handover so far, and is no more than was agreed.
+// A fee that's listed is for a handover so far, has what was agreed, and moves no more than that.
 pub spec fn is_agreed(fee: Fee, piece: Piece, on: Date) -> Bool {
   fee.date <= on
+    and fee.agreed > 0
+    and fee.francs <= fee.agreed
     and fee.old_builder != fee.new_builder
     and holds(fee.old_builder, piece, fee.date, :during)
     and any reassignment in piece.reassignments {
       reassignment.date == fee.date
         and reassignment.to == fee.new_builder
-        and 0 < fee.francs <= reassignment.restart_fee
+        and reassignment.restart_fee == fee.agreed
     }
 }
 
@@ -32,13 +34,14 @@ pub spec fn moved_on(day: Date, moved: [Fee]) -> Int {
   moved.sum(fee => if fee.date == day { fee.francs } else { 0 })
 }
 
-// A handover moves its whole fee, or else all that the old builder has by then.
+// A handover's fee is listed. All of it moves, or else all that the old builder has by then.
 pub spec fn is_paid(reassignment: Reassignment, moved: [Fee], piece: Piece, work: [Work]) -> Bool {
   day = reassignment.date
   every name: Text {
     if holds(name, piece, day, :during) and name != reassignment.to {
       credit = earned_through(day, name, work) + gain_before(day, name, moved)
       moved_on(day, moved) == min(reassignment.restart_fee, credit)
+        and any fee in moved { fee.date == day }
     }
   }
 }

@@ -115,7 +115,7 @@ test "a caller can agree a restart fee, and read what it moved" {
   agreement.equipment[0].reassignments = [Reassignment { date: on, to: "A", restart_fee: 10 }]
   settled = shares.settle(agreement, on)
   expect settled.equipment[0].fees
-    == [Fee { date: on, old_builder: "B", new_builder: "A", francs: 10 }]
+    == [Fee { date: on, old_builder: "B", new_builder: "A", agreed: 10, francs: 10 }]
   expect settled.accounts[1].contribution
     == Contribution { delivered: 50, promised: 0, fees: -10, paid: 30 }
   expect settled.accounts.map(account => account.contribution.total()) == [60, 70]

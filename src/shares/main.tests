@@ -64,10 +64,14 @@ test "a settlement that was saved before there were assessments or fees still re
   expect settled.overdue.is_empty()
 }
 
-test "a departure that was saved before there were arrears still reads" {
+test "so does one from before there were arrears, or a record of the fee that was agreed" {
   saved = `
     {
-      "on": "2025-05-01", "budget": 5, "unfunded": 3, "equipment": [],
+      "on": "2025-05-01", "budget": 5, "unfunded": 3,
+      "equipment": [{
+        "name": "Coil", "value": 1, "parts": [],
+        "fees": [{"date": "2025-03-01", "old_builder": "A", "new_builder": "B", "francs": 1}]
+      }],
       "accounts": [{
         "member": "A", "share": 5, "cap": 0, "obligation": 2, "cash_owed": 0, "surplus": 0,
         "departure": {"last_day": "2025-05-26", "obligation_at_notice": 5, "notice_charge": 2},
@@ -75,7 +79,9 @@ test "a departure that was saved before there were arrears still reads" {
       }]
     }
     `
-  expect json.decode_strict<shares.Settlement>(saved).accounts[0].departure?.arrears_at_notice == 0
+  settled = json.decode_strict<shares.Settlement>(saved)
+  expect settled.accounts[0].departure?.arrears_at_notice == 0
+  expect settled.equipment[0].fees.map(fee => (fee.agreed, fee.francs)) == [(0, 1)]
 }
 
 test "without --json, it prints tables" with scenarios {
