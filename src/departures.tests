@@ -4,6 +4,7 @@ import ./agreement { Agreement, Call, Member, Milestone, Payment, Piece, Term }
 import ./cash { Request }
 import ./samples { day }
 import ./settlement { Settlement, settle }
+import ./worked { coil, parts }
 
 const detector: Str = embed "../examples/detector.json"
 
@@ -139,4 +140,16 @@ test "giving notice doesn't put off a balance that's overdue from the last call"
   agreement.calls[2].due = day("2025-07-31")
   expect requests(agreement, "2025-07-31")[0] == request("2025-07-31", 120)
   expect requests(agreement, "2025-08-01")[0] == request("2025-08-01", 120)
+}
+
+test "a planned handover to a member that will have left is only refused from its own date" {
+  var agreement = coil([], passes: [("2025-09-01", "B")])
+  agreement.members[1].notice_given = day("2025-04-26")
+  expect outcome(agreement, "2025-01-01") == ([200, 200, 200], 0)
+  expect outcome(agreement, "2025-08-31") == ([260, 80, 260], 0)
+  expect parts(agreement, "2025-08-31") == [(150, :promised("A"))]
+  expect settle(agreement, day(each("2025-09-01", "2030-01-01"))) fails :builder_has_left(
+    "Coil",
+    "B",
+  )
 }
