@@ -1,7 +1,7 @@
 // What would wrong a member, whatever the rules say. Most of these compare two settlements, which
 // the claims of `settle` don't.
 import time { Date }
-import ./agreement { Agreement, Assessment, Cap, Member, Months, Payment, Piece }
+import ./agreement { Agreement, Assessment, Cap, Member, Months, Payment, Piece, Reassignment }
 import ./equipment { Part, Valuation }
 import ./money { Francs, Quantity }
 import ./plans { Day, Plan, all_dates, latest_date }
@@ -147,6 +147,30 @@ test "nothing that happens after a day changes that day's settlement" (plan: Pla
   }
 
   expect settle(so_far, on) == settle(agreement, on)
+}
+
+// Generated agreements have no handover to a member that has left, so this adds one to anyone.
+test "a planned handover changes no earlier day, and is then refused only if its builder has left" (
+  plan: Plan,
+  today: Day,
+  planned: Day,
+) {
+  agreement = plan.agreement()
+  on = today.date()
+  date = planned.date()
+  for member in agreement.members {
+    var changed = copy agreement
+    changed.equipment[0].reassignments.push(Reassignment { date, to: member.name })
+    last_day = member.notice_given?.plus_months(agreement.notice_months)
+    if on >= date and last_day is some(left) and left < date {
+      expect settle(changed, on) fails :builder_has_left("p0", _)
+    } else if agreement.equipment[0].reassignments.any(made => made.date == date) {
+      expect settle(changed, on) fails :reassigned_twice("p0", _)
+    } else {
+      settled = settle(changed, on)
+      expect on >= date or settled == settle(agreement, on)
+    }
+  }
 }
 
 // Generated milestones have distinct names.
