@@ -113,7 +113,9 @@
   until that day. It counts until then even if it's overdue, and what it covered of the charge then
   falls due in cash at once. The builder is still credited for what it delivers later, unless the
   piece has passed on.
-- A piece can't be reassigned to a member that has left, or twice on one day.
+- A piece can't be reassigned twice on one day. A reassignment to a member that will have left by
+  then is refused only when settling on or after its date. Every other mistake is refused on any
+  day.
 - A cap in percent and a notice charge are rounded down to a whole franc.
 - Amounts are 64-bit. An agreement is refused if a cap, or the budget and all payments together,
   won't fit.

@@ -23,7 +23,8 @@ whole program.
 [examples/detector.json](examples/detector.json) has every field. Amounts are whole francs, and
 percentages and measures may have two decimal places. Add to the file as things happen. A notice,
 delivery, assessment, reassignment or payment that's dated after `--on` doesn't count yet, though a
-mistake anywhere in the file is still refused.
+mistake anywhere in the file is still refused. The one exception is a reassignment to a member that
+will have left by then, which is only refused from its own date on.
 
 Check names and dates with care, since a typing mistake in one may not be refused:
 - **Names are compared exactly.** "Magnet" and "magnet" are two pieces that each earn credit, and so

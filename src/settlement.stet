@@ -65,8 +65,8 @@ fn Contribution.in_kind(self) -> Int { @delivered + @assessed + @promised + @fee
 // assessment, a reassignment or a payment with a later date doesn't count yet.
 pub fn settle(agreement: Agreement, on: Date) -> Settlement fails Problem {
   claim terminates
-  claim if succeeds { validation.is_valid(agreement) }
-  claim if validation.is_valid(agreement) and has_countable_caps(agreement) { succeeds }
+  claim if succeeds { validation.is_valid(agreement, on) }
+  claim if validation.is_valid(agreement, on) and has_countable_caps(agreement) { succeeds }
   claim if succeeds { result.on == on and result.budget == agreement.budget }
   claim if succeeds { follows_formula(result, agreement) }
   claim if succeeds { credits_each_piece_once(result, agreement) }
@@ -84,7 +84,7 @@ pub fn settle(agreement: Agreement, on: Date) -> Settlement fails Problem {
   claim if succeeds { states_balances(result, agreement, on) }
   claim if succeeds { follows_calls(result, agreement, on) }
 
-  validation.check(agreement)
+  validation.check(agreement, on)
 
   last_days = agreement.last_days(on)
   places = agreement.places()

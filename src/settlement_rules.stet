@@ -87,7 +87,7 @@ pub proof fn no_piece_is_overcredited(members: [Member], parts: [Part]) {
 pub proof fn fees_add_no_credit(fees: [Fee], piece: Piece, agreement: Agreement, on: Date) {
   spec members = agreement.members
 
-  require has_distinct_names(members), validation.has_valid_builders(piece, agreement)
+  require has_distinct_names(members), validation.has_valid_builders(piece, agreement, on)
   require every fee in fees { restart.is_agreed(fee, piece, on) }
 
   claim members.sum(member => restart.gain_from(fees, member.name)) <= 0

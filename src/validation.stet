@@ -52,15 +52,16 @@ pub Problem is Shown {
   }
 }
 
-pub fn check(agreement: Agreement) fails Problem {
-  claim succeeds == is_valid(agreement)
+// `on` is the day to be settled. It only matters to a reassignment to a member that has left.
+pub fn check(agreement: Agreement, on: Date) fails Problem {
+  claim succeeds == is_valid(agreement, on)
 
   if agreement.end < agreement.start { fail :ends_before_start }
   members = last_day_by_member(agreement)
   check_payments(agreement)
   check_formula(agreement)
   if not is_whole(agreement.calls.map(call => call.percent)) { fail :calls_not_whole }
-  check_equipment(agreement, members)
+  check_equipment(agreement, members, on)
 }
 
 // Checks the members, and returns each one's last day, which is none if it never gives notice.
@@ -117,9 +118,9 @@ fn check_formula(agreement: Agreement) fails Problem {
   }
 }
 
-fn check_equipment(agreement: Agreement, members: Map<Text, Date?>) fails Problem {
+fn check_equipment(agreement: Agreement, members: Map<Text, Date?>, on: Date) fails Problem {
   proved require is_index_of(members, agreement.members, agreement)
-  claim succeeds == has_valid_equipment(agreement)
+  claim succeeds == has_valid_equipment(agreement, on)
 
   if agreement.equipment.sum(piece => i128(piece.value)) > agreement.budget {
     fail :equipment_over_budget
@@ -132,7 +133,7 @@ fn check_equipment(agreement: Agreement, members: Map<Text, Date?>) fails Proble
     }
 
     invariant every i in 0..j {
-      names.has(agreement.equipment[i].name) and is_valid_piece(i, agreement)
+      names.has(agreement.equipment[i].name) and is_valid_piece(i, agreement, on)
     }
 
     if names.has(piece.name) { fail :repeated_piece(piece.name) }
@@ -141,13 +142,13 @@ fn check_equipment(agreement: Agreement, members: Map<Text, Date?>) fails Proble
       fail :milestones_not_whole(piece.name)
     }
 
-    check_builders(piece, members)
+    check_builders(piece, members, on)
     for milestone in piece.milestones { check_assessments(piece.name, milestone) }
   }
 }
 
-fn check_builders(piece: Piece, members: Map<Text, Date?>) fails Problem {
-  claim succeeds == are_builders_in(members, piece)
+fn check_builders(piece: Piece, members: Map<Text, Date?>, on: Date) fails Problem {
+  claim succeeds == are_builders_in(members, piece, on)
 
   if not members.has(piece.builder) { fail :unknown_builder(piece.name, piece.builder) }
 
@@ -160,7 +161,7 @@ fn check_builders(piece: Piece, members: Map<Text, Date?>) fails Problem {
     invariant every i in 0..j { dates.has(piece.reassignments[i].date) }
 
     last_day = members.get(reassignment.to) else fail :unknown_builder(piece.name, reassignment.to)
-    if last_day is some(day) and day < reassignment.date {
+    if last_day is some(day) and day < reassignment.date <= on {
       fail :builder_has_left(piece.name, reassignment.to)
     }
 

@@ -1,31 +1,36 @@
 import ./agreement { Payment, Piece, Reassignment }
 import ./samples { assessment, day, magnet, member, three_members }
 
-test "a sound agreement passes" { check(three_members()) }
+// All but one kind of mistake is refused on any day, even before it counts.
+fn check_at_start(agreement: Agreement) { check(agreement, agreement.start) }
+
+test "a sound agreement passes" { check_at_start(three_members()) }
 
 test "there have to be members, each with its own name" {
   var agreement = three_members()
   agreement.members[2].name = "A"
-  expect check(agreement) fails :repeated_member("A")
+  expect check_at_start(agreement) fails :repeated_member("A")
   agreement.members = []
-  expect check(agreement) fails :no_members
+  expect check_at_start(agreement) fails :no_members
 }
 
 test "the formula has to divide the whole budget" {
   var agreement = three_members()
   agreement.formula[0].percent = 99.99
-  expect check(agreement) fails :formula_not_whole
+  expect check_at_start(agreement) fails :formula_not_whole
 }
 
 test "a measure needs a figure from every member, and one that isn't 0" {
   var agreement = three_members()
   agreement.members[1].measures.clear()
-  expect check(agreement) fails :missing_measure("B", "authors")
+  expect check_at_start(agreement) fails :missing_measure("B", "authors")
   agreement.members = [member("A", 0), member("B", 0)]
-  expect check(agreement) fails :measure_all_zero("authors")
+  expect check_at_start(agreement) fails :measure_all_zero("authors")
 }
 
-fn check_pieces(equipment: List<Piece>) { check(Agreement { ..three_members(), equipment }) }
+fn check_pieces(equipment: List<Piece>) {
+  check_at_start(Agreement { ..three_members(), equipment })
+}
 
 test "equipment has to fit in the budget, with no piece listed twice" {
   check_pieces([Piece { ..magnet(), value: 1000 }])
@@ -69,32 +74,33 @@ test "a milestone can be assessed on the day of its delivery, and no later" {
 
 test "the project and each notice period have to end" {
   agreement = three_members()
-  check(Agreement { ..agreement, end: agreement.start })
-  expect check(Agreement { ..agreement, end: day("2026-12-31") }) fails :ends_before_start
+  check_at_start(Agreement { ..agreement, end: agreement.start })
+  expect check_at_start(Agreement { ..agreement, end: day("2026-12-31") }) fails :ends_before_start
 
   var endless = Agreement { ..agreement, notice_months: Int.max_value() }
   endless.members[0].notice_given = day("2027-03-01")
-  expect check(endless) fails :endless_notice("A")
+  expect check_at_start(endless) fails :endless_notice("A")
 }
 
 test "a piece can't pass to a member that has left" {
   var agreement = Agreement { ..three_members(), equipment: [magnet()] }
   agreement.members[0].notice_given = day("2027-03-01")
   agreement.equipment[0].reassignments = [Reassignment { date: day("2027-06-01"), to: "A" }]
-  check(agreement)
+  check(agreement, day("2027-06-02"))
   agreement.equipment[0].reassignments[0].date = day("2027-06-02")
-  expect check(agreement) fails :builder_has_left("magnet", "A")
+  check(agreement, day("2027-06-01"))
+  expect check(agreement, day("2027-06-02")) fails :builder_has_left("magnet", "A")
 }
 
 test "payments that would overflow are refused, in either direction" {
   var agreement = three_members()
   francs = each(Int.max_value() - 999, Int.min_value())
   agreement.members[0].payments = [Payment { date: day("2027-01-01"), francs }]
-  expect check(agreement) fails :payments_too_large
+  expect check_at_start(agreement) fails :payments_too_large
 }
 
 test "the calls have to collect all of the cash" {
-  expect check(Agreement { ..three_members(), calls: [] }) fails :calls_not_whole
+  expect check_at_start(Agreement { ..three_members(), calls: [] }) fails :calls_not_whole
 }
 
 fn message(problem: Problem) -> Text { "{problem}" }

@@ -1,13 +1,13 @@
-// Which agreements are valid. `check` is proved to accept all of these and no others.
+// Which agreements are valid on a day. `check` is proved to accept all of these and no others.
 part of validation
 
-pub spec fn is_valid(agreement: Agreement) -> Bool {
+pub spec fn is_valid(agreement: Agreement, on: Date) -> Bool {
   agreement.start <= agreement.end
     and has_valid_members(agreement)
     and has_countable_payments(agreement)
     and has_valid_formula(agreement)
     and agreement.calls.sum(call => call.percent.units) == 10_000
-    and has_valid_equipment(agreement)
+    and has_valid_equipment(agreement, on)
 }
 
 // This is none if the member never gives notice, or if its notice runs off the calendar.
@@ -43,17 +43,20 @@ pub spec fn has_valid_formula(agreement: Agreement) -> Bool {
     and every term in agreement.formula { can_divide_by(term.by, agreement.members) }
 }
 
-pub spec fn can_take_over(reassignment: Reassignment, agreement: Agreement) -> Bool {
+// Until a reassignment counts, its new builder only has to be a member.
+pub spec fn can_take_over(reassignment: Reassignment, agreement: Agreement, on: Date) -> Bool {
   any member in agreement.members {
     member.name == reassignment.to
-      and (end_of_notice(member, agreement) is not some(last_day) or reassignment.date <= last_day)
+      and (on < reassignment.date
+        or end_of_notice(member, agreement) is not some(last_day)
+        or reassignment.date <= last_day)
   }
 }
 
-pub spec fn has_valid_builders(piece: Piece, agreement: Agreement) -> Bool {
+pub spec fn has_valid_builders(piece: Piece, agreement: Agreement, on: Date) -> Bool {
   (any member in agreement.members { member.name == piece.builder })
     and every j, reassignment in piece.reassignments {
-      can_take_over(reassignment, agreement)
+      can_take_over(reassignment, agreement, on)
         and every i in 0..j { piece.reassignments[i].date != reassignment.date }
     }
 }
@@ -65,17 +68,17 @@ pub spec fn has_valid_assessments(milestone: Milestone) -> Bool {
   }
 }
 
-pub spec fn is_valid_piece(at: Int, agreement: Agreement) -> Bool {
+pub spec fn is_valid_piece(at: Int, agreement: Agreement, on: Date) -> Bool {
   piece = agreement.equipment.get(at) else return false
   piece.milestones.sum(milestone => milestone.percent.units) == 10_000
-    and has_valid_builders(piece, agreement)
+    and has_valid_builders(piece, agreement, on)
     and (every milestone in piece.milestones { has_valid_assessments(milestone) })
     and every i in 0..at { agreement.equipment[i].name != piece.name }
 }
 
-pub spec fn has_valid_equipment(agreement: Agreement) -> Bool {
+pub spec fn has_valid_equipment(agreement: Agreement, on: Date) -> Bool {
   agreement.equipment.sum(piece => piece.value) <= agreement.budget
-    and every at in 0..agreement.equipment.size { is_valid_piece(at, agreement) }
+    and every at in 0..agreement.equipment.size { is_valid_piece(at, agreement, on) }
 }
 
 // Whether a Map has just these members, each with the end of its notice.
@@ -88,10 +91,10 @@ spec fn is_index_of(last_days: Map<Text, Date?>, members: [Member], agreement: A
     }
 }
 
-spec fn are_builders_in(last_days: Map<Text, Date?>, piece: Piece) -> Bool {
+spec fn are_builders_in(last_days: Map<Text, Date?>, piece: Piece, on: Date) -> Bool {
   last_days.has(piece.builder) and every j, reassignment in piece.reassignments {
     last_days.get(reassignment.to) is some(last_day)
-      and (last_day is not some(day) or reassignment.date <= day)
+      and (on < reassignment.date or last_day is not some(day) or reassignment.date <= day)
       and every i in 0..j { piece.reassignments[i].date != reassignment.date }
   }
 }

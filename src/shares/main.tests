@@ -109,6 +109,18 @@ test "a mistake in the agreement is named, and nothing is settled" with scenario
   })
 }
 
+test "a handover to a member that has left is refused from the day of the handover" with scenarios {
+  with_tool(() => {
+    input =
+      example.replace(`"name": "Bologna",`, `"name": "Bologna", "notice_given": "2025-10-31",`)
+    expect run_command("--on 2026-10-31", input: input).exit_code == 0
+    expect run_command("--on 2026-11-01", input: input) == CommandResult {
+      exit_code: 1,
+      stderr: "shares: Magnet is reassigned to Bologna after it has left\n",
+    }
+  })
+}
+
 // Winding is delivered on 1 September, long after the day that's settled.
 fn settle_coil(assessments: Str, reassignments: Str = "") -> CommandResult {
   agreement = `
