@@ -6,12 +6,6 @@
   its bill is 100. Paying that undoes the refund, so its obligation is 200 again, and it's asked for
   50 more. A refund that's larger than the arrears takes several bills. Rules 16 and 18 together
   leave no other answer. A leaver with no arrears still settles by paying one final bill.
-- **What should happen to a restart fee that the old builder's credit doesn't cover?** The ticket
-  doesn't say. Moving all of it would break rule 13, so it moves only what there is, and the rest is
-  never owed. So a handover with nothing delivered, assessed or received moves no fee.
-- **Should an old builder that gets the piece back make up such a fee from its new work?** It
-  doesn't now, since the other builder's credit would then rise and fall with that work, against
-  rule 11.
 
 ## Rules that must always hold
 1. Credit for one piece of equipment never totals more than its agreed value, however many builders
@@ -78,7 +72,9 @@
 - Going by date, a fee moves no more than the old builder has left: what it had delivered or had
   assessed by the end of that day, as far as that work still stands, plus the earlier fees that it
   got for the piece, less those that it gave. Promised credit and later work never pay a fee.
-- So if an assessment takes away work that paid a fee, the old builder loses what it had kept first,
+- What that credit doesn't cover is never owed, and later work doesn't make it up, even if the old
+  builder gets the piece back.
+- If an assessment takes away work that paid a fee, the old builder loses what it had kept first,
   and then the fee shrinks, as may a later fee that was paid out of it. It doesn't grow back.
 - Fees count like delivered credit in what stays in, balances and requests. A fee doesn't lapse when
   its new builder leaves or passes the piece on.

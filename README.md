@@ -62,7 +62,8 @@ even if nothing did. A reassignment to the same builder moves nothing, and isn't
 
 **A fee moves no more than the old builder's credit for the piece at the handover.** So it may be
 less than was agreed, and is nothing if no work was delivered or assessed, and no earlier fee
-received. It shrinks if a later assessment takes that credit away, and never grows back.
+received. It shrinks if a later assessment takes that credit away, and never grows back. The rest
+is never owed.
 
 ## How it's settled
 1. The formula gives each member a share of the budget.
@@ -80,6 +81,9 @@ received. It shrinks if a later assessment takes that credit away, and never gro
 4. A member pays in cash what its equipment doesn't cover, following the calls. A departing member
    is asked at the first call before its last day that has something to ask of it. If there's none,
    it gets its final bill. After the project's last call, everyone's balance is due at once.
+
+**To see who hasn't paid a call, settle on that call's own day.** Whoever still has a request that's
+due on that day is short by that much. From the next day, it's added to the member's next request.
 
 **Arrears at notice** are what a departing member's net cash, at the end of the day of its notice,
 fell short of the calls that were due before that day. They're in the table Departures, and are

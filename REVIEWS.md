@@ -95,3 +95,7 @@ neither assessed nor reassigned unless the case says so.
 14. **Odd francs add up against whoever is listed first.** Take 200 equal members, a budget of
     100,000,000, a project of ten years and a year's notice. The last 50 give notice 30 days apart,
     from the first day. The first member then owes 609,672, and the 150th owes 609,632.
+
+## The owner's decisions on those cases
+The rules have changed for cases 1, 8, 9 and 12, as NOTES.md now gives them. A short fee is shown,
+but isn't owed. The other cases stay as they are.
