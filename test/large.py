@@ -99,3 +99,6 @@ kinds = ["delivered", "assessed", "promised", "fees"]
 assert credited == sum(a["contribution"][kind] for a in accounts for kind in kinds)
 assert any(a["contribution"]["assessed"] for a in accounts) and settled["unassessed"]
 assert any(a["contribution"]["fees"] for a in accounts)
+assert any(fee["francs"] < fee["agreed"] for p in settled["equipment"] for fee in p["fees"])
+assert any(a["departure"]["arrears_at_notice"] for a in accounts if "departure" in a)
+assert settled["overdue"] and all(entry["due"] < day(3000) for entry in settled["overdue"])
