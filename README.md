@@ -106,9 +106,9 @@ The proofs run from the `Agreement` that `settle` is given to the `Settlement` t
   the piece by then if that's less (src/restart_rules.stet). That's its work that still stands, and
   its net fees from earlier handovers. If a builder holds a piece more than once, which of its work
   came before a handover is only tested. No other fee moves, and none takes a builder's credit for
-  the piece below 0. A piece lists its fees in date order, and a member's `fees` are what those
-  lists give it, less what they take. Until someone gives notice, every obligation is the member's
-  share, whatever the fees.
+  the piece below 0. A piece lists just those handovers whose fee is above 0, in date order and with
+  what was agreed. A member's `fees` are what those lists give it, less what they take. Until
+  someone gives notice, every obligation is the member's share, whatever the fees.
 - **Assessments.** Until delivery, a milestone's assessed parts add up to exactly the value of its
   latest assessment that counts. Once a builder has handed a piece over, and until it gets it back,
   the next assessment by date never raises its assessed credit. It lowers that credit only by
@@ -116,6 +116,8 @@ The proofs run from the `Agreement` that `settle` is given to the `Settlement` t
   entered late, but dated on or before the handover, can raise or lower it.
 - **Missing assessments.** Every one is listed, and no other. If two milestones of a piece share a
   name and lack the same assessment, only one entry for the two is proved.
+- **Overdue milestones.** Every one is listed, with its builder, due day and promised francs, and no
+  other. If two milestones of a piece would have the same entry, only one for the two is proved.
 - **Caps.** No member's obligation rises over its share by more than its cap. The part that's due in
   cash can rise by more, if the member's pledge lapses or passes to another builder.
 - **The budget.** Obligations plus the unfunded gap equal the budget. A gap is left unfunded only if
@@ -126,13 +128,13 @@ The proofs run from the `Agreement` that `settle` is given to the `Settlement` t
   franc or two for every member of the collaboration (src/fairness.stet).
 - **Notice.** The charge is the obligation at notice, pro rata by day and rounded down. A departing
   member owes exactly that, or what stays in (step 3) if that's more, up to its obligation at
-  notice.
+  notice. Its arrears are exactly as they're described above.
 - **Cash.** Cash owed and surplus are exactly the difference between a member's obligation and its
   payments and credit. Each request has the amount and date that the calls and its last day give it,
   and never takes its payments and credit past its obligation. While a member's obligation, credit,
   payments and last day stay the same, a later settlement never brings its request forward.
 
-`settle` never loops forever, and refuses every agreement that isn't valid
+`settle` never loops forever, and refuses every agreement that isn't valid on the day that's settled
 (src/validation_rules.stet). It refuses no valid one, unless a cap's percent of the whole budget
 won't fit in 64 bits.
 
@@ -141,16 +143,22 @@ Arithmetic is checked for overflow at run time, so it would stop the program and
 amount. That a valid agreement never overflows or panics is only tested, with extreme values.
 
 These are tested on generated agreements of five members and three pieces:
-- Who gets each odd franc, and that assessed parts and missing assessments are in order, with no
-  repeats. Every field of the settlement is compared with a slow model (src/model.tests).
-- The other rules that compare two settlements (src/harm.tests). Leaving never gives a member a
+- Who gets each odd franc, and that assessed parts, missing assessments and overdue milestones are
+  in order, with no repeats. Every field of the settlement is compared with a slow model
+  (src/model.tests).
+- Other rules that compare two settlements (src/harm.tests). Leaving never gives a member a
   higher obligation than staying would. Its obligation is never higher than if no cash had moved
   since the day of its notice. Repaying a surplus changes nobody's obligation that day. Later events
   don't count yet. While a builder doesn't hold a piece, its whole credit for it, fees included,
   never rises from one settlement to the next, and falls only as above. Assessing a piece that's
   never reassigned, and whose builder hasn't given notice, changes nobody's obligation, cash owed,
   surplus or request. Fees change no milestone's parts.
-- That the tables have each member's figures, and each fee, as they were settled.
+- The rules for arrears that compare two settlements (src/harm.tests). With no earlier notice and no
+  handover, skipping calls before notice changes nobody's obligation. Had a leaver paid its arrears
+  on the day of its notice, every obligation would be the same. A member that paid each request
+  before its notice has no arrears.
+- That the tables have each member's figures, each fee and each overdue milestone, as they were
+  settled.
 
 Examples alone test which problem a refusal names, reading an agreement, the tables of equipment and
 missing assessments, the JSON and the exit codes. test/large.py runs the built program on 2,000

@@ -1,6 +1,6 @@
 // Works out what a departing member had left unpaid of the calls when it gave notice.
 import time { Date }
-import ./agreement { Agreement, Call, Piece, has_distinct_names }
+import ./agreement { Agreement, Call, Member, Piece, has_distinct_names }
 import ./money { Francs }
 
 // Whether a member pledged the piece, or had taken it over by the end of this day.
@@ -26,17 +26,47 @@ pub spec fn are_values_held(values: Map<Text, Francs>, agreement: Agreement) -> 
 pub fn values_held(agreement: Agreement) -> Map<Text, Francs> {
   claim if has_distinct_names(agreement.members) { are_values_held(result, agreement) }
 
-  var notices = Map<Text, Date>()
-  for member in agreement.members {
-    if member.notice_given is some(given) { notices[member.name] = given }
-  }
-
+  notices = notice_days(agreement.members)
   var values = Map<Text, Francs>()
-  for piece in agreement.equipment {
-    for name in leavers_that_held(piece, notices) { values.get_or_insert(name, 0) += piece.value }
+  for i, piece in agreement.equipment {
+    invariant every name, given in notices {
+      (values.get(name) else 0) == value_held(name, agreement.equipment[..i], given)
+    }
+
+    add_to_each(edit values, leavers_that_held(piece, notices), piece.value)
   }
 
   values
+}
+
+fn notice_days(members: [Member]) -> Map<Text, Date> {
+  claim if has_distinct_names(members) {
+    every member in members {
+      member.notice_given is none or result.get(member.name) == member.notice_given
+    }
+  }
+
+  var days = Map<Text, Date>()
+  for i, member in members {
+    invariant if has_distinct_names(members) {
+      every j in 0..i {
+        members[j].notice_given is none or days.get(members[j].name) == members[j].notice_given
+      }
+    }
+
+    if member.notice_given is some(given) { days[member.name] = given }
+  }
+
+  days
+}
+
+fn add_to_each(edit values: Map<Text, Francs>, names: Set<Text>, francs: Francs) {
+  claim every name: Text {
+    (values.get(name) else 0)
+      == ((old values).get(name) else 0) + if names.has(name) { francs } else { 0 }
+  }
+
+  for name in names { values.get_or_insert(name, 0) += francs }
 }
 
 // This is a Set, so that a piece counts once for a builder that got it back.

@@ -59,6 +59,7 @@ pub fn value(
 ) -> Valuation {
   claim result.value == piece.value and result.parts.sum(part => part.francs) == piece.value
   claim if can_value(piece) { is_valuation_of(result, piece, on, last_days) }
+  claim are_rests_of(rests_of(result.parts), piece.milestones, piece, on, last_days)
   claim if can_value(piece) { has_fees_of(result, piece, on) }
   claim overdraws_nobody(result)
 
@@ -75,6 +76,7 @@ pub fn value(
       }
     }
 
+    invariant are_rests_of(rests_of(parts), piece.milestones[..i], piece, on, last_days)
     invariant is_record_of(work, parts, piece)
 
     rest = credit_for(held, milestone, on, last_days)
@@ -138,6 +140,7 @@ fn divide(
   proved require rest is not :assessed(_)
   claim result.sum(part => part.francs) == worth
   claim is_division(result, milestone, assessed, rest)
+  claim rests_of(result) == [result[result.size - 1]]
   claim every name: Text {
     earned_in(result, name)
       == (assessed.get(name) else 0)

@@ -66,6 +66,20 @@ pub spec fn rests_of(parts: [Part]) -> [Part] {
   parts.filter(part => part.credit is not :assessed(_))
 }
 
+// The rests are in the milestones' order, so a position says which milestone one belongs to.
+pub spec fn are_rests_of(
+  rests: [Part],
+  milestones: [Milestone],
+  piece: Piece,
+  on: Date,
+  last_days: Map<Text, Date>,
+) -> Bool {
+  rests.size == milestones.size and every i, milestone in milestones {
+    rests[i].milestone == milestone.name
+      and is_credit_for(rests[i].credit, milestone, piece, on, last_days)
+  }
+}
+
 // A piece's parts are those of each of its milestones in turn.
 pub spec fn is_valuation_of(
   valuation: Valuation,

@@ -34,7 +34,9 @@ pub spec fn credits_each_piece_once(settled: Settlement, agreement: Agreement) -
 pub spec fn values_milestones(settled: Settlement, agreement: Agreement, on: Date) -> Bool {
   settled.equipment.size == agreement.equipment.size and any last_days: Map<Text, Date> {
     agreement.are_last_days(last_days, on) and every i, piece in agreement.equipment {
+      rests = equipment.rests_of(settled.equipment[i].parts)
       equipment.is_valuation_of(settled.equipment[i], piece, on, last_days)
+        and equipment.are_rests_of(rests, piece.milestones, piece, on, last_days)
     }
   }
 }
