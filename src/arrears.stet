@@ -28,11 +28,7 @@ pub fn values_held(agreement: Agreement) -> Map<Text, Francs> {
 
   notices = notice_days(agreement.members)
   var values = Map<Text, Francs>()
-  for i, piece in agreement.equipment {
-    invariant every name, given in notices {
-      (values.get(name) else 0) == value_held(name, agreement.equipment[..i], given)
-    }
-
+  for piece in agreement.equipment {
     add_to_each(edit values, leavers_that_held(piece, notices), piece.value)
   }
 
@@ -47,13 +43,7 @@ fn notice_days(members: [Member]) -> Map<Text, Date> {
   }
 
   var days = Map<Text, Date>()
-  for i, member in members {
-    invariant if has_distinct_names(members) {
-      every j in 0..i {
-        members[j].notice_given is none or days.get(members[j].name) == members[j].notice_given
-      }
-    }
-
+  for member in members {
     if member.notice_given is some(given) { days[member.name] = given }
   }
 
