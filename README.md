@@ -57,8 +57,8 @@ A reassignment may have a `restart_fee`, in whole francs, for shipping the piece
 learning its design. From the reassignment's date, the new builder is credited with the fee, out of
 the old builder's credit for that piece. The milestones' parts stay as they are. Each member's
 `fees` are what it got less what it gave, and each piece lists the `fees` of its handovers so far,
-which the tables show under Restart fees. An entry has what was `agreed` and the `francs` that moved,
-even if nothing did. A reassignment to the same builder moves nothing, and isn't listed.
+which the tables show under Restart fees. An entry has what was `agreed` and the `francs` that
+moved, even if nothing did. A reassignment to the same builder moves nothing, and isn't listed.
 
 **A fee moves no more than the old builder's credit for the piece at the handover.** So it may be
 less than was agreed, and is nothing if no work was delivered or assessed, and no earlier fee
@@ -88,9 +88,10 @@ due on that day is short by that much. From the next day, it's added to the memb
 **Arrears at notice** are what a departing member's net cash, at the end of the day of its notice,
 fell short of the calls that were due before that day. They're in the table Departures, and are
 `arrears_at_notice` in JSON and in the library. For this, the calls are taken on its original share,
-less the whole value of every piece that it had held by then. **So arrears leave out what it took on
-from earlier withdrawals, and cash that replaced a pledge.** A member that was asked for those and
-didn't pay may still owe less on leaving than one that paid.
+less the whole value of every piece that it had held by then, and are rounded down. If they come to
+0 or less, it has no arrears. **Arrears leave out what it took on from earlier withdrawals, and cash
+that replaced a pledge.** A member that was asked for those and didn't pay may still owe less on
+leaving than one that paid.
 
 [NOTES.md](NOTES.md) has the detailed rules.
 
