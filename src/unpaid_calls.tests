@@ -3,7 +3,7 @@ import json
 import ./agreement { Agreement, Call, Payment, Reassignment }
 import ./cash { Request }
 import ./samples { assessment, day }
-import ./settlement { settle }
+import ./settlement { Account, settle }
 import ./worked { coil, obligations, settled_on }
 
 const detector: Str = embed "../examples/detector.json"
@@ -99,21 +99,6 @@ test "a refund before notice adds to the arrears, unless no cash was called" {
   expect arrears(agreement, notice) == [0]
 }
 
-test "a leaver with arrears that's refunded after notice is billed again once it pays" {
-  var agreement = all_called()
-  agreement.members[0].notice_given = day(notice)
-  agreement.members[0].payments = [payment("2025-01-31", 100), payment("2025-05-01", -50)]
-  on = "2025-06-01"
-  for (obligation, bill) in [(150, 100), (200, 50)] {
-    account = settled_on(agreement, on).accounts[0]
-    expect account.obligation == obligation and account.request?.francs == bill
-    agreement.members[0].payments.push(payment(on, bill))
-  }
-
-  expect obligations(agreement, on) == [200, 200, 200]
-  expect settled_on(agreement, on).accounts[0].request is none
-}
-
 test "arrears and a piece that's taken over after notice can together pass 64 bits" {
   most = Int.max_value()
   var agreement = Agreement { ..coil([]), budget: most, calls: all_called().calls }
@@ -133,4 +118,84 @@ test "settling on a call's own day shows who hasn't paid it" {
   agreement.members[1].payments = [payment(on, 70)]
   expect settled_on(agreement, on).accounts.map(account => account.request)
     == [none, Request { due: day(on), francs: 30 }, Request { due: day(on), francs: 100 }]
+}
+
+// Coimbra is 25 short of its second call, pays that on this day, and is refunded 50,000.
+fn coimbra_paying_on(date: Str) -> Agreement {
+  var agreement = json.decode_strict<Agreement>(detector)
+  agreement.members[2].payments[1] = payment("2026-03-30", 219_975)
+  agreement.members[2].payments += [payment("2026-12-01", -50_000), payment(date, 25)]
+  expect arrears(agreement, "2027-01-06") == [25]
+  agreement
+}
+
+fn is_square(account: Account) -> Bool {
+  account.cash_owed == 0 and account.surplus == 0 and account.request is none
+}
+
+test "Coimbra isn't billed again for arrears that it paid before a refund" {
+  settled = settle(coimbra_paying_on("2026-07-15"), day("2027-01-06"))
+  expect settled.accounts[2].obligation == 1_180_000 and is_square(settled.accounts[2])
+  expect settled.unfunded == 115_000
+}
+
+test "Coimbra settles with one final bill if it pays its arrears after a refund" {
+  agreement = coimbra_paying_on("2027-06-30")
+  billed = settle(agreement, day("2027-01-06")).accounts[2]
+  expect billed.request == Request { due: day("2027-06-30"), francs: 25 }
+  paid_up = settle(agreement, day("2027-06-30")).accounts[2]
+  expect (billed.obligation, paid_up.obligation) == (1_180_000, 1_180_000) and is_square(paid_up)
+}
+
+// A pays 100 of its 200 on the day of the call, and gives notice. These are its other payments.
+fn half_paid(others: List<Payment>) -> Agreement {
+  var agreement = all_called()
+  agreement.members[0].notice_given = day(notice)
+  agreement.members[0].payments = [payment("2025-01-31", 100)] + others
+  agreement
+}
+
+// Returns the obligations, and A's request and surplus.
+fn outcome(agreement: Agreement, on: Str) -> (List<Int>, Int?, Int) {
+  leaver = settled_on(agreement, on).accounts[0]
+  expect leaver.cash_owed == (leaver.request?.francs else 0)
+  (obligations(agreement, on), leaver.request.map(asked => Int(asked.francs)), leaver.surplus)
+}
+
+test "a payment goes to the arrears first, and only what's beyond them undoes a refund" {
+  (francs, expected) = each(
+    (40, ([150, 225, 225], some(60), 0)),
+    (100, ([150, 225, 225], none, 0)),
+    (130, ([180, 210, 210], none, 0)),
+    (170, ([200, 200, 200], none, 20)),
+  )
+
+  agreement = half_paid([payment("2025-05-01", -50), payment("2025-06-01", francs)])
+  expect arrears(agreement, "2025-06-01") == [100]
+  expect outcome(agreement, "2025-05-31") == ([150, 225, 225], 100, 0)
+  expect outcome(agreement, "2025-06-01") == expected
+}
+
+test "a leaver that's refunded to below its charge settles with one bill" {
+  agreement = half_paid([payment("2025-05-01", -150), payment("2025-06-01", 130)])
+  expect outcome(agreement, "2025-05-31") == ([80, 260, 260], 130, 0)
+  expect outcome(agreement, "2025-06-01") == ([80, 260, 260], none, 0)
+}
+
+test "refunding what was paid beyond the arrears lowers no obligation" {
+  agreement = half_paid([payment("2025-05-01", 200), payment("2025-05-10", -100)])
+  expect outcome(agreement, "2025-05-01") == ([200, 200, 200], none, 100)
+  expect outcome(agreement, "2025-05-10") == ([200, 200, 200], none, 0)
+}
+
+test "a payment and a refund on one day don't cancel out, in either order" {
+  francs = each(100, -100)
+  agreement = half_paid([payment("2025-05-01", francs), payment("2025-05-01", -francs)])
+  expect outcome(agreement, "2025-05-01") == ([100, 250, 250], none, 0)
+}
+
+test "a payment on the day of notice lowers the arrears, and doesn't count toward them again" {
+  agreement = half_paid([payment(notice, 40), payment("2025-05-01", -50)])
+  expect arrears(agreement, "2025-06-01") == [60]
+  expect outcome(agreement, "2025-06-01") == ([150, 225, 225], 60, 0)
 }
