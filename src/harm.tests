@@ -1,7 +1,7 @@
 // What would wrong a member, whatever the rules say. Most of these compare two settlements, which
 // the claims of `settle` don't.
 import time { Date }
-import ./agreement { Agreement, Assessment, Cap, Member, Months, Payment, Piece, Reassignment }
+import ./agreement { Agreement, Assessment, Cap, Months, Payment, Piece, Reassignment }
 import ./equipment { Part, Valuation }
 import ./money { Francs, Quantity }
 import ./plans { Day, Plan, all_dates, latest_date }
@@ -84,20 +84,54 @@ test "a member that skips calls and then gives notice puts no more on the others
   }
 }
 
-test "had a leaver paid its arrears on the day of its notice, every obligation would be the same" (
+// Takes this much off a member's payments after its notice and up to `on`, as far as they go.
+fn take_back(edit payments: List<Payment>, francs: Int, given: Date, on: Date) {
+  var left = francs
+  for edit payment in payments {
+    if payment.francs > 0 and given < payment.date <= on {
+      taken = min(payment.francs, left)
+      payment.francs -= taken
+      left -= taken
+    }
+  }
+}
+
+test "had a leaver paid its arrears at notice and not since, every obligation would be the same" (
   plan: Plan,
   today: Day,
 ) {
   agreement = plan.agreement()
-  settled = settle(agreement, today.date())
+  on = today.date()
+  settled = settle(agreement, on)
   for i, account in settled.accounts {
     departure = account.departure else continue
     date = agreement.members[i].notice_given else panic("it has given notice")
     var paid_up = copy agreement
+    take_back(edit paid_up.members[i].payments, departure.arrears_at_notice, date, on)
     paid_up.members[i].payments.push(Payment { date, francs: departure.arrears_at_notice })
-    after = settle(paid_up, today.date())
+    after = settle(paid_up, on)
     expect obligations(after) == obligations(settled)
     expect after.accounts[i].departure?.arrears_at_notice == 0
+  }
+}
+
+test "paying a request, or part of it, changes no obligation, and comes off the cash owed" (
+  plan: Plan,
+  today: Day,
+  part: u8,
+) {
+  agreement = plan.agreement()
+  on = today.date()
+  before = settle(agreement, on)
+  for i, account in before.accounts {
+    asked = account.request else continue
+    for francs in [Int(asked.francs), min(Int(part) + 1, asked.francs)] {
+      var paying = copy agreement
+      paying.members[i].payments.push(Payment { date: on, francs })
+      after = settle(paying, on)
+      expect obligations(after) == obligations(before)
+      expect after.accounts[i].cash_owed == account.cash_owed - francs
+    }
   }
 }
 
@@ -365,37 +399,15 @@ test "assessing a piece that stays with a remaining builder moves nobody's money
   }
 }
 
-// What a leaver has been refunded of the cash that it had paid at notice.
-pub fn refund_to_undo(member: Member, account: Account) -> Int {
-  given = member.notice_given else return 0
-  at_notice = member.payments.filter(payment => payment.date <= given).sum(paid => paid.francs)
-  max(at_notice - account.contribution.paid, 0)
-}
-
-// When such a leaver pays, it undoes the refund and so raises its obligation. NOTES.md asks whether
-// it should.
-pub fn is_refunded_in_arrears(member: Member, account: Account) -> Bool {
-  account.departure is some(left)
-    and left.arrears_at_notice > 0
-    and refund_to_undo(member, account) > 0
-}
-
 test "a member that pays each request is never asked twice, and ends up owing nothing" (
   plan: Plan,
 ) {
   var agreement = plan.agreement()
   for on in agreement.calls.map(call => call.due).sorted() + [latest_date()] {
-    // Only undoing such a refund can bring another round of requests.
-    loop {
-      var undoes_refund = false
-      for i, account in settle(agreement, on).accounts {
-        if account.request is some(asked) and asked.due == on {
-          if is_refunded_in_arrears(agreement.members[i], account) { undoes_refund = true }
-          agreement.members[i].payments.push(Payment { date: on, francs: asked.francs })
-        }
+    for i, account in settle(agreement, on).accounts {
+      if account.request is some(asked) and asked.due == on {
+        agreement.members[i].payments.push(Payment { date: on, francs: asked.francs })
       }
-
-      if not undoes_refund { break }
     }
 
     expect settle(agreement, on).accounts.all(account => account.request?.due != on)

@@ -4,7 +4,6 @@ import time { Date }
 import ./agreement { Agreement, Member, Milestone, Payment, Piece }
 import ./cash { Request }
 import ./equipment { Credit, Part, Valuation }
-import ./harm { is_refunded_in_arrears, refund_to_undo }
 import ./missing { MissingAssessment }
 import ./overdue { OverdueMilestone }
 import ./plans { Day, Plan, earliest_date, latest_date }
@@ -275,19 +274,27 @@ fn arrears(agreement: Agreement, member: Member, share: Int, given: Date) -> Int
   if called > 0 and cash_by(member, given) < called { called - cash_by(member, given) } else { 0 }
 }
 
-fn depart(edit account: Account, agreement: Agreement, member: Member, given: Date) {
+fn depart(edit account: Account, agreement: Agreement, member: Member, given: Date, on: Date) {
   leaves = last_day(agreement, member, given) else panic("it has given notice")
-  unpaid = arrears(agreement, member, account.share, given)
+  missed = arrears(agreement, member, account.share, given)
   project = agreement.start.through(agreement.end)
   charge = account.obligation * project.count(today => today <= leaves) / project.size
   account.departure = Departure {
     last_day: leaves,
     obligation_at_notice: account.obligation,
     notice_charge: charge,
-    arrears_at_notice: unpaid,
+    arrears_at_notice: missed,
   }
 
-  stays_in = in_kind(account) + min(cash_by(member, given), account.contribution.paid) + unpaid
+  var unpaid = missed
+  for payment in member.payments {
+    if payment.francs > 0 and given < payment.date <= on {
+      unpaid = max(unpaid - payment.francs, 0)
+    }
+  }
+
+  cash = min(cash_by(member, given) + missed, cash_by(member, on) + unpaid)
+  stays_in = in_kind(account) + cash
   if stays_in < account.obligation { account.obligation = max(charge, stays_in) }
 }
 
@@ -299,7 +306,7 @@ fn withdraw(edit accounts: List<Account>, agreement: Agreement, on: Date) {
   for today in earliest_date().through(on) {
     if not agreement.members.any(member => member.notice_given == today) { continue }
     for i, member in agreement.members {
-      if member.notice_given == today { depart(edit accounts[i], agreement, member, today) }
+      if member.notice_given == today { depart(edit accounts[i], agreement, member, today, on) }
     }
 
     weights =
@@ -376,22 +383,15 @@ test "paying the last requests settles each account, and changes nobody's obliga
   var agreement = plan.agreement()
   on = latest_date()
   before = settlement.settle(agreement, on)
-
-  // If a leaver with arrears has been refunded, obligations move just by the refunds being undone.
-  var undone = copy agreement, can_move = false
   for i, account in before.accounts {
-    asked = account.request else continue
-    if is_refunded_in_arrears(agreement.members[i], account) { can_move = true }
-    francs = min(asked.francs, refund_to_undo(agreement.members[i], account))
-    undone.members[i].payments.push(Payment { date: on, francs })
-    agreement.members[i].payments.push(Payment { date: on, francs: asked.francs })
+    if account.request is some(asked) {
+      agreement.members[i].payments.push(Payment { date: on, francs: asked.francs })
+    }
   }
 
-  expected = if can_move { settlement.settle(undone, on).accounts } else { before.accounts }
   for i, account in settlement.settle(agreement, on).accounts {
-    expect account.obligation == expected[i].obligation
-    owed = account.obligation - before.accounts[i].obligation - before.accounts[i].surplus
-    expect (account.cash_owed, account.surplus) == (max(owed, 0), max(-owed, 0))
-    expect (account.request is none) == (owed <= 0)
+    expect account.cash_owed == 0 and account.request is none
+    expect account.obligation == before.accounts[i].obligation
+    expect account.surplus == before.accounts[i].surplus
   }
 }

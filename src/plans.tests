@@ -30,7 +30,7 @@ data MemberPlan {
   cap: (u8, Fraction),
   is_cap_percent: Bool,
   notice: Day?,
-  payments: [(Day, Cash); 2],
+  payments: [(Day, Cash); 4],
 }
 
 data PiecePlan {

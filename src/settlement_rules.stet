@@ -199,6 +199,18 @@ pub spec fn has_arrears(member: Member, francs: Int, share: Int, agreement: Agre
   arrears.are_arrears(francs, cash_share, arrears.portion_before(given, agreement.calls), paid)
 }
 
+// What a member has yet to pay of its arrears at notice. Refunds don't count in this.
+pub spec fn unpaid_arrears(departure: Departure, member: Member, on: Date) -> Int {
+  given = member.notice_given else return 0
+  since = member.payments.sum(payment => if given < payment.date <= on {
+    max(payment.francs, 0)
+  } else {
+    0
+  })
+
+  max(departure.arrears_at_notice - since, 0)
+}
+
 // The charge is the obligation at notice, pro rata by day and rounded down. The member owes that,
 // or what stays in with its arrears if that's more, up to the obligation that it had.
 pub spec fn is_charged(
@@ -230,6 +242,17 @@ pub spec fn charges_for_notice(settled: Settlement, agreement: Agreement, on: Da
         and is_charged(account, departure, member, agreement)
     } else {
       not has_given_notice(member, on) and account.obligation >= account.share
+    }
+  }
+}
+
+// By what `settle` claims, a leaver whose obligation is above its charge owes no cash but its
+// unpaid arrears. So it's never billed again for what it has paid, or for a refund.
+pub proof fn no_arrears_are_billed_twice(settled: Settlement, agreement: Agreement, on: Date) {
+  require charges_for_notice(settled, agreement, on), states_balances(settled, agreement, on)
+  claim every i, account in settled.accounts {
+    if account.departure is some(departure) and account.obligation > departure.notice_charge {
+      account.cash_owed <= unpaid_arrears(departure, agreement.members[i], on)
     }
   }
 }
