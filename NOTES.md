@@ -1,11 +1,7 @@
 # Notes
 
 ## Open questions
-- **Should a leaver with arrears that's refunded after its notice get a second bill?** It does now.
-  Say 200 was called, and it paid 100, gave notice and was refunded 50. Its obligation is 150, and
-  its bill is 100. Paying that undoes the refund, so its obligation is 200 again, and it's asked for
-  50 more. A refund that's larger than the arrears takes several bills. Rules 16 and 18 together
-  leave no other answer. A leaver with no arrears still settles by paying one final bill.
+None.
 
 ## Rules that must always hold
 1. Credit for one piece of equipment never totals more than its agreed value, however many builders
@@ -31,21 +27,26 @@
     cash that has been paid, so nobody's credit for a piece is ever below 0.
 14. While no member has given notice, fees change nobody's obligation.
 15. Fees change no milestone's parts, and where none moves, they change no amount or request.
-16. Had a departing member paid its arrears on the day of its notice, every obligation would be the
-    same.
+16. Had a departing member paid its arrears on the day of its notice, in place of what it has paid
+    toward them since, every obligation would be the same.
 17. A member that paid each request for the calls due before its notice, in full and on time, and
     was refunded nothing, has no arrears.
 18. Where no departing member has arrears, the rule for them changes no amount or request.
+19. Paying a request, or part of it, changes nobody's obligation that day, and lowers that member's
+    cash owed by just that much.
 
 ## Other rules
 - A notice period costs the obligation that the member had when it gave notice, pro rata for the
   days from the project's start to the end of its notice. That includes what it took on from earlier
   withdrawals.
 - A departing member owes that charge, or what stays in if that's more, up to its obligation at
-  notice. What stays in is its credit for equipment and its arrears at notice, plus its cash, net of
-  refunds, at the end of the day of its notice, or on the settlement day if that's less. So a refund
-  after notice can lower its obligation as far as the charge, and a later payment can only undo
-  that.
+  notice. What stays in is its credit for equipment, plus the lesser of these: its net cash at the
+  end of the day of its notice with its arrears at notice, and its net cash on the settlement day
+  with its unpaid arrears. So a refund after notice can lower its obligation as far as the charge.
+- Cash that it pays after the day of its notice goes to its arrears first, and only what's beyond
+  them undoes a refund. Its unpaid arrears are its arrears at notice, less its payments after that
+  day and up to the settlement day, and never less than 0. Refunds don't count in that, even one on
+  the same day as a payment.
 - For its arrears at notice, take its original share, less the whole value of every piece that it
   had held by the end of its notice day, each counted once. The cash called is the percent of that
   which the calls due before that day add up to, rounded down. If that's above 0, its arrears are

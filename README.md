@@ -75,8 +75,8 @@ is never owed.
    delivered credit, and don't lapse when the new builder leaves or passes the piece on.
 3. A departing member owes its obligation pro rata to the end of its notice, or what stays in if
    that's more. That's its deliveries, assessed work and net fees, what it still promises until its
-   last day, its arrears at notice, and the cash that it had paid by the day of its notice, or has
-   paid now if refunds have made that less.
+   last day, and the lesser of these: its net cash at the end of the day of its notice plus its
+   arrears at notice, and its net cash now plus its unpaid arrears.
    The remaining members take the gap by their shares, up to their caps.
 4. A member pays in cash what its equipment doesn't cover, following the calls. A departing member
    is asked at the first call before its last day that has something to ask of it. If there's none,
@@ -92,6 +92,11 @@ less the whole value of every piece that it had held by then, and are rounded do
 0 or less, it has no arrears. **Arrears leave out what it took on from earlier withdrawals, and cash
 that replaced a pledge.** A member that was asked for those and didn't pay may still owe less on
 leaving than one that paid.
+
+**Cash that a departing member pays after the day of its notice goes to its arrears first.** Only
+what's beyond them undoes a refund. Its unpaid arrears are its arrears at notice, less those
+payments so far, and never less than 0. Refunds don't count in that, and `arrears_at_notice` stays
+as it was.
 
 [NOTES.md](NOTES.md) has the detailed rules.
 
@@ -129,7 +134,8 @@ The proofs run from the `Agreement` that `settle` is given to the `Settlement` t
   franc or two for every member of the collaboration (src/fairness.stet).
 - **Notice.** The charge is the obligation at notice, pro rata by day and rounded down. A departing
   member owes exactly that, or what stays in (step 3) if that's more, up to its obligation at
-  notice. Its arrears are exactly as they're described above.
+  notice. Its arrears at notice and its unpaid arrears are exactly as they're described above. If
+  its obligation is above its charge, it owes no more cash than its unpaid arrears.
 - **Cash.** Cash owed and surplus are exactly the difference between a member's obligation and its
   payments and credit. Each request has the amount and date that the calls and its last day give it,
   and never takes its payments and credit past its obligation. While a member's obligation, credit,
@@ -149,15 +155,16 @@ These are tested on generated agreements of five members and three pieces:
   (src/model.tests).
 - Other rules that compare two settlements (src/harm.tests). Leaving never gives a member a
   higher obligation than staying would. Its obligation is never higher than if no cash had moved
-  since the day of its notice. Repaying a surplus changes nobody's obligation that day. Later events
-  don't count yet. While a builder doesn't hold a piece, its whole credit for it, fees included,
-  never rises from one settlement to the next, and falls only as above. Assessing a piece that's
-  never reassigned, and whose builder hasn't given notice, changes nobody's obligation, cash owed,
-  surplus or request. Fees change no milestone's parts.
+  since the day of its notice. Repaying a surplus changes nobody's obligation that day. Nor does
+  paying a request, or part of it, which lowers that member's cash owed by just that much. Later
+  events don't count yet. While a builder doesn't hold a piece, its whole credit for it, fees
+  included, never rises from one settlement to the next, and falls only as above. Assessing a piece
+  that's never reassigned, and whose builder hasn't given notice, changes nobody's obligation, cash
+  owed, surplus or request. Fees change no milestone's parts.
 - The rules for arrears that compare two settlements (src/harm.tests). With no earlier notice and no
   handover, skipping calls before notice changes nobody's obligation. Had a leaver paid its arrears
-  on the day of its notice, every obligation would be the same. A member that paid each request
-  before its notice has no arrears.
+  on the day of its notice, in place of what it has paid toward them since, every obligation would
+  be the same. A member that paid each request before its notice has no arrears.
 - That the tables have each member's figures, each fee and each overdue milestone, as they were
   settled.
 

@@ -147,6 +147,15 @@ fn paid_by(member: Member, day: Date) -> Int {
   member.payments.sum(payment => if payment.date <= day { payment.francs } else { 0 })
 }
 
+// What a member paid after the day of its notice and up to `on`, leaving out refunds.
+fn paid_since(member: Member, given: Date, on: Date) -> Int {
+  member.payments.sum(payment => if given < payment.date <= on {
+    max(payment.francs, 0)
+  } else {
+    0
+  })
+}
+
 fn stakes_of(agreement: Agreement, contributions: [Contribution], on: Date) -> List<Stake>
     fails Problem {
   proved require validation.has_valid_formula(agreement), has_distinct_names(agreement.members)
@@ -156,7 +165,7 @@ fn stakes_of(agreement: Agreement, contributions: [Contribution], on: Date) -> L
       and result.sum(stake => stake.share) == agreement.budget
       and every i, stake in result {
         is_stake_of(stake, agreement.members[i], agreement, on)
-          and counts_contribution(stake.notice, contributions[i], agreement.members[i])
+          and counts_contribution(stake.notice, contributions[i], agreement.members[i], on)
           and counts_arrears(stake.notice, stake.share, agreement.members[i], agreement)
       }
   }
@@ -196,7 +205,7 @@ fn notice_of(
   on: Date,
 ) -> Notice? {
   claim is_notice_of(result, member, agreement, on)
-  claim counts_contribution(result, contribution, member)
+  claim counts_contribution(result, contribution, member, on)
 
   given = try member.notice_given
   last_day = try agreement.last_day(member, on)
@@ -205,11 +214,14 @@ fn notice_of(
   // Any days of notice before the project starts, or after it ends, cost nothing.
   days_served = (time.days_between(agreement.start, last_day) + 1).clamp(0, project_days)
 
-  // Cash that's paid after notice only counts toward the balance, unless it replaces a refund.
   paid_at_notice = paid_by(member, given)
-  stays_in = contribution.in_kind() + min(paid_at_notice, contribution.paid)
-  unpaid = arrears.at_notice(cash_share, paid_at_notice, agreement.calls, given)
-  Notice { given, last_day, days_served, project_days, stays_in, arrears: unpaid }
+  missed = arrears.at_notice(cash_share, paid_at_notice, agreement.calls, given)
+
+  // Cash that's paid after notice goes to the arrears first, which stay in whether they're paid or
+  // not. What's beyond them only counts toward the balance, unless it undoes a refund.
+  toward_arrears = min(paid_since(member, given, on), missed)
+  stays_in = contribution.in_kind() + min(paid_at_notice, contribution.paid - toward_arrears)
+  Notice { given, last_day, days_served, project_days, stays_in, arrears: missed }
 }
 
 fn account(

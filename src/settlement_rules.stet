@@ -182,14 +182,6 @@ pub spec fn equipment_in(contribution: Contribution) -> Int {
   contribution.delivered + contribution.assessed + contribution.promised + contribution.fees
 }
 
-// A departing member's equipment stays in. So does the cash that it had paid by the end of the day
-// of its notice, or the cash that it has paid now, if that's less.
-pub spec fn what_stays_in(contribution: Contribution, member: Member) -> Int {
-  given = member.notice_given else return 0
-  at_notice = member.payments.sum(payment => if payment.date <= given { payment.francs } else { 0 })
-  equipment_in(contribution) + min(at_notice, contribution.paid)
-}
-
 // A member's arrears are what its cash at notice fell short of the earlier calls, on its share less
 // every piece that it had held.
 pub spec fn has_arrears(member: Member, francs: Int, share: Int, agreement: Agreement) -> Bool {
@@ -200,7 +192,7 @@ pub spec fn has_arrears(member: Member, francs: Int, share: Int, agreement: Agre
 }
 
 // What a member has yet to pay of its arrears at notice. Refunds don't count in this.
-pub spec fn unpaid_arrears(departure: Departure, member: Member, on: Date) -> Int {
+pub spec fn unpaid_arrears(arrears_at_notice: Int, member: Member, on: Date) -> Int {
   given = member.notice_given else return 0
   since = member.payments.sum(payment => if given < payment.date <= on {
     max(payment.francs, 0)
@@ -208,20 +200,35 @@ pub spec fn unpaid_arrears(departure: Departure, member: Member, on: Date) -> In
     0
   })
 
-  max(departure.arrears_at_notice - since, 0)
+  max(arrears_at_notice - since, 0)
+}
+
+// A departing member's equipment stays in. So does its cash at the end of the day of its notice
+// with its arrears then, or its cash now with its unpaid arrears, if that's less.
+pub spec fn what_stays_in(
+  contribution: Contribution,
+  arrears_at_notice: Int,
+  member: Member,
+  on: Date,
+) -> Int {
+  given = member.notice_given else return 0
+  at_notice = member.payments.sum(payment => if payment.date <= given { payment.francs } else { 0 })
+  unpaid = unpaid_arrears(arrears_at_notice, member, on)
+  equipment_in(contribution) + min(at_notice + arrears_at_notice, contribution.paid + unpaid)
 }
 
 // The charge is the obligation at notice, pro rata by day and rounded down. The member owes that,
-// or what stays in with its arrears if that's more, up to the obligation that it had.
+// or what stays in if that's more, up to the obligation that it had.
 pub spec fn is_charged(
   account: Account,
   departure: Departure,
   member: Member,
   agreement: Agreement,
+  on: Date,
 ) -> Bool {
   Departure { last_day, obligation_at_notice, notice_charge, arrears_at_notice } = departure
   days = days_in_project(agreement)
-  stays_in = what_stays_in(account.contribution, member) + arrears_at_notice
+  stays_in = what_stays_in(account.contribution, arrears_at_notice, member, on)
   notice_charge * days
       <= obligation_at_notice * days_through(last_day, agreement)
       < (notice_charge + 1) * days
@@ -239,7 +246,7 @@ pub spec fn charges_for_notice(settled: Settlement, agreement: Agreement, on: Da
         and is_last_day(departure.last_day, member, agreement)
         and account.share <= departure.obligation_at_notice
         and has_arrears(member, departure.arrears_at_notice, account.share, agreement)
-        and is_charged(account, departure, member, agreement)
+        and is_charged(account, departure, member, agreement, on)
     } else {
       not has_given_notice(member, on) and account.obligation >= account.share
     }
@@ -252,7 +259,7 @@ pub proof fn no_arrears_are_billed_twice(settled: Settlement, agreement: Agreeme
   require charges_for_notice(settled, agreement, on), states_balances(settled, agreement, on)
   claim every i, account in settled.accounts {
     if account.departure is some(departure) and account.obligation > departure.notice_charge {
-      account.cash_owed <= unpaid_arrears(departure, agreement.members[i], on)
+      account.cash_owed <= unpaid_arrears(departure.arrears_at_notice, agreement.members[i], on)
     }
   }
 }
@@ -407,8 +414,14 @@ spec fn is_stake_of(stake: Stake, member: Member, agreement: Agreement, on: Date
     and is_notice_of(stake.notice, member, agreement, on)
 }
 
-spec fn counts_contribution(found: Notice?, contribution: Contribution, member: Member) -> Bool {
-  found is not some(notice) or notice.stays_in == what_stays_in(contribution, member)
+spec fn counts_contribution(
+  found: Notice?,
+  contribution: Contribution,
+  member: Member,
+  on: Date,
+) -> Bool {
+  found is not some(notice)
+    or notice.stays_in + notice.arrears == what_stays_in(contribution, notice.arrears, member, on)
 }
 
 spec fn counts_arrears(found: Notice?, share: Int, member: Member, agreement: Agreement) -> Bool {

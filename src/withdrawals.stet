@@ -12,7 +12,7 @@ pub data Notice {
   days_served: Int,  // The days of the project up to and including the last day.
   project_days: Int,
   stays_in: Int,  // Its equipment, and what's still in of the cash that it had paid at notice.
-  arrears: Francs = 0,  // These stay in too.
+  arrears: Francs = 0,  // These stay in too, whether or not it has paid them since.
 } where 0 <= days_served <= project_days and project_days > 0
 
 // Where a member stands. Its increase is what it took on of other members' withdrawals.
