@@ -41,6 +41,9 @@ Check names and dates with care, since a typing mistake in one may not be refuse
 | `members` | Each one's `name` and `cap`, in francs or percent of its share, and any `measures`, `notice_given` and `payments`. A negative payment is a refund |
 | `equipment` | Each pledged piece's `name`, `value`, first `builder`, `milestones` that add up to 100 `percent`, and any `reassignments` |
 
+**If a payment bounced, take it out of the agreement.** Don't enter it as a refund, since a refund
+can lower a departing member's obligation.
+
 A milestone may have `assessments`, in any order. Each has a `date`, and the `percent` of that
 milestone that stood complete at the end of that day. Two on one day are refused, and so is one after
 the day of delivery.
