@@ -1,46 +1,27 @@
 // The owner's worked examples of what a departing member owes, and when it's asked to pay.
-import json
-import ./agreement { Agreement, Call, Member, Milestone, Payment, Piece, Term }
+import ./agreement { Agreement, Call, Milestone, Payment, Piece }
 import ./cash { Request }
-import ./samples { day }
-import ./settlement { Settlement, settle }
-import ./worked { coil, parts }
-
-const detector: Str = embed "../examples/detector.json"
+import ./samples { day, obligations, payment, request }
+import ./settlement { settle }
+import ./worked { cash_only, coil, detector, parts, settled_on }
 
 // A, B and C have shares of 200. A's last day is 26 May, and its charge is 80.
 fn a_leaves(payments: List<Payment>) -> Agreement {
-  Agreement {
-    budget: 600,
-    start: day("2025-01-01"),
-    end: day("2025-12-31"),
-    notice_months: 1,
-    formula: [Term { percent: 100, by: :equal_parts }],
-    calls: [Call { due: day("2025-12-31"), percent: 100 }],
-    members: [
-      Member { name: "A", cap: :percent(100), notice_given: day("2025-04-26"), payments },
-      Member { name: "B", cap: :percent(100) },
-      Member { name: "C", cap: :percent(100) },
-    ],
-  }
+  var agreement = cash_only()
+  agreement.members[0].notice_given = day("2025-04-26")
+  agreement.members[0].payments = payments
+  agreement
 }
 
-fn payment(date: Str, francs: Int) -> Payment { Payment { date: day(date), francs } }
-
-fn obligations(settled: Settlement) -> List<Int> {
-  settled.accounts.map(account => Int(account.obligation))
-}
-
-// Returns everyone's obligation, and A's surplus. The caps leave none of A's gap unfunded.
+// Returns everyone's obligation, and A's surplus.
 fn outcome(agreement: Agreement, on: Str) -> (List<Int>, Int) {
-  settled = settle(agreement, day(on))
-  expect settled.unfunded == 0
+  settled = settled_on(agreement, on)
   (obligations(settled), settled.accounts[0].surplus)
 }
 
 test "a final bill that's paid twice is a surplus, and repaying it moves no obligation" {
   // Without the cryostat's assessment and the restart fee, Coimbra has a final bill of 107,480.
-  var agreement = json.decode_strict<Agreement>(detector)
+  var agreement = detector()
   agreement.equipment[1].milestones[2].assessments.clear()
   agreement.equipment[1].reassignments[0].restart_fee = 0
   agreement.members[2].payments += [
@@ -111,12 +92,8 @@ fn a_leaves_slowly(paid: Int) -> Agreement {
 }
 
 fn requests(agreement: Agreement, on: Str) -> List<Request?> {
-  settled = settle(agreement, day(on))
-  expect settled.unfunded == 0
-  settled.accounts.map(account => account.request)
+  settled_on(agreement, on).accounts.map(account => account.request)
 }
-
-fn request(due: Str, francs: Int) -> Request { Request { due: day(due), francs } }
 
 test "a leaver that has paid the next call is told of the one after it" {
   agreement = a_leaves_slowly(paid: 40)

@@ -1,18 +1,14 @@
 // The owner's worked examples of credit for half-finished work.
-import json
 import ./agreement { Agreement }
-import ./cash { Request }
 import ./equipment { Part }
 import ./missing { MissingAssessment }
-import ./samples { assessment, day }
+import ./samples { assessment, day, obligations, request }
 import ./settlement { settle }
-import ./worked { cash_owed, coil, obligations, parts, settled_on }
-
-const detector: Str = embed "../examples/detector.json"
+import ./worked { cash_owed, coil, detector, obligations_on, parts, settled_on }
 
 // These examples are from before the Magnet's handover had a fee.
 fn detector_without_fee() -> Agreement {
-  var agreement = json.decode_strict<Agreement>(detector)
+  var agreement = detector()
   agreement.equipment[1].reassignments[0].restart_fee = 0
   agreement
 }
@@ -21,14 +17,13 @@ test "without the cryostat's assessment, Coimbra gets a bill, and the assessment
   var agreement = detector_without_fee()
   agreement.equipment[1].milestones[2].assessments.clear()
   settled = settle(agreement, day("2027-01-06"))
-  expect settled.accounts.map(account => Int(account.obligation))
-    == [4_255_000, 2_750_000, 1_147_480, 1_700_000]
+  expect obligations(settled) == [4_255_000, 2_750_000, 1_147_480, 1_700_000]
   expect settled.unfunded == 147_520
   expect settled.accounts.filter_map(account => account.request) == [
-    Request { due: day("2027-03-31"), francs: 910_750 },
-    Request { due: day("2027-03-31"), francs: 897_500 },
-    Request { due: day("2027-06-30"), francs: 107_480 },
-    Request { due: day("2027-03-31"), francs: 505_000 },
+    request("2027-03-31", 910_750),
+    request("2027-03-31", 897_500),
+    request("2027-06-30", 107_480),
+    request("2027-03-31", 505_000),
   ]
   expect settled.unassessed == [
     MissingAssessment {
@@ -53,7 +48,7 @@ test "with it, Coimbra is credited for 40 percent of the cryostat, and owes noth
 
   bologna = settled.accounts[1]
   expect bologna.obligation == 2_750_000
-  expect bologna.request == Request { due: day("2027-03-31"), francs: 1_053_500 }
+  expect bologna.request == request("2027-03-31", 1_053_500)
   expect settled.unassessed.is_empty()
 }
 
@@ -124,13 +119,12 @@ test "a leaver's assessed work stays in, and can still rise after its last day" 
   agreement.members[0].notice_given = day("2025-04-26")
   for on in ["2025-05-25", "2025-05-26"] {
     expect parts(agreement, on) == [(60, :assessed("A")), (90, :unassigned)]
-    expect obligations(agreement, on) == [80, 260, 260]
-    expect settled_on(agreement, on).accounts[0].request
-      == Request { due: day("2025-05-26"), francs: 20 }
+    expect obligations_on(agreement, on) == [80, 260, 260]
+    expect settled_on(agreement, on).accounts[0].request == request("2025-05-26", 20)
   }
 
   expect parts(agreement, "2025-06-10") == [(120, :assessed("A")), (30, :unassigned)]
-  expect obligations(agreement, "2025-06-10") == [120, 240, 240]
+  expect obligations_on(agreement, "2025-06-10") == [120, 240, 240]
   expect settled_on(agreement, "2025-06-10").accounts[0].request is none
 
   expect unassessed(agreement, "2025-05-26") == [winding_by_a("2025-05-26")]

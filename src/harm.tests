@@ -5,12 +5,8 @@ import ./agreement { Agreement, Assessment, Cap, Months, Payment, Piece, Reassig
 import ./equipment { Part, Valuation }
 import ./money { Francs, Quantity }
 import ./plans { Day, Plan, all_dates, latest_date }
-import ./samples { day }
+import ./samples { day, obligations }
 import ./settlement { Account, Contribution, Settlement, settle }
-
-fn obligations(settled: Settlement) -> List<Francs> {
-  settled.accounts.map(account => account.obligation)
-}
 
 test "no member owes more for leaving than if it had stayed" (plan: Plan, today: Day) {
   agreement = plan.agreement()

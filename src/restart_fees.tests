@@ -1,15 +1,11 @@
 // The owner's worked examples of restart fees, and then fees that the old builder can't cover.
-import json
 import ./agreement { Agreement, Assessment, Milestone, Payment, Piece, Reassignment }
-import ./cash { Request }
 import ./money { Francs }
 import ./report
 import ./restart { Fee }
-import ./samples { assessment, day }
+import ./samples { assessment, day, request }
 import ./settlement { settle }
-import ./worked { cash_owed, coil, obligations, parts, settled_on }
-
-const detector: Str = embed "../examples/detector.json"
+import ./worked { cash_owed, coil, detector, obligations_on, parts, settled_on }
 
 fn pass(date: Str, to: Str, restart_fee: Francs) -> Reassignment {
   Reassignment { date: day(date), to, restart_fee }
@@ -41,7 +37,7 @@ fn fees(agreement: Agreement, on: Str) -> List<Int> {
 }
 
 test "Coimbra's fee to Bologna lowers its obligation, and Bologna's request" {
-  var agreement = json.decode_strict<Agreement>(detector)
+  var agreement = detector()
   on = day("2027-01-06")
   settled = settle(agreement, on)
   expect settled.equipment[1].fees == [entry("2026-11-01", "Coimbra", "Bologna", 50_000)]
@@ -53,7 +49,7 @@ test "Coimbra's fee to Bologna lowers its obligation, and Bologna's request" {
 
   bologna = settled.accounts[1]
   expect (bologna.contribution.fees, bologna.obligation) == (50_000, 2_750_000)
-  expect bologna.request == Request { due: day("2027-03-31"), francs: 1_021_000 }
+  expect bologna.request == request("2027-03-31", 1_021_000)
 
   agreement.equipment[1].reassignments[0].restart_fee = 0
   expect settled.equipment[1].parts == settle(agreement, on).equipment[1].parts
@@ -87,13 +83,12 @@ test "a fee lowers what stays in, and a leaver still owes its charge" {
   on = "2025-05-01"
   var agreement = passed([pass(on, "B", 30)], [assessment(on, 80)])
   agreement.members[0].notice_given = day("2025-04-26")
-  expect obligations(agreement, on) == [90, 255, 255] and cash_owed(agreement, on)[1] == 195
+  expect obligations_on(agreement, on) == [90, 255, 255] and cash_owed(agreement, on)[1] == 195
   expect settled_on(agreement, on).accounts[0].request is none
 
   agreement.equipment[0].reassignments[0].restart_fee = 50
-  expect obligations(agreement, on) == [80, 260, 260] and cash_owed(agreement, on)[1] == 180
-  expect settled_on(agreement, on).accounts[0].request
-    == Request { due: day("2025-05-26"), francs: 10 }
+  expect obligations_on(agreement, on) == [80, 260, 260] and cash_owed(agreement, on)[1] == 180
+  expect settled_on(agreement, on).accounts[0].request == request("2025-05-26", 10)
 }
 
 test "a fee doesn't lapse when its new builder leaves" {
@@ -101,8 +96,8 @@ test "a fee doesn't lapse when its new builder leaves" {
   agreement.members[1].notice_given = day("2025-04-26")
   on = "2025-05-26"
   expect parts(agreement, on) == [(60, :assessed("A")), (90, :unassigned)]
-  expect fees(agreement, on) == [-20, 20, 0] and obligations(agreement, on) == [260, 80, 260]
-  expect settled_on(agreement, on).accounts[1].request == Request { due: day(on), francs: 60 }
+  expect fees(agreement, on) == [-20, 20, 0] and obligations_on(agreement, on) == [260, 80, 260]
+  expect settled_on(agreement, on).accounts[1].request == request(on, 60)
   expect cash_owed(agreement, on)[0] == 220
 }
 

@@ -1,12 +1,22 @@
-// Small agreements for the tests to start from.
+// Small agreements for the tests to start from, and the helpers that many of them use.
 import time { Date }
-import ./agreement { Agreement, Assessment, Call, Member, Milestone, Piece, Term }
-import ./money { Percent, Quantity }
+import ./agreement { Agreement, Assessment, Call, Member, Milestone, Payment, Piece, Term }
+import ./cash { Request }
+import ./money { Francs, Percent, Quantity }
+import ./settlement { Settlement }
 
 pub fn day(text: Str) -> Date { Date.read(text) else panic("that's a date") }
 
 pub fn assessment(date: Str, percent: Percent) -> Assessment {
   Assessment { date: day(date), percent }
+}
+
+pub fn payment(date: Str, francs: Int) -> Payment { Payment { date: day(date), francs } }
+
+pub fn request(due: Str, francs: Francs) -> Request { Request { due: day(due), francs } }
+
+pub fn obligations(settled: Settlement) -> List<Int> {
+  settled.accounts.map(account => Int(account.obligation))
 }
 
 pub fn member(name: Str, authors: Quantity) -> Member {

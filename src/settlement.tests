@@ -1,7 +1,5 @@
 import ./agreement { Payment, Reassignment }
-import ./samples { day, magnet, three_members }
-
-fn Settlement.obligations(self) -> List<Int> { @accounts.map(account => Int(account.obligation)) }
+import ./samples { day, magnet, obligations, three_members }
 
 // C's notice ends on 26 May, which is day 146 of 365, so it's charged 40 percent of its 200.
 fn with_withdrawal() -> Agreement {
@@ -12,14 +10,14 @@ fn with_withdrawal() -> Agreement {
 
 test "a withdrawal changes nothing until notice is given" {
   before = settle(with_withdrawal(), day("2027-02-25"))
-  expect before.obligations() == [500, 300, 200] and before.unfunded == 0
+  expect obligations(before) == [500, 300, 200] and before.unfunded == 0
   expect before.accounts[2].departure is none
   expect before.accounts[2].contribution == Contribution { delivered: 20, promised: 80, paid: 0 }
 }
 
 test "a departing member pays for its notice, and the others take what their caps allow" {
   after = settle(with_withdrawal(), day("2027-02-26"))
-  expect after.obligations() == [550, 330, 80] and after.unfunded == 40
+  expect obligations(after) == [550, 330, 80] and after.unfunded == 40
   expect after.accounts[2].departure == Departure {
     last_day: day("2027-05-26"),
     obligation_at_notice: 200,
@@ -41,7 +39,7 @@ test "a later notice is charged on the share and what the member took on before"
     arrears_at_notice: 180,
   }
 
-  expect settled.obligations() == [550, 264, 80] and settled.unfunded == 106
+  expect obligations(settled) == [550, 264, 80] and settled.unfunded == 106
 }
 
 // The obligation at notice is worked out afresh in each settlement.
@@ -74,14 +72,14 @@ test "cash and equipment that a departing member has put in narrow the gap" {
     Payment { date: day("2027-01-20"), francs: -10 },
     Payment { date: day("2027-03-02"), francs: 7 },
   ]
-  expect settle(agreement, day("2027-03-01")).obligations() == [525, 315, 160]
+  expect obligations(settle(agreement, day("2027-03-01"))) == [525, 315, 160]
 }
 
 test "a reassignment moves credit, and no obligation" {
   var agreement = Agreement { ..three_members(), equipment: [magnet()] }
   agreement.equipment[0].reassignments = [Reassignment { date: day("2027-03-01"), to: "B" }]
   settled = settle(agreement, day("2027-03-01"))
-  expect settled.obligations() == [500, 300, 200]
+  expect obligations(settled) == [500, 300, 200]
   expect settled.accounts.map(account => account.contribution.total()) == [0, 80, 20]
 }
 
@@ -90,20 +88,20 @@ test "notice that ends before the project costs nothing, and after it the whole 
   agreement.members[1].notice_given = day("2020-01-01")
   agreement.members[2].notice_given = day("2027-12-01")
   settled = settle(agreement, day("9999-12-31"))
-  expect settled.obligations() == [550, 0, 220] and settled.unfunded == 230
+  expect obligations(settled) == [550, 0, 220] and settled.unfunded == 230
 }
 
 test "a cap in percent is rounded down" {
   var agreement = with_withdrawal()
   agreement.members[0].cap = :percent(0.39)
   agreement.members[1].cap = :francs(7)
-  expect settle(agreement, day("2027-03-01")).obligations() == [501, 307, 80]
+  expect obligations(settle(agreement, day("2027-03-01"))) == [501, 307, 80]
 }
 
 test "the largest budget settles, and a cap that's too large to hold is refused" {
   var agreement = Agreement { ..with_withdrawal(), budget: Int.max_value() }
   settled = settle(agreement, day("2027-03-01"))
-  expect settled.obligations().sum() + settled.unfunded == Int.max_value()
+  expect obligations(settled).sum() + settled.unfunded == Int.max_value()
   agreement.members[0].cap = :percent(1000)
   expect settle(agreement, day("2027-03-01")) fails :cap_too_large("A")
 }

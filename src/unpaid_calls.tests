@@ -1,17 +1,11 @@
 // The owner's worked examples of members that give notice with calls unpaid.
-import json
 import ./agreement { Agreement, Call, Payment, Reassignment }
-import ./cash { Request }
-import ./samples { assessment, day }
+import ./samples { assessment, day, payment, request }
 import ./settlement { Account, settle }
-import ./worked { coil, obligations, settled_on }
-
-const detector: Str = embed "../examples/detector.json"
+import ./worked { cash_only, coil, detector, obligations_on, settled_on }
 
 // A member that gives notice on this day leaves on 26 May, with a charge of 80.
 const notice = "2025-04-26"
-
-fn payment(date: Str, francs: Int) -> Payment { Payment { date: day(date), francs } }
 
 fn arrears(agreement: Agreement, on: Str) -> List<Int> {
   departures = settle(agreement, day(on)).accounts.filter_map(account => account.departure)
@@ -20,21 +14,20 @@ fn arrears(agreement: Agreement, on: Str) -> List<Int> {
 
 // A, B and C have shares of 200, all in cash and all due on 31 January.
 fn all_called() -> Agreement {
-  Agreement { ..coil([]), calls: [Call { due: day("2025-01-31"), percent: 100 }], equipment: [] }
+  Agreement { ..cash_only(), calls: [Call { due: day("2025-01-31"), percent: 100 }] }
 }
 
 test "a member that ignored its call owes as much on leaving as one that paid it" {
   var agreement = all_called()
   agreement.members[1].payments = [payment("2025-01-31", 200)]
   for i in [0, 1] { agreement.members[i].notice_given = day(notice) }
-  expect obligations(agreement, notice) == [200, 200, 200]
+  expect obligations_on(agreement, notice) == [200, 200, 200]
     and arrears(agreement, notice) == [200, 0]
-  expect settled_on(agreement, notice).accounts[0].request
-    == Request { due: day(notice), francs: 200 }
+  expect settled_on(agreement, notice).accounts[0].request == request(notice, 200)
 
   on = "2025-05-01"
   agreement.members[0].payments = [payment(on, 200)]
-  expect obligations(agreement, on) == [200, 200, 200] and arrears(agreement, on) == [200, 0]
+  expect obligations_on(agreement, on) == [200, 200, 200] and arrears(agreement, on) == [200, 0]
   paid_up = settled_on(agreement, on).accounts[0]
   expect (paid_up.cash_owed, paid_up.surplus) == (0, 0) and paid_up.request is none
 }
@@ -48,12 +41,11 @@ test "what's unpaid of a call stays owed, unless the call is on the day of notic
   agreement.members[0].payments = [payment("2025-01-31", 100)]
   agreement.members[0].notice_given = day(notice)
   on = "2025-05-01"
-  expect obligations(agreement, on) == [150, 225, 225] and arrears(agreement, on) == [50]
-  expect settled_on(agreement, on).accounts[0].request
-    == Request { due: day("2025-05-26"), francs: 50 }
+  expect obligations_on(agreement, on) == [150, 225, 225] and arrears(agreement, on) == [50]
+  expect settled_on(agreement, on).accounts[0].request == request("2025-05-26", 50)
 
   agreement.calls[0].due = day(notice)
-  expect obligations(agreement, on) == [100, 250, 250] and arrears(agreement, on) == [0]
+  expect obligations_on(agreement, on) == [100, 250, 250] and arrears(agreement, on) == [0]
 }
 
 test "a piece's whole value comes off the cash called from each builder that has held it" {
@@ -61,15 +53,15 @@ test "a piece's whole value comes off the cash called from each builder that has
   agreement.calls = all_called().calls
   on = "2025-05-01"
   agreement.members[0].notice_given = day(notice)
-  expect obligations(agreement, on) == [110, 245, 245] and arrears(agreement, on) == [50]
+  expect obligations_on(agreement, on) == [110, 245, 245] and arrears(agreement, on) == [50]
 
   agreement.members[0].notice_given = none
   agreement.members[1].notice_given = day(notice)
-  expect obligations(agreement, on) == [260, 80, 260] and arrears(agreement, on) == [50]
+  expect obligations_on(agreement, on) == [260, 80, 260] and arrears(agreement, on) == [50]
 }
 
 test "Coimbra's obligation is the same if it misses its second call" {
-  var agreement = json.decode_strict<Agreement>(detector)
+  var agreement = detector()
   on = day("2027-01-06")
   expect arrears(agreement, "2027-01-06") == [0]
 
@@ -77,7 +69,7 @@ test "Coimbra's obligation is the same if it misses its second call" {
   expect arrears(agreement, "2027-01-06") == [220_000]
   settled = settle(agreement, on)
   expect settled.accounts[2].obligation == 1_230_000 and settled.unfunded == 65_000
-  expect settled.accounts[2].request == Request { due: day("2027-03-31"), francs: 66_000 }
+  expect settled.accounts[2].request == request("2027-03-31", 66_000)
 }
 
 test "a piece counts once if it comes back, and only if it was held by the day of notice" {
@@ -106,7 +98,7 @@ test "arrears and a piece that's taken over after notice can together pass 64 bi
   agreement.equipment[0].value = most
   agreement.equipment[0].milestones[0].due = day("2025-05-20")
   agreement.equipment[0].reassignments = [Reassignment { date: day("2025-05-01"), to: "B" }]
-  expect obligations(agreement, "2025-05-01")[1] == most / 3
+  expect obligations_on(agreement, "2025-05-01")[1] == most / 3
   expect arrears(agreement, "2025-05-01") == [most / 3]
 }
 
@@ -117,12 +109,12 @@ test "settling on a call's own day shows who hasn't paid it" {
   agreement.members[0].payments = [payment(on, 100)]
   agreement.members[1].payments = [payment(on, 70)]
   expect settled_on(agreement, on).accounts.map(account => account.request)
-    == [none, Request { due: day(on), francs: 30 }, Request { due: day(on), francs: 100 }]
+    == [none, request(on, 30), request(on, 100)]
 }
 
 // Coimbra is 25 short of its second call, pays that on this day, and is refunded 50,000.
 fn coimbra_paying_on(date: Str) -> Agreement {
-  var agreement = json.decode_strict<Agreement>(detector)
+  var agreement = detector()
   agreement.members[2].payments[1] = payment("2026-03-30", 219_975)
   agreement.members[2].payments += [payment("2026-12-01", -50_000), payment(date, 25)]
   expect arrears(agreement, "2027-01-06") == [25]
@@ -142,7 +134,7 @@ test "Coimbra isn't billed again for arrears that it paid before a refund" {
 test "Coimbra settles with one final bill if it pays its arrears after a refund" {
   agreement = coimbra_paying_on("2027-06-30")
   billed = settle(agreement, day("2027-01-06")).accounts[2]
-  expect billed.request == Request { due: day("2027-06-30"), francs: 25 }
+  expect billed.request == request("2027-06-30", 25)
   paid_up = settle(agreement, day("2027-06-30")).accounts[2]
   expect (billed.obligation, paid_up.obligation) == (1_180_000, 1_180_000) and is_square(paid_up)
 }
@@ -155,11 +147,11 @@ fn half_paid(others: List<Payment>) -> Agreement {
   agreement
 }
 
-// Returns the obligations, and A's request and surplus.
+// Returns the and A's request and surplus.
 fn outcome(agreement: Agreement, on: Str) -> (List<Int>, Int?, Int) {
   leaver = settled_on(agreement, on).accounts[0]
   expect leaver.cash_owed == (leaver.request?.francs else 0)
-  (obligations(agreement, on), leaver.request.map(asked => Int(asked.francs)), leaver.surplus)
+  (obligations_on(agreement, on), leaver.request.map(asked => Int(asked.francs)), leaver.surplus)
 }
 
 test "a payment goes to the arrears first, and only what's beyond them undoes a refund" {
