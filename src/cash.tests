@@ -52,7 +52,7 @@ test "a departing member that has paid the next call is asked at a later one bef
     == Request { due: day("2027-11-30"), francs: 40 }
 }
 
-test "a request catches up arrears, and counts early payments" {
+test "a request catches up a missed call, and counts early payments" {
   next = target("2027-06-30", 60)
   expect next.request(501, paid: 0) == Request { due: next.due, francs: 300 }
   expect next.request(501, paid: 299) == Request { due: next.due, francs: 1 }

@@ -1,9 +1,8 @@
-// The owner's worked examples of what a departing member owes, and when it's asked to pay.
-import ./agreement { Agreement, Call, Milestone, Payment, Piece }
-import ./cash { Request }
-import ./samples { day, obligations, payment, request }
+// The owner's worked examples of what a departing member owes.
+import ./agreement { Agreement, Milestone, Payment, Piece }
+import ./samples { day, obligations, payment }
 import ./settlement { settle }
-import ./worked { cash_only, coil, detector, parts, settled_on }
+import ./worked { cash_only, detector, settled_on }
 
 // A, B and C have shares of 200. A's last day is 26 May, and its charge is 80.
 fn a_leaves(payments: List<Payment>) -> Agreement {
@@ -76,57 +75,4 @@ test "an earlier leaver's overpayment doesn't move a later leaver's charge" {
   expect outcome(agreement, "2025-09-01") == ([80, 156, 364], 80)
   later_leaver = settle(agreement, day(each("2025-08-31", "2025-09-01"))).accounts[1]
   expect later_leaver.departure?.obligation_at_notice == 260
-}
-
-// With nine months of notice, A's last day is 19 October, and its charge is 160.
-fn a_leaves_slowly(paid: Int) -> Agreement {
-  var agreement = a_leaves([payment("2025-02-01", paid)])
-  agreement.notice_months = 9
-  agreement.members[0].notice_given = day("2025-01-19")
-  agreement.calls = [
-    Call { due: day("2025-03-31"), percent: 25 },
-    Call { due: day("2025-06-30"), percent: 35 },
-    Call { due: day("2025-12-31"), percent: 40 },
-  ]
-  agreement
-}
-
-fn requests(agreement: Agreement, on: Str) -> List<Request?> {
-  settled_on(agreement, on).accounts.map(account => account.request)
-}
-
-test "a leaver that has paid the next call is told of the one after it" {
-  agreement = a_leaves_slowly(paid: 40)
-  expect requests(agreement, "2025-03-01")
-    == [request("2025-06-30", 56), request("2025-03-31", 55), request("2025-03-31", 55)]
-  expect requests(agreement, "2025-04-01")[0] == request("2025-06-30", 56)
-}
-
-test "a leaver that has paid every call before its last day gets its final bill" {
-  expect requests(a_leaves_slowly(paid: 96), "2025-03-01")[0] == request("2025-10-19", 64)
-}
-
-test "a call on a leaver's last day is part of its final bill" {
-  var agreement = a_leaves_slowly(paid: 40)
-  agreement.calls[1].due = day("2025-10-19")
-  expect requests(agreement, "2025-03-01")[0] == request("2025-10-19", 120)
-}
-
-test "giving notice doesn't put off a balance that's overdue from the last call" {
-  var agreement = a_leaves_slowly(paid: 40)
-  agreement.calls[2].due = day("2025-07-31")
-  expect requests(agreement, "2025-07-31")[0] == request("2025-07-31", 120)
-  expect requests(agreement, "2025-08-01")[0] == request("2025-08-01", 120)
-}
-
-test "a planned handover to a member that will have left is only refused from its own date" {
-  var agreement = coil([], passes: [("2025-09-01", "B")])
-  agreement.members[1].notice_given = day("2025-04-26")
-  expect outcome(agreement, "2025-01-01") == ([200, 200, 200], 0)
-  expect outcome(agreement, "2025-08-31") == ([260, 80, 260], 0)
-  expect parts(agreement, "2025-08-31") == [(150, :promised("A"))]
-  expect settle(agreement, day(each("2025-09-01", "2030-01-01"))) fails :builder_has_left(
-    "Coil",
-    "B",
-  )
 }

@@ -6,7 +6,7 @@ import ./samples { assessment, day, obligations, request }
 import ./settlement { settle }
 import ./worked { cash_owed, coil, detector, obligations_on, parts, settled_on }
 
-// These examples are from before the Magnet's handover had a fee.
+// Without the Magnet's restart fee, the figures show what the assessment alone does.
 fn detector_without_fee() -> Agreement {
   var agreement = detector()
   agreement.equipment[1].reassignments[0].restart_fee = 0
@@ -35,7 +35,7 @@ test "without the cryostat's assessment, Coimbra gets a bill, and the assessment
   ]
 }
 
-test "with it, Coimbra is credited for 40 percent of the cryostat, and owes nothing more" {
+test "with the cryostat assessed at 40 percent, Coimbra is credited for that, and owes no more" {
   settled = settle(detector_without_fee(), day("2027-01-06"))
   expect settled.equipment[1].parts[2..] == [
     Part { milestone: "cryostat", francs: 240_000, credit: :assessed("Coimbra") },

@@ -11,7 +11,7 @@ pub data Fee {
   date: Date,
   old_builder: Text,
   new_builder: Text,
-  agreed: Francs = 0,  // This is only 0 in a saved settlement from before it was recorded.
+  agreed: Francs = 0,  // This is only 0 if it's read from a saved settlement that leaves it out.
   francs: Francs,      // What moved, which is less if the old builder's credit fell short.
 }
 

@@ -75,14 +75,6 @@ test "cash and equipment that a departing member has put in narrow the gap" {
   expect obligations(settle(agreement, day("2027-03-01"))) == [525, 315, 160]
 }
 
-test "a reassignment moves credit, and no obligation" {
-  var agreement = Agreement { ..three_members(), equipment: [magnet()] }
-  agreement.equipment[0].reassignments = [Reassignment { date: day("2027-03-01"), to: "B" }]
-  settled = settle(agreement, day("2027-03-01"))
-  expect obligations(settled) == [500, 300, 200]
-  expect settled.accounts.map(account => account.contribution.total()) == [0, 80, 20]
-}
-
 test "notice that ends before the project costs nothing, and after it the whole share" {
   var agreement = three_members()
   agreement.members[1].notice_given = day("2020-01-01")
@@ -98,26 +90,6 @@ test "a cap in percent is rounded down" {
   expect obligations(settle(agreement, day("2027-03-01"))) == [501, 307, 80]
 }
 
-test "the largest budget settles, and a cap that's too large to hold is refused" {
-  var agreement = Agreement { ..with_withdrawal(), budget: Int.max_value() }
-  settled = settle(agreement, day("2027-03-01"))
-  expect obligations(settled).sum() + settled.unfunded == Int.max_value()
-  agreement.members[0].cap = :percent(1000)
-  expect settle(agreement, day("2027-03-01")) fails :cap_too_large("A")
-}
-
-test "a budget and payments that only just fit together don't overflow" {
-  half = Int.max_value() / 2
-  var agreement = Agreement { ..with_withdrawal(), budget: half + 1 }
-  agreement.members = [agreement.members[2]]
-  agreement.equipment[0].value = each(0, half + 1)
-  francs = each(half, -half)
-  agreement.members[0].payments = [Payment { date: day("2027-01-01"), francs }]
-  account = settle(agreement, day(each("2027-02-01", "2027-12-31"))).accounts[0]
-  expect account.contribution.paid == francs
-  expect account.cash_owed - account.surplus == account.obligation - account.contribution.total()
-}
-
 test "the next requests follow the revised obligations, less equipment and payments" {
   var agreement = with_withdrawal()
   agreement.members[0].payments = [Payment { date: day("2027-01-31"), francs: 125 }]
@@ -129,6 +101,14 @@ test "the next requests follow the revised obligations, less equipment and payme
     Request { due: day("2027-06-30"), francs: 150 },
     Request { due: day("2027-05-26"), francs: 60 },
   ]
+}
+
+test "a reassignment moves credit, and no obligation" {
+  var agreement = Agreement { ..three_members(), equipment: [magnet()] }
+  agreement.equipment[0].reassignments = [Reassignment { date: day("2027-03-01"), to: "B" }]
+  settled = settle(agreement, day("2027-03-01"))
+  expect obligations(settled) == [500, 300, 200]
+  expect settled.accounts.map(account => account.contribution.total()) == [0, 80, 20]
 }
 
 test "equipment beyond an obligation is a surplus, until it's paid back" {
@@ -159,4 +139,24 @@ test "names that differ only in case are two pieces, and each earns credit" {
   agreement.equipment[1].name = "Magnet"
   expect settle(agreement, day("2027-03-01")).accounts[2].contribution
     == Contribution { delivered: 40, promised: 160, paid: 0 }
+}
+
+test "the largest budget settles, and a cap that's too large to hold is refused" {
+  var agreement = Agreement { ..with_withdrawal(), budget: Int.max_value() }
+  settled = settle(agreement, day("2027-03-01"))
+  expect obligations(settled).sum() + settled.unfunded == Int.max_value()
+  agreement.members[0].cap = :percent(1000)
+  expect settle(agreement, day("2027-03-01")) fails :cap_too_large("A")
+}
+
+test "a budget and payments that only just fit together don't overflow" {
+  half = Int.max_value() / 2
+  var agreement = Agreement { ..with_withdrawal(), budget: half + 1 }
+  agreement.members = [agreement.members[2]]
+  agreement.equipment[0].value = each(0, half + 1)
+  francs = each(half, -half)
+  agreement.members[0].payments = [Payment { date: day("2027-01-01"), francs }]
+  account = settle(agreement, day(each("2027-02-01", "2027-12-31"))).accounts[0]
+  expect account.contribution.paid == francs
+  expect account.cash_owed - account.surplus == account.obligation - account.contribution.total()
 }

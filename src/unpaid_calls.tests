@@ -102,16 +102,6 @@ test "arrears and a piece that's taken over after notice can together pass 64 bi
   expect arrears(agreement, "2025-05-01") == [most / 3]
 }
 
-test "settling on a call's own day shows who hasn't paid it" {
-  var agreement = all_called()
-  on = "2025-01-31"
-  agreement.calls = [Call { due: day(on), percent: 50 }, Call { due: day(notice), percent: 50 }]
-  agreement.members[0].payments = [payment(on, 100)]
-  agreement.members[1].payments = [payment(on, 70)]
-  expect settled_on(agreement, on).accounts.map(account => account.request)
-    == [none, request(on, 30), request(on, 100)]
-}
-
 // Coimbra is 25 short of its second call, pays that on this day, and is refunded 50,000.
 fn coimbra_paying_on(date: Str) -> Agreement {
   var agreement = detector()

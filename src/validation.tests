@@ -1,10 +1,22 @@
 import ./agreement { Payment, Piece, Reassignment }
 import ./samples { assessment, day, magnet, member, three_members }
+import ./settlement { settle }
+import ./worked { coil, obligations_on, parts, settled_on }
 
 // All but one kind of mistake is refused on any day, even before it counts.
 fn check_at_start(agreement: Agreement) { check(agreement, agreement.start) }
 
 test "a sound agreement passes" { check_at_start(three_members()) }
+
+test "the project and each notice period have to end" {
+  agreement = three_members()
+  check_at_start(Agreement { ..agreement, end: agreement.start })
+  expect check_at_start(Agreement { ..agreement, end: day("2026-12-31") }) fails :ends_before_start
+
+  var endless = Agreement { ..agreement, notice_months: Int.max_value() }
+  endless.members[0].notice_given = day("2027-03-01")
+  expect check_at_start(endless) fails :endless_notice("A")
+}
 
 test "there have to be members, each with its own name" {
   var agreement = three_members()
@@ -12,6 +24,13 @@ test "there have to be members, each with its own name" {
   expect check_at_start(agreement) fails :repeated_member("A")
   agreement.members = []
   expect check_at_start(agreement) fails :no_members
+}
+
+test "payments that would overflow are refused, in either direction" {
+  var agreement = three_members()
+  francs = each(Int.max_value() - 999, Int.min_value())
+  agreement.members[0].payments = [Payment { date: day("2027-01-01"), francs }]
+  expect check_at_start(agreement) fails :payments_too_large
 }
 
 test "the formula has to divide the whole budget" {
@@ -26,6 +45,10 @@ test "a measure needs a figure from every member, and one that isn't 0" {
   expect check_at_start(agreement) fails :missing_measure("B", "authors")
   agreement.members = [member("A", 0), member("B", 0)]
   expect check_at_start(agreement) fails :measure_all_zero("authors")
+}
+
+test "the calls have to collect all of the cash" {
+  expect check_at_start(Agreement { ..three_members(), calls: [] }) fails :calls_not_whole
 }
 
 fn check_pieces(equipment: List<Piece>) {
@@ -55,6 +78,28 @@ test "a piece always has one builder, which is a member" {
   expect check_pieces([piece]) fails :reassigned_twice("magnet", date)
 }
 
+test "a piece can't pass to a member that has left" {
+  var agreement = Agreement { ..three_members(), equipment: [magnet()] }
+  agreement.members[0].notice_given = day("2027-03-01")
+  agreement.equipment[0].reassignments = [Reassignment { date: day("2027-06-01"), to: "A" }]
+  check(agreement, day("2027-06-02"))
+  agreement.equipment[0].reassignments[0].date = day("2027-06-02")
+  check(agreement, day("2027-06-01"))
+  expect check(agreement, day("2027-06-02")) fails :builder_has_left("magnet", "A")
+}
+
+test "a planned handover to a member that will have left is only refused from its own date" {
+  var agreement = coil([], passes: [("2025-09-01", "B")])
+  agreement.members[1].notice_given = day("2025-04-26")
+  expect obligations_on(agreement, "2025-01-01") == [200, 200, 200]
+  expect obligations_on(agreement, "2025-08-31") == [260, 80, 260]
+  expect settled_on(agreement, each("2025-01-01", "2025-08-31")).accounts[0].surplus == 0
+  expect parts(agreement, "2025-08-31") == [(150, :promised("A"))]
+
+  on = day(each("2025-09-01", "2030-01-01"))
+  expect settle(agreement, on) fails :builder_has_left("Coil", "B")
+}
+
 test "a milestone is assessed at most once a day, even if the two agree" {
   var piece = magnet()
   piece.milestones[1].assessments = [assessment("2027-03-01", 40), assessment("2027-02-01", 50)]
@@ -70,37 +115,6 @@ test "a milestone can be assessed on the day of its delivery, and no later" {
   check_pieces([piece])
   piece.milestones[0].assessments.push(assessment("2027-02-04", 100))
   expect check_pieces([piece]) fails :assessed_after_delivery("magnet", "design", day("2027-02-04"))
-}
-
-test "the project and each notice period have to end" {
-  agreement = three_members()
-  check_at_start(Agreement { ..agreement, end: agreement.start })
-  expect check_at_start(Agreement { ..agreement, end: day("2026-12-31") }) fails :ends_before_start
-
-  var endless = Agreement { ..agreement, notice_months: Int.max_value() }
-  endless.members[0].notice_given = day("2027-03-01")
-  expect check_at_start(endless) fails :endless_notice("A")
-}
-
-test "a piece can't pass to a member that has left" {
-  var agreement = Agreement { ..three_members(), equipment: [magnet()] }
-  agreement.members[0].notice_given = day("2027-03-01")
-  agreement.equipment[0].reassignments = [Reassignment { date: day("2027-06-01"), to: "A" }]
-  check(agreement, day("2027-06-02"))
-  agreement.equipment[0].reassignments[0].date = day("2027-06-02")
-  check(agreement, day("2027-06-01"))
-  expect check(agreement, day("2027-06-02")) fails :builder_has_left("magnet", "A")
-}
-
-test "payments that would overflow are refused, in either direction" {
-  var agreement = three_members()
-  francs = each(Int.max_value() - 999, Int.min_value())
-  agreement.members[0].payments = [Payment { date: day("2027-01-01"), francs }]
-  expect check_at_start(agreement) fails :payments_too_large
-}
-
-test "the calls have to collect all of the cash" {
-  expect check_at_start(Agreement { ..three_members(), calls: [] }) fails :calls_not_whole
 }
 
 fn message(problem: Problem) -> Text { "{problem}" }
@@ -122,4 +136,6 @@ test message {
   :unknown_builder("magnet", "X")                => "X builds magnet, but isn't a member"
   :reassigned_twice("magnet", day("2027-03-01")) => "magnet is reassigned twice on 2027-03-01"
   :builder_has_left("magnet", "A")               => "magnet is reassigned to A after it has left"
+  :assessed_twice("magnet", "coil", day("2027-03-01")) => "the milestone coil of magnet is assessed twice on 2027-03-01"
+  :assessed_after_delivery("magnet", "coil", day("2027-03-01")) => "the milestone coil of magnet is assessed on 2027-03-01, after its delivery"
 }

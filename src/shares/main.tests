@@ -21,6 +21,12 @@ test "the example settles, from a file or from standard input" with scenarios {
   })
 }
 
+test "without --json, it prints tables" with scenarios {
+  with_tool(() => {
+    expect run_command("in --on 2027-01-06") == CommandResult { stdout: example_report }
+  })
+}
+
 // Other programs read these names, and decoding with the same types wouldn't notice a new one.
 test "the JSON keeps its field names and layout" with scenarios {
   with_tool(() => {
@@ -28,7 +34,7 @@ test "the JSON keeps its field names and layout" with scenarios {
   })
 }
 
-test "a missing assessment keeps its field names too" with scenarios {
+test "the JSON keeps the field names of a missing assessment" with scenarios {
   with_tool(() => {
     input = example.replace(`{"date": "2026-11-01", "percent": 40}`, "")
     output = run_command("--on 2027-01-06 --json", input: input).stdout.words().list().join("")
@@ -38,7 +44,7 @@ test "a missing assessment keeps its field names too" with scenarios {
   })
 }
 
-test "so does an overdue milestone" with scenarios {
+test "the JSON keeps the field names of an overdue milestone" with scenarios {
   with_tool(() => {
     output = run_command("in --on 2028-04-01 --json").stdout.words().list().join("")
     expect output.ends_with(
@@ -47,7 +53,7 @@ test "so does an overdue milestone" with scenarios {
   })
 }
 
-test "a settlement that was saved before there were assessments or fees still reads" {
+test "a saved settlement may leave out assessed credit, fees, and what's missing or overdue" {
   saved = `
     {
       "on": "2025-01-01", "budget": 5, "unfunded": 0,
@@ -64,7 +70,7 @@ test "a settlement that was saved before there were assessments or fees still re
   expect settled.overdue.is_empty()
 }
 
-test "so does one from before there were arrears, or a record of the fee that was agreed" {
+test "a saved settlement may leave out a leaver's arrears, and the fee that was agreed" {
   saved = `
     {
       "on": "2025-05-01", "budget": 5, "unfunded": 3,
@@ -82,12 +88,6 @@ test "so does one from before there were arrears, or a record of the fee that wa
   settled = json.decode_strict<shares.Settlement>(saved)
   expect settled.accounts[0].departure?.arrears_at_notice == 0
   expect settled.equipment[0].fees.map(fee => (fee.agreed, fee.francs)) == [(0, 1)]
-}
-
-test "without --json, it prints tables" with scenarios {
-  with_tool(() => {
-    expect run_command("in --on 2027-01-06") == CommandResult { stdout: example_report }
-  })
 }
 
 // Runs the example with one mistake in it, and returns the message.
