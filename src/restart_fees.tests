@@ -67,6 +67,14 @@ test "a fee counts from the handover, and leaves the parts as they are" {
   expect fees(agreement, on) == [-20, 20, 0] and cash_owed(agreement, on) == [160, 90, 200]
 }
 
+test "a fee moves even if the whole piece was delivered before the handover" {
+  on = "2025-03-01"
+  var agreement = passed([pass(on, "B", 20)], [])
+  agreement.equipment[0].milestones[0].delivered = day("2025-02-01")
+  expect fees(agreement, on) == [-20, 20, 0] and cash_owed(agreement, on) == [70, 180, 200]
+  expect settled_on(agreement, on).unassessed.is_empty()
+}
+
 test "fees are listed by date, and a member's are what it got less what it gave" {
   agreement = passed(
     [pass("2025-05-01", "C", 10), pass("2025-03-01", "B", 20)],
@@ -89,6 +97,17 @@ test "a fee lowers what stays in, and a leaver still owes its charge" {
   agreement.equipment[0].reassignments[0].restart_fee = 50
   expect obligations_on(agreement, on) == [80, 260, 260] and cash_owed(agreement, on)[1] == 180
   expect settled_on(agreement, on).accounts[0].request == request("2025-05-26", 10)
+}
+
+test "a fee can bring a leaver a bill long after its last day" {
+  on = "2025-09-01"
+  var agreement = passed([pass(on, "B", 50)], [assessment("2025-02-01", 40)])
+  agreement.members[0].notice_given = day("2025-01-01")
+  expect obligations_on(agreement, "2025-08-31") == [60, 270, 270]
+  expect settled_on(agreement, "2025-08-31").accounts[0].request is none
+
+  expect obligations_on(agreement, on) == [17, 292, 291]
+  expect settled_on(agreement, on).accounts[0].request == request(on, 7)
 }
 
 test "a fee doesn't lapse when its new builder leaves" {

@@ -158,6 +158,14 @@ test "a payment goes to the arrears first, and only what's beyond them undoes a 
   expect outcome(agreement, "2025-06-01") == expected
 }
 
+test "payments on either side of a refund add up toward the arrears" {
+  agreement =
+    half_paid([payment("2025-05-01", 60), payment("2025-05-10", -50), payment("2025-06-01", 70)])
+  expect outcome(agreement, "2025-05-01") == ([200, 200, 200], 40, 0)
+  expect outcome(agreement, "2025-05-10") == ([150, 225, 225], 40, 0)
+  expect outcome(agreement, "2025-06-01") == ([180, 210, 210], none, 0)
+}
+
 test "a leaver that's refunded to below its charge settles with one bill" {
   agreement = half_paid([payment("2025-05-01", -150), payment("2025-06-01", 130)])
   expect outcome(agreement, "2025-05-31") == ([80, 260, 260], 130, 0)
