@@ -156,7 +156,7 @@ These are tested on generated agreements of five members and three pieces:
 - Who gets each odd franc, and that assessed parts, missing assessments and overdue milestones are
   in order, with no repeats. Every field of the settlement is compared with a slow model
   (src/model.tests).
-- Other rules that compare two settlements (src/harm.tests). Leaving never gives a member a
+- Other rules that compare two settlements (src/harm/). Leaving never gives a member a
   higher obligation than staying would. Its obligation is never higher than if no cash had moved
   since the day of its notice. Repaying a surplus changes nobody's obligation that day. Nor does
   paying a request, or part of it, which lowers that member's cash owed by just that much. Later
@@ -164,7 +164,7 @@ These are tested on generated agreements of five members and three pieces:
   included, never rises from one settlement to the next, and falls only as above. Assessing a piece
   that's never reassigned, and whose builder hasn't given notice, changes nobody's obligation, cash
   owed, surplus or request. Fees change no milestone's parts.
-- The rules for arrears that compare two settlements (src/harm.tests). With no earlier notice and no
+- The rules for arrears that compare two settlements (src/harm/). With no earlier notice and no
   handover, skipping calls before notice changes nobody's obligation. Had a leaver paid its arrears
   on the day of its notice, in place of what it has paid toward them since, every obligation would
   be the same. A member that paid each request before its notice has no arrears.

@@ -1,7 +1,7 @@
 // Compares `settle` with a slow model that's written from SPEC.md and NOTES.md. The model walks the
 // calendar a day at a time, hands out odd francs one by one, and calls none of the library's code.
 import time { Date }
-import ./agreement { Agreement, Member, Milestone, Payment, Piece }
+import ./agreement { Agreement, Member, Milestone, Piece }
 import ./cash { Request }
 import ./equipment { Credit, Part, Valuation }
 import ./missing { MissingAssessment }
@@ -377,21 +377,4 @@ fn model(agreement: Agreement, on: Date) -> Settlement {
 test "every field of a settlement agrees with the model" (plan: Plan, today: Day) {
   agreement = plan.agreement()
   expect settlement.settle(agreement, today.date()) == model(agreement, today.date())
-}
-
-test "paying the last requests settles each account, and changes nobody's obligation" (plan: Plan) {
-  var agreement = plan.agreement()
-  on = latest_date()
-  before = settlement.settle(agreement, on)
-  for i, account in before.accounts {
-    if account.request is some(asked) {
-      agreement.members[i].payments.push(Payment { date: on, francs: asked.francs })
-    }
-  }
-
-  for i, account in settlement.settle(agreement, on).accounts {
-    expect account.cash_owed == 0 and account.request is none
-    expect account.obligation == before.accounts[i].obligation
-    expect account.surplus == before.accounts[i].surplus
-  }
 }
