@@ -1,10 +1,30 @@
 // What would wrong a member that gives or gets a restart fee, tried on drawn agreements.
-import ../agreement { Agreement }
+import time { Date }
+import ../agreement { Agreement, Reassignment }
 import ../equipment { Valuation }
+import ../money { Francs }
 import ../plans { Day, Plan }
 import ../samples { obligations }
 import ../settlement { Contribution, settle }
 import ./credit { credit_with_fees }
+
+test "every fee that was agreed for a handover so far is listed in full" (plan: Plan, today: Day) {
+  agreement = plan.agreement()
+  settled = settle(agreement, today.date())
+  for i, piece in agreement.equipment {
+    var agreed = List<(Date, Text, Text, Francs)>(), builder = copy piece.builder
+    for Reassignment { date, to, restart_fee } in piece.reassignments.sorted_by(made => made.date) {
+      if date <= settled.on and to != builder and restart_fee > 0 {
+        agreed.push((date, builder, to, restart_fee))
+      }
+
+      builder = to
+    }
+
+    listed = settled.equipment[i].fees
+    expect listed.map(fee => (fee.date, fee.old_builder, fee.new_builder, fee.agreed)) == agreed
+  }
+}
 
 test "no fee takes more than a builder's credit for its piece" (plan: Plan, today: Day) {
   agreement = plan.agreement()

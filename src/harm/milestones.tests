@@ -1,4 +1,6 @@
 // What would wrong a milestone's builder, or the other members, tried on drawn agreements.
+import ../equipment { Part }
+import ../overdue { OverdueMilestone }
 import ../plans { Day, Plan, latest_date }
 import ../settlement { Account, settle }
 import ./credit { assessed_value, parts_for }
@@ -58,4 +60,26 @@ test "assessing a piece that stays with a remaining builder moves nobody's money
         == Account { ..was, contribution: assessed.accounts[j].contribution }
     }
   }
+}
+
+// Generated milestones have distinct names.
+test "every promise that's past its due day is listed as overdue, and nothing else" (
+  plan: Plan,
+  today: Day,
+) {
+  agreement = plan.agreement()
+  settled = settle(agreement, today.date())
+  var late = List<OverdueMilestone>()
+  for i, piece in agreement.equipment {
+    for Part { milestone, francs, credit } in settled.equipment[i].parts {
+      :promised(builder) = credit else continue
+      due = piece.milestones.first_where(listed => listed.name == milestone)?.due
+        else panic("a part is of a milestone")
+      if due < settled.on {
+        late.push(OverdueMilestone { piece: piece.name, milestone, builder, due, francs })
+      }
+    }
+  }
+
+  expect settled.overdue == late
 }
