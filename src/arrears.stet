@@ -1,6 +1,7 @@
-// Works out what a departing member had left unpaid of the calls when it gave notice.
+// Works out what a departing member had left unpaid of the calls when it gave notice, and how much
+// of that it has yet to pay.
 import time { Date }
-import ./agreement { Agreement, Call, Member, Piece, has_distinct_names }
+import ./agreement { Agreement, Call, Member, Payment, Piece, has_distinct_names }
 import ./money { Francs }
 
 // Whether a member pledged the piece, or had taken it over by the end of this day.
@@ -81,18 +82,26 @@ pub spec fn portion_before(day: Date, calls: [Call]) -> Int {
   calls.sum(call => if call.due < day { call.percent.units } else { 0 })
 }
 
-pub spec fn are_arrears(francs: Int, cash_share: Int, portion: Int, paid: Int) -> Bool {
-  called = cash_share * portion / 10_000
+pub spec fn are_arrears(francs: Int, share_less_pieces: Int, portion: Int, paid: Int) -> Bool {
+  called = share_less_pieces * portion / 10_000
   francs == if called > 0 { max(called - paid, 0) } else { 0 }
 }
 
-// `cash_share` is the member's original share less the pieces that it had held, and may be
+// `share_less_pieces` is the member's original share less the pieces that it had held, and may be
 // negative. `paid` is its net cash at the end of the day of its notice.
-pub fn at_notice(cash_share: Int, paid: Int, calls: [Call], given: Date) -> Francs {
-  claim are_arrears(result, cash_share, portion_before(given, calls), paid)
+pub fn at_notice(share_less_pieces: Int, paid: Int, calls: [Call], given: Date) -> Francs {
+  claim are_arrears(result, share_less_pieces, portion_before(given, calls), paid)
 
   portion = calls.sum(call => if call.due < given { call.percent.units } else { 0 })
-  called = cash_share.mul_div(portion, money.hundred_percent, :floor)
+  called = share_less_pieces.mul_div(portion, money.hundred_percent, :floor)
     else panic("validation checks that the calls add up to 100 percent")
   if called > 0 and called > paid { called - paid } else { 0 }
+}
+
+// What's left of a member's arrears at notice, after its payments since that day and up to `on`.
+// Refunds don't count in this.
+pub fn unpaid(arrears_at_notice: Francs, payments: [Payment], given: Date, on: Date) -> Francs {
+  since =
+    payments.sum(payment => if given < payment.date <= on { max(payment.francs, 0) } else { 0 })
+  max(arrears_at_notice - since, 0)
 }

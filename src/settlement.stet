@@ -147,15 +147,6 @@ fn paid_by(member: Member, day: Date) -> Int {
   member.payments.sum(payment => if payment.date <= day { payment.francs } else { 0 })
 }
 
-// What a member paid after the day of its notice and up to `on`, leaving out refunds.
-fn paid_since(member: Member, given: Date, on: Date) -> Int {
-  member.payments.sum(payment => if given < payment.date <= on {
-    max(payment.francs, 0)
-  } else {
-    0
-  })
-}
-
 fn stakes_of(agreement: Agreement, contributions: [Contribution], on: Date) -> List<Stake>
     fails Problem {
   proved require validation.has_valid_formula(agreement), has_distinct_names(agreement.members)
@@ -171,13 +162,13 @@ fn stakes_of(agreement: Agreement, contributions: [Contribution], on: Date) -> L
   }
 
   shares = formula.shares(agreement)
-  held = arrears.values_held(agreement)
+  values_held = arrears.values_held(agreement)
   var stakes = List<Stake>()
   for i, member in agreement.members {
     invariant stakes.size == i and stakes.sum(stake => stake.share) == shares[..i].sum()
 
-    cash_share = shares[i] - (held.get(member.name) else 0)
-    notice = notice_of(agreement, member, contributions[i], cash_share, on)
+    share_less_pieces = shares[i] - (values_held.get(member.name) else 0)
+    notice = notice_of(agreement, member, contributions[i], share_less_pieces, on)
     stakes.push(Stake { share: shares[i], cap: cap_in_francs(member, shares[i]), notice })
   }
 
@@ -196,12 +187,12 @@ fn cap_in_francs(member: Member, share: Francs) -> Francs fails Problem {
   }
 }
 
-// `cash_share` is the member's share, less the pieces that it had held by the day of its notice.
+// `share_less_pieces` counts the pieces that the member had held by the day of its notice.
 fn notice_of(
   agreement: Agreement,
   member: Member,
   contribution: Contribution,
-  cash_share: Int,
+  share_less_pieces: Int,
   on: Date,
 ) -> Notice? {
   claim is_notice_of(result, member, agreement, on)
@@ -215,12 +206,12 @@ fn notice_of(
   days_served = (time.days_between(agreement.start, last_day) + 1).clamp(0, project_days)
 
   paid_at_notice = paid_by(member, given)
-  missed = arrears.at_notice(cash_share, paid_at_notice, agreement.calls, given)
+  missed = arrears.at_notice(share_less_pieces, paid_at_notice, agreement.calls, given)
+  unpaid = arrears.unpaid(missed, member.payments, given, on)
 
-  // Cash that's paid after notice goes to the arrears first, which stay in whether they're paid or
-  // not. What's beyond them only counts toward the balance, unless it undoes a refund.
-  toward_arrears = min(paid_since(member, given, on), missed)
-  stays_in = contribution.in_kind() + min(paid_at_notice, contribution.paid - toward_arrears)
+  // Paying arrears leaves both sides of this `min` as they were, so only cash beyond them can undo
+  // a refund. A piece that's taken over after notice can take the whole sum past an Int.
+  stays_in = i128(contribution.in_kind()) + min(paid_at_notice + missed, contribution.paid + unpaid)
   Notice { given, last_day, days_served, project_days, stays_in, arrears: missed }
 }
 

@@ -186,9 +186,10 @@ pub spec fn equipment_in(contribution: Contribution) -> Int {
 // every piece that it had held.
 pub spec fn has_arrears(member: Member, francs: Int, share: Int, agreement: Agreement) -> Bool {
   given = member.notice_given else return false
-  cash_share = share - arrears.value_held(member.name, agreement.equipment, given)
+  share_less_pieces = share - arrears.value_held(member.name, agreement.equipment, given)
   paid = member.payments.sum(payment => if payment.date <= given { payment.francs } else { 0 })
-  arrears.are_arrears(francs, cash_share, arrears.portion_before(given, agreement.calls), paid)
+  portion = arrears.portion_before(given, agreement.calls)
+  arrears.are_arrears(francs, share_less_pieces, portion, paid)
 }
 
 // What a member has yet to pay of its arrears at notice. Refunds don't count in this.
@@ -421,7 +422,7 @@ spec fn counts_contribution(
   on: Date,
 ) -> Bool {
   found is not some(notice)
-    or notice.stays_in + notice.arrears == what_stays_in(contribution, notice.arrears, member, on)
+    or notice.stays_in == what_stays_in(contribution, notice.arrears, member, on)
 }
 
 spec fn counts_arrears(found: Notice?, share: Int, member: Member, agreement: Agreement) -> Bool {

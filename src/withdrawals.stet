@@ -11,8 +11,8 @@ pub data Notice {
   last_day: Date,
   days_served: Int,  // The days of the project up to and including the last day.
   project_days: Int,
-  stays_in: Int,  // Its equipment, and what's still in of the cash that it had paid at notice.
-  arrears: Francs = 0,  // These stay in too, whether or not it has paid them since.
+  stays_in: i128,       // Its equipment, cash and arrears, which together can pass 64 bits.
+  arrears: Francs = 0,  // This is only for its account, since `stays_in` has them already.
 } where 0 <= days_served <= project_days and project_days > 0
 
 // Where a member stands. Its increase is what it took on of other members' withdrawals.
@@ -30,9 +30,7 @@ pub fn Notice.charge(self, obligation: Francs) -> Francs {
 
 // A departing member owes its charge, or what stays in if that's more, up to what it owed before.
 pub fn Notice.final_obligation(self, obligation: Francs) -> Francs {
-  // A piece that it took over after its notice can take this sum past the budget, and past an Int.
-  with_arrears = i128(@stays_in) + @arrears
-  max(@charge(obligation), Int(min(with_arrears, i128(obligation))))
+  max(@charge(obligation), Int(min(@stays_in, i128(obligation))))
 }
 
 pub spec fn is_sound(position: Position, stake: Stake) -> Bool {
@@ -42,10 +40,8 @@ pub spec fn is_sound(position: Position, stake: Stake) -> Bool {
       position.obligation == raised
     } else {
       stake.notice is some(notice)
-        and position.obligation == min(
-          raised,
-          max(raised * notice.days_served / notice.project_days, notice.stays_in + notice.arrears),
-        )
+        and position.obligation
+          == min(raised, max(raised * notice.days_served / notice.project_days, notice.stays_in))
     }
 }
 
