@@ -41,8 +41,25 @@ pub type Cap = francs(Francs) | percent(Quantity)
 // A negative payment is money that the project paid back.
 pub data Payment { date: Date, francs: Int }
 
+pub spec fn has_given_notice(member: Member, on: Date) -> Bool {
+  member.notice_given is some(given) and given <= on
+}
+
+// A member's last day, or none if it never gives notice or its notice runs off the calendar.
+pub spec fn end_of_notice(member: Member, agreement: Agreement) -> Date? {
+  given = try member.notice_given
+  given.plus_months(agreement.notice_months)
+}
+
+// The same, once it has given notice.
+pub spec fn known_last_day(member: Member, agreement: Agreement, on: Date) -> Date? {
+  if has_given_notice(member, on) { end_of_notice(member, agreement) } else { none }
+}
+
 // Returns the last day of a member's notice period, or none if it hadn't given notice by `on`.
 internal fn Agreement.last_day(self, member: Member, on: Date) -> Date? {
+  claim result == known_last_day(member, self, on)
+
   given = try member.notice_given
   if given > on { return none }
   given.plus_months(@notice_months) else panic("validation checks that the notice period ends")
@@ -56,13 +73,7 @@ pub spec fn has_distinct_names(members: [Member]) -> Bool {
 }
 
 internal spec fn Agreement.are_last_days(self, days: Map<Text, Date>, on: Date) -> Bool {
-  every member in @members {
-    if member.notice_given is some(given) and given <= on {
-      days.get(member.name) == given.plus_months(@notice_months)
-    } else {
-      not days.has(member.name)
-    }
-  }
+  every member in @members { days.get(member.name) == known_last_day(member, self, on) }
 }
 
 // Returns the last day of each member that had given notice by `on`.
@@ -70,17 +81,31 @@ internal fn Agreement.last_days(self, on: Date) -> Map<Text, Date> {
   claim if has_distinct_names(@members) { @are_last_days(result, on) }
 
   var days = Map<Text, Date>()
-  for member in @members {
+  for i, member in @members {
+    invariant if has_distinct_names(@members) {
+      every j, each in @members {
+        days.get(each.name) == if j < i { known_last_day(each, self, on) } else { none }
+      }
+    }
+
     if @last_day(member, on) is some(day) { days[member.name] = day }
   }
 
   days
 }
 
-// Returns each member's place in the list.
+// Whether a Map has just these members' names, each with the first place where it's listed.
+internal spec fn are_places_of(places: Map<Text, Int>, members: [Member]) -> Bool {
+  (every i, member in members { places.get(member.name) is some(place) and place <= i })
+    and every name, place in places { 0 <= place < members.size and members[place].name == name }
+}
+
+// Returns each member's place in the list. A name that's repeated keeps its first.
 internal fn Agreement.places(self) -> Map<Text, Int> {
+  claim are_places_of(result, @members)
+
   var places = Map<Text, Int>()
-  for i, member in @members { places[member.name] = i }
+  for i, member in @members { _ = places.get_or_insert(member.name, i) }
 
   places
 }

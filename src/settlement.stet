@@ -3,7 +3,8 @@ part settlement_rules
 
 import json { Json }
 import time { Date }
-import ./agreement { Agreement, Call, Cap, Member, Piece, has_distinct_names }
+import ./agreement { Agreement, Call, Cap, Member, Piece }
+import ./agreement { end_of_notice, has_distinct_names, has_given_notice }
 import ./arrears
 import ./cash { Request, Target }
 import ./equipment { Credit, Part, Valuation }

@@ -150,10 +150,6 @@ pub spec fn covers_budget(settled: Settlement, agreement: Agreement) -> Bool {
     and settled.accounts.sum(account => account.share) == agreement.budget
 }
 
-pub spec fn has_given_notice(member: Member, on: Date) -> Bool {
-  member.notice_given is some(given) and given <= on
-}
-
 // 4. If there's an unfunded gap, one more franc would break each remaining member's cap.
 pub spec fn funds_all_it_can(settled: Settlement, agreement: Agreement, on: Date) -> Bool {
   settled.accounts.size == agreement.members.size and every i, member in agreement.members {
@@ -163,10 +159,6 @@ pub spec fn funds_all_it_can(settled: Settlement, agreement: Agreement, on: Date
       or account.share == 0
       or not is_within_cap(account.obligation - account.share + 1, account.share, member.cap)
   }
-}
-
-pub spec fn is_last_day(day: Date, member: Member, agreement: Agreement) -> Bool {
-  member.notice_given is some(given) and given.plus_months(agreement.notice_months) == day
 }
 
 pub spec fn days_in_project(agreement: Agreement) -> Int {
@@ -244,7 +236,7 @@ pub spec fn charges_for_notice(settled: Settlement, agreement: Agreement, on: Da
     account = settled.accounts[i]
     if account.departure is some(departure) {
       has_given_notice(member, on)
-        and is_last_day(departure.last_day, member, agreement)
+        and end_of_notice(member, agreement) == departure.last_day
         and account.share <= departure.obligation_at_notice
         and has_arrears(member, departure.arrears_at_notice, account.share, agreement)
         and is_charged(account, departure, member, agreement, on)
@@ -404,7 +396,7 @@ spec fn is_notice_of(found: Notice?, member: Member, agreement: Agreement, on: D
   notice = found else return not has_given_notice(member, on)
   has_given_notice(member, on)
     and member.notice_given == notice.given
-    and is_last_day(notice.last_day, member, agreement)
+    and end_of_notice(member, agreement) == notice.last_day
     and notice.project_days == days_in_project(agreement)
     and notice.days_served == days_through(notice.last_day, agreement)
 }

@@ -2,7 +2,8 @@
 part validation_rules
 
 import time { Date }
-import ./agreement { Agreement, Basis, Member, Milestone, Piece, Reassignment, has_distinct_names }
+import ./agreement { Agreement, Basis, Member, Milestone, Piece, Reassignment }
+import ./agreement { are_places_of, end_of_notice, has_distinct_names }
 import ./money { Percent }
 
 pub type Problem =
@@ -57,32 +58,26 @@ pub fn check(agreement: Agreement, on: Date) fails Problem {
   claim succeeds == is_valid(agreement, on)
 
   if agreement.end < agreement.start { fail :ends_before_start }
-  members = last_day_by_member(agreement)
+  places = agreement.places()
+  check_members(agreement, places)
   check_payments(agreement)
   check_formula(agreement)
   if not is_whole(agreement.calls.map(call => call.percent)) { fail :calls_not_whole }
-  check_equipment(agreement, members, on)
+  check_equipment(agreement, places, on)
 }
 
-// Checks the members, and returns each one's last day, which is none if it never gives notice.
-fn last_day_by_member(agreement: Agreement) -> Map<Text, Date?> fails Problem {
+fn check_members(agreement: Agreement, places: Map<Text, Int>) fails Problem {
+  proved require are_places_of(places, agreement.members)
   claim succeeds == has_valid_members(agreement)
-  claim if succeeds { is_index_of(result, agreement.members, agreement) }
 
   if agreement.members.is_empty() { fail :no_members }
 
-  var last_days = Map<Text, Date?>()
-  for member in agreement.members {
-    if last_days.has(member.name) { fail :repeated_member(member.name) }
-    var last_day: Date? = none
-    if member.notice_given is some(given) {
-      last_day = given.plus_months(agreement.notice_months) else fail :endless_notice(member.name)
+  for i, member in agreement.members {
+    if places[member.name] < i { fail :repeated_member(member.name) }
+    if member.notice_given is some(given) and given.plus_months(agreement.notice_months) is none {
+      fail :endless_notice(member.name)
     }
-
-    last_days[member.name] = last_day
   }
-
-  last_days
 }
 
 // Every amount in a settlement, and every total of them, is within this sum.
@@ -118,8 +113,8 @@ fn check_formula(agreement: Agreement) fails Problem {
   }
 }
 
-fn check_equipment(agreement: Agreement, members: Map<Text, Date?>, on: Date) fails Problem {
-  proved require is_index_of(members, agreement.members, agreement)
+fn check_equipment(agreement: Agreement, places: Map<Text, Int>, on: Date) fails Problem {
+  proved require has_valid_members(agreement), are_places_of(places, agreement.members)
   claim succeeds == has_valid_equipment(agreement, on)
 
   if agreement.equipment.sum(piece => i128(piece.value)) > agreement.budget {
@@ -142,15 +137,17 @@ fn check_equipment(agreement: Agreement, members: Map<Text, Date?>, on: Date) fa
       fail :milestones_not_whole(piece.name)
     }
 
-    check_builders(piece, members, on)
+    check_builders(piece, agreement, places, on)
     for milestone in piece.milestones { check_assessments(piece.name, milestone) }
   }
 }
 
-fn check_builders(piece: Piece, members: Map<Text, Date?>, on: Date) fails Problem {
-  claim succeeds == are_builders_in(members, piece, on)
+fn check_builders(piece: Piece, agreement: Agreement, places: Map<Text, Int>, on: Date)
+    fails Problem {
+  proved require has_valid_members(agreement), are_places_of(places, agreement.members)
+  claim succeeds == has_valid_builders(piece, agreement, on)
 
-  if not members.has(piece.builder) { fail :unknown_builder(piece.name, piece.builder) }
+  if not places.has(piece.builder) { fail :unknown_builder(piece.name, piece.builder) }
 
   var dates = Set<Date>()
   for j, reassignment in piece.reassignments {
@@ -158,9 +155,14 @@ fn check_builders(piece: Piece, members: Map<Text, Date?>, on: Date) fails Probl
       any i in 0..j { piece.reassignments[i].date == date }
     }
 
-    invariant every i in 0..j { dates.has(piece.reassignments[i].date) }
+    invariant every i, done in piece.reassignments[..j] {
+      dates.has(done.date)
+        and can_take_over(done, agreement, on)
+        and every k in 0..i { piece.reassignments[k].date != done.date }
+    }
 
-    last_day = members.get(reassignment.to) else fail :unknown_builder(piece.name, reassignment.to)
+    place = places.get(reassignment.to) else fail :unknown_builder(piece.name, reassignment.to)
+    last_day = agreement.last_day(agreement.members[place], on)
     if last_day is some(day) and day < reassignment.date <= on {
       fail :builder_has_left(piece.name, reassignment.to)
     }

@@ -10,12 +10,6 @@ pub spec fn is_valid(agreement: Agreement, on: Date) -> Bool {
     and has_valid_equipment(agreement, on)
 }
 
-// This is none if the member never gives notice, or if its notice runs off the calendar.
-pub spec fn end_of_notice(member: Member, agreement: Agreement) -> Date? {
-  given = try member.notice_given
-  given.plus_months(agreement.notice_months)
-}
-
 pub spec fn has_valid_members(agreement: Agreement) -> Bool {
   agreement.members.size > 0
     and has_distinct_names(agreement.members)
@@ -79,22 +73,4 @@ pub spec fn is_valid_piece(at: Int, agreement: Agreement, on: Date) -> Bool {
 pub spec fn has_valid_equipment(agreement: Agreement, on: Date) -> Bool {
   agreement.equipment.sum(piece => piece.value) <= agreement.budget
     and every at in 0..agreement.equipment.size { is_valid_piece(at, agreement, on) }
-}
-
-// Whether a Map has just these members, each with the end of its notice.
-spec fn is_index_of(last_days: Map<Text, Date?>, members: [Member], agreement: Agreement) -> Bool {
-  (every member in members {
-    last_days.get(member.name) is some(last_day) and last_day == end_of_notice(member, agreement)
-  })
-    and every name, _ in last_days {
-      any member in members { member.name == name }
-    }
-}
-
-spec fn are_builders_in(last_days: Map<Text, Date?>, piece: Piece, on: Date) -> Bool {
-  last_days.has(piece.builder) and every j, reassignment in piece.reassignments {
-    last_days.get(reassignment.to) is some(last_day)
-      and (on < reassignment.date or last_day is not some(day) or reassignment.date <= day)
-      and every i in 0..j { piece.reassignments[i].date != reassignment.date }
-  }
 }
