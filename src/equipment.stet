@@ -16,15 +16,10 @@ pub data Part { milestone: Text, francs: Francs, credit: Credit }
 // A part is unassigned if its builder leaves without it, and nobody has taken it over.
 pub type Credit = delivered(by: Text) | assessed(by: Text) | promised(by: Text) | unassigned
 
-// The credit that a piece gives of one kind, to one builder.
-pub spec fn Valuation.worth(self, credit: Credit) -> Int {
-  @parts.sum(part => if part.credit == credit { part.francs } else { 0 })
-}
-
 // Adds up each kind of credit for each builder, over all the pieces.
 pub fn totals(valuations: [Valuation]) -> Map<Credit, Francs> {
   claim every credit: Credit {
-    (result.get(credit) else 0) == valuations.sum(valuation => valuation.worth(credit))
+    (result.get(credit) else 0) == valuations.sum(valuation => total_of(valuation.parts, credit))
   }
 
   var sums = Map<Credit, Francs>()
@@ -35,14 +30,13 @@ pub fn totals(valuations: [Valuation]) -> Map<Credit, Francs> {
 
 fn add_parts(edit sums: Map<Credit, Francs>, valuation: Valuation) {
   claim every credit: Credit {
-    (sums.get(credit) else 0) == ((old sums).get(credit) else 0) + valuation.worth(credit)
+    (sums.get(credit) else 0) == ((old sums).get(credit) else 0) + total_of(valuation.parts, credit)
   }
 
   for i, part in valuation.parts {
     invariant every credit: Credit {
       (sums.get(credit) else 0)
-        == ((old sums).get(credit) else 0)
-          + valuation.parts[..i].sum(done => if done.credit == credit { done.francs } else { 0 })
+        == ((old sums).get(credit) else 0) + total_of(valuation.parts[..i], credit)
     }
 
     sums.get_or_insert(part.credit, 0) += part.francs

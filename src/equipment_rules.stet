@@ -32,6 +32,7 @@ pub spec fn is_credit_for(
   }
 }
 
+// The credit that these parts give of one kind, to one builder.
 pub spec fn total_of(parts: [Part], credit: Credit) -> Int {
   parts.sum(part => if part.credit == credit { part.francs } else { 0 })
 }

@@ -18,12 +18,15 @@ pub spec fn credits_each_piece_once(settled: Settlement, agreement: Agreement) -
       settled.equipment[i].parts.sum(part => part.francs) == piece.value
     })
     and every account in settled.accounts {
-      account.contribution.delivered
-          == settled.equipment.sum(piece => piece.worth(:delivered(account.member)))
-        and account.contribution.assessed
-          == settled.equipment.sum(piece => piece.worth(:assessed(account.member)))
-        and account.contribution.promised
-          == settled.equipment.sum(piece => piece.worth(:promised(account.member)))
+      account.contribution.delivered == settled.equipment.sum(
+        piece => equipment.total_of(piece.parts, :delivered(account.member))
+      )
+        and account.contribution.assessed == settled.equipment.sum(
+          piece => equipment.total_of(piece.parts, :assessed(account.member))
+        )
+        and account.contribution.promised == settled.equipment.sum(
+          piece => equipment.total_of(piece.parts, :promised(account.member))
+        )
         and account.contribution.fees
           == settled.equipment.sum(piece => restart.gain_from(piece.fees, account.member))
     }
