@@ -16,6 +16,190 @@ pub data Part { milestone: Text, francs: Francs, credit: Credit }
 // A part is unassigned if its builder leaves without it, and nobody has taken it over.
 pub type Credit = delivered(by: Text) | assessed(by: Text) | promised(by: Text) | unassigned
 
+// Where a milestone stands on the day that's settled. Its parts, the work that can pay a fee and
+// whether it's overdue are all read from this.
+pub data Progress {
+  milestone: read Milestone,
+  assessed: List<Work>,  // What still stands of each rise in its assessed value.
+  remainder: Francs,     // What that leaves of its worth.
+  rest: Credit,          // Who gets the remainder.
+}
+
+pub data ValuedPiece { valuation: Valuation, milestones: List<Progress> }
+
+// Values a piece as it stands at the end of the day `on`. `last_days` has the members that have
+// given notice, and `places` has each member's place in the agreement.
+pub fn value(
+  piece: Piece,
+  on: Date,
+  last_days: Map<Text, Date>,
+  places: Map<Text, Int>,
+) -> ValuedPiece {
+  proved require can_value(piece)
+  claim result.valuation.parts.sum(part => part.francs) == piece.value
+  claim is_valuation_of(result.valuation, piece, on, last_days)
+  claim has_fees_of(result.valuation, piece, on)
+  claim overdraws_nobody(result.valuation)
+  claim result.matches(piece)
+
+  held = Custody(piece)
+  milestones = progress_of(piece, held, on, last_days)
+  parts = parts_of(milestones, places)
+  fees = restart.fees(held, work_of(milestones), on)
+  valuation = Valuation { name: piece.name, value: piece.value, parts, fees }
+  ValuedPiece { valuation, milestones }
+}
+
+fn progress_of(
+  piece: Piece,
+  held: Custody,
+  on: Date,
+  last_days: Map<Text, Date>,
+) -> List<Progress> {
+  from piece
+  proved require can_value(piece), held.piece == piece
+  claim result.size == piece.milestones.size
+  claim result.sum(progress => progress.worth()) == piece.value
+  claim every i, progress in result {
+    progress.milestone == piece.milestones[i] and progress.is_right(piece, on, last_days)
+  }
+
+  worths = money.split(piece.value, piece.milestones.map(milestone => milestone.percent.units))
+  var found = List<Progress>()
+  for i, milestone in piece.milestones {
+    invariant found.size == i and found.sum(progress => progress.worth()) == worths[..i].sum()
+    invariant every j, progress in found {
+      progress.milestone == piece.milestones[j] and progress.is_right(piece, on, last_days)
+    }
+
+    assessed = assessments.standing_work(milestone, worths[i], held, on)
+    remainder = worths[i] - assessed.sum(done => done.francs)
+    rest = credit_for(held, milestone, on, last_days)
+    found.push(Progress { milestone, assessed, remainder, rest })
+  }
+
+  found
+}
+
+// Returns who gets the part of a milestone that isn't assessed credit.
+fn credit_for(held: Custody, milestone: Milestone, on: Date, last_days: Map<Text, Date>) -> Credit {
+  claim is_credit_for(result, milestone, held.piece, on, last_days)
+
+  // A delivery on the day of a handover is the old builder's work.
+  if milestone.delivered is some(delivered) and delivered <= on {
+    return :delivered(held.builder(delivered, :during))
+  }
+
+  holder = held.builder(on, :end)
+  if last_days.get(holder) is some(last_day) and (last_day <= on or last_day < milestone.due) {
+    return :unassigned
+  }
+
+  :promised(holder)
+}
+
+fn parts_of(milestones: [Progress], places: Map<Text, Int>) -> List<Part> {
+  proved require every progress in milestones { progress.is_sound() }
+  claim result.sum(part => part.francs) == milestones.sum(progress => progress.worth())
+  claim every name: Text {
+    earned_in(result, name) == milestones.sum(progress => progress.earned_by(name))
+  }
+
+  claim any groups: List<List<Part>> { are_divisions(groups, result, milestones) }
+
+  var parts = List<Part>()
+  spec var groups: [[Part]] = []
+  for i, progress in milestones {
+    invariant parts.sum(part => part.francs) == milestones[..i].sum(done => done.worth())
+    invariant every name: Text {
+      earned_in(parts, name) == milestones[..i].sum(done => done.earned_by(name))
+    }
+
+    invariant are_divisions(groups, parts, milestones[..i])
+
+    group = progress.parts(places)
+    spec groups = groups + [group]
+    parts.append(group)
+  }
+
+  parts
+}
+
+// Divides a milestone into each builder's assessed work, in the members' order, and then the rest.
+fn Progress.parts(self, places: Map<Text, Int>) -> List<Part> {
+  proved require @is_sound()
+  claim is_division(result, self)
+  claim rests_of(result) == [result[result.size - 1]]
+  claim every name: Text { earned_in(result, name) == @earned_by(name) }
+
+  milestone = @milestone.name
+  credits = assessments.credits(@assessed)
+  builders = credits.keys().sorted_by(builder => places[builder])
+  var parts = List<Part>(), francs = @remainder
+  for i, builder in builders {
+    invariant every part in parts {
+      part.milestone == milestone and part.credit is :assessed(_) and part.francs > 0
+    }
+
+    invariant every name: Text {
+      total_of(parts, :assessed(name))
+        == if builders[..i].has(name) and @rest != :delivered(name) {
+          credits.get(name) else 0
+        } else {
+          0
+        }
+    }
+
+    invariant francs
+      == @remainder
+        + if @rest is :delivered(by) and builders[..i].has(by) { credits.get(by) else 0 } else { 0 }
+    invariant parts.sum(part => part.francs) + francs
+      == @remainder + builders[..i].sum(done => credits.get(done) else 0)
+
+    // The builder that delivers gets its own assessed work with the remainder.
+    if @rest == :delivered(builder) {
+      francs += credits[builder]
+    } else {
+      parts.push(Part { milestone, francs: credits[builder], credit: :assessed(builder) })
+    }
+  }
+
+  prove builders.sum(done => credits.get(done) else 0) == credits.values().sum()
+  prove every name: Text { total_of(parts, :delivered(name)) == 0 }
+  parts.push(Part { milestone, francs, credit: @rest })
+  parts
+}
+
+// Returns all the delivered and assessed credit, each with the day on which it was earned.
+fn work_of(milestones: [Progress]) -> List<Work> {
+  proved require every progress in milestones { progress.is_sound() }
+  claim every done in result {
+    any progress in milestones { progress.has_work(done) }
+  }
+
+  claim every name: Text {
+    assessments.earned_by(name, result) == milestones.sum(progress => progress.earned_by(name))
+  }
+
+  var work = List<Work>()
+  for i, progress in milestones {
+    invariant every done in work {
+      any j in 0..i { milestones[j].has_work(done) }
+    }
+
+    invariant every name: Text {
+      assessments.earned_by(name, work) == milestones[..i].sum(done => done.earned_by(name))
+    }
+
+    work.extend(progress.assessed)
+    if progress.rest is :delivered(builder) and progress.milestone.delivered is some(date) {
+      work.push(Work { date, builder, francs: progress.remainder })
+    }
+  }
+
+  work
+}
+
 // Adds up each kind of credit for each builder, over all the pieces.
 pub fn totals(valuations: [Valuation]) -> Map<Credit, Francs> {
   claim every credit: Credit {
@@ -43,62 +227,6 @@ fn add_parts(edit sums: Map<Credit, Francs>, valuation: Valuation) {
   }
 }
 
-// Values a piece as it stands at the end of the day `on`. `last_days` has the members that have
-// given notice, and `places` has each member's place in the agreement.
-pub fn value(
-  piece: Piece,
-  on: Date,
-  last_days: Map<Text, Date>,
-  places: Map<Text, Int>,
-) -> Valuation {
-  claim result.value == piece.value and result.parts.sum(part => part.francs) == piece.value
-  claim if can_value(piece) { is_valuation_of(result, piece, on, last_days) }
-  claim are_rests_of(rests_of(result.parts), piece.milestones, piece, on, last_days)
-  claim if can_value(piece) { has_fees_of(result, piece, on) }
-  claim overdraws_nobody(result)
-
-  worths = money.split(piece.value, piece.milestones.map(milestone => milestone.percent.units))
-  held = Custody(piece)
-  var parts = List<Part>(), work = List<Work>()
-  spec var groups: [[Part]] = []
-  for i, milestone in piece.milestones {
-    invariant parts.sum(part => part.francs) == worths[..i].sum()
-    invariant groups.size == i and parts == groups.flat_map(group => group)
-    invariant if can_value(piece) {
-      every j in 0..i {
-        are_parts_of(groups[j], piece.milestones[j], piece, on, last_days)
-      }
-    }
-
-    invariant are_rests_of(rests_of(parts), piece.milestones[..i], piece, on, last_days)
-    invariant is_record_of(work, parts, piece)
-
-    rest = credit_for(held, milestone, on, last_days)
-    assessed = assessments.standing_work(milestone, worths[i], held, on)
-    group = divide(milestone.name, worths[i], assessments.credits(assessed), rest, places)
-    spec groups = groups + [group]
-    parts.append(group)
-    work.append(with_delivery(assessed, milestone, worths[i], rest))
-  }
-
-  Valuation { name: piece.name, value: piece.value, parts, fees: restart.fees(held, work, on) }
-}
-
-// Adds what a milestone's delivery has earned, which is all that wasn't assessed before it.
-fn with_delivery(
-  take assessed: List<Work>,
-  milestone: Milestone,
-  worth: Francs,
-  rest: Credit,
-) -> List<Work> {
-  if rest is :delivered(builder) and milestone.delivered is some(date) {
-    francs = worth - assessed.sum(done => done.francs)
-    return assessed + [Work { date, builder, francs }]
-  }
-
-  assessed
-}
-
 // Adds up the restart fees that each builder got, less those that it gave, over all the pieces.
 pub fn net_fees(valuations: [Valuation]) -> Map<Text, Int> {
   claim every name: Text {
@@ -121,78 +249,4 @@ pub fn net_fees(valuations: [Valuation]) -> Map<Text, Int> {
   }
 
   sums
-}
-
-// Divides a milestone into each builder's assessed work, in the members' order, and then the rest.
-fn divide(
-  milestone: Str,
-  worth: Francs,
-  assessed: Map<Text, Francs>,
-  rest: Credit,
-  places: Map<Text, Int>,
-) -> List<Part> {
-  proved require rest is not :assessed(_)
-  claim result.sum(part => part.francs) == worth
-  claim is_division(result, milestone, assessed, rest)
-  claim rests_of(result) == [result[result.size - 1]]
-  claim every name: Text {
-    earned_in(result, name)
-      == (assessed.get(name) else 0)
-        + if rest == :delivered(name) { worth - assessed.values().sum() } else { 0 }
-  }
-
-  builders = assessed.keys().sorted_by(builder => places[builder])
-  var parts = List<Part>()
-  for i, builder in builders {
-    invariant every part in parts {
-      part.milestone == milestone
-        and part.credit is :assessed(by)
-        and assessed.get(by) == part.francs
-    }
-
-    invariant rest is :delivered(_)
-      or parts.sum(part => part.francs) == builders[..i].sum(done => assessed.get(done) else 0)
-    invariant every name: Text {
-      total_of(parts, :assessed(name))
-        == if builders[..i].has(name) and rest != :delivered(name) {
-          assessed.get(name) else 0
-        } else {
-          0
-        }
-    }
-
-    invariant parts.sum(part => part.francs)
-        + (if rest is :delivered(by) and builders[..i].has(by) {
-          assessed.get(by) else 0
-        } else {
-          0
-        })
-      == builders[..i].sum(done => assessed.get(done) else 0)
-
-    // The builder that delivers gets its own assessed work with the rest.
-    if rest == :delivered(builder) { continue }
-    parts.push(Part { milestone, francs: assessed[builder], credit: :assessed(builder) })
-  }
-
-  prove builders.sum(done => assessed.get(done) else 0) == assessed.values().sum()
-  prove every name: Text { total_of(parts, :delivered(name)) == 0 }
-  parts.push(Part { milestone, francs: worth - parts.sum(part => part.francs), credit: rest })
-  parts
-}
-
-// Returns who gets the part of a milestone that isn't assessed credit.
-fn credit_for(held: Custody, milestone: Milestone, on: Date, last_days: Map<Text, Date>) -> Credit {
-  claim is_credit_for(result, milestone, held.piece, on, last_days)
-
-  // A delivery on the day of a handover is the old builder's work.
-  if milestone.delivered is some(delivered) and delivered <= on {
-    return :delivered(held.builder(delivered, :during))
-  }
-
-  holder = held.builder(on, :end)
-  if last_days.get(holder) is some(last_day) and (last_day <= on or last_day < milestone.due) {
-    return :unassigned
-  }
-
-  :promised(holder)
 }

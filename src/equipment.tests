@@ -2,7 +2,7 @@ import ./agreement { Reassignment }
 import ./samples { day, magnet, three_members }
 
 fn parts_on(piece: Piece, on: Str, last_days: Map<Text, Date> = Map()) -> List<Part> {
-  value(piece, day(on), last_days, three_members().places()).parts
+  value(piece, day(on), last_days, three_members().places()).valuation.parts
 }
 
 fn credits(piece: Piece, on: Str, last_days: Map<Text, Date> = Map()) -> List<Credit> {

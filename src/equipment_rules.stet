@@ -67,18 +67,11 @@ pub spec fn rests_of(parts: [Part]) -> [Part] {
   parts.filter(part => part.credit is not :assessed(_))
 }
 
-// The rests are in the milestones' order, so a position says which milestone one belongs to.
-pub spec fn are_rests_of(
-  rests: [Part],
-  milestones: [Milestone],
-  piece: Piece,
-  on: Date,
-  last_days: Map<Text, Date>,
-) -> Bool {
-  rests.size == milestones.size and every i, milestone in milestones {
-    rests[i].milestone == milestone.name
-      and is_credit_for(rests[i].credit, milestone, piece, on, last_days)
-  }
+// Whether `parts` are these groups joined, and each group's last part is the rest at its position.
+pub spec fn are_grouped(parts: [Part], groups: [[Part]]) -> Bool {
+  parts == groups.flat_map(group => group)
+    and rests_of(parts).size == groups.size
+    and every i, group in groups { group.last() == rests_of(parts)[i] }
 }
 
 // A piece's parts are those of each of its milestones in turn.
@@ -90,7 +83,7 @@ pub spec fn is_valuation_of(
 ) -> Bool {
   valuation.name == piece.name and valuation.value == piece.value and any groups: List<List<Part>> {
     groups.size == piece.milestones.size
-      and valuation.parts == groups.flat_map(group => group)
+      and are_grouped(valuation.parts, groups)
       and every i, milestone in piece.milestones {
         are_parts_of(groups[i], milestone, piece, on, last_days)
       }
@@ -123,23 +116,65 @@ pub spec fn overdraws_nobody(valuation: Valuation) -> Bool {
   }
 }
 
-// This is a step toward `are_parts_of`.
-spec fn is_division(
-  parts: [Part],
-  milestone: Str,
-  credits: Map<Text, Francs>,
-  rest: Credit,
-) -> Bool {
-  last = parts.last() else return false
-  assessed = parts[..parts.size - 1]
-  last.credit == rest
-    and (every part in parts { part.milestone == milestone })
-    and (every part in assessed {
-      part.credit is :assessed(by) and credits.get(by) == part.francs
-    })
-    and (rest is :delivered(_) or assessed.sum(part => part.francs) == credits.values().sum())
+// The rest are steps toward those rules.
+
+spec fn Progress.worth(self) -> Int { @assessed.sum(done => done.francs) + @remainder }
+
+spec fn Progress.earned_by(self, name: Text) -> Int {
+  assessments.earned_by(name, @assessed) + if @rest == :delivered(name) { @remainder } else { 0 }
+}
+
+spec fn Progress.has_work(self, done: Work) -> Bool {
+  @assessed.has(done) or (@rest == :delivered(done.builder) and @milestone.delivered == done.date)
+}
+
+spec fn Progress.is_sound(self) -> Bool {
+  @rest is not :assessed(_)
+    and (@rest is not :delivered(_) or @milestone.delivered is not none)
+    and every done in @assessed { done.francs > 0 }
+}
+
+spec fn Progress.is_right(self, piece: Piece, on: Date, last_days: Map<Text, Date>) -> Bool {
+  history = assessments.history_of(@milestone, on)
+  @is_sound()
+    and money.is_proportional(@worth(), piece.value, @milestone.percent.units, 10_000)
+    and is_credit_for(@rest, @milestone, piece, on, last_days)
+    and @assessed.sum(done => done.francs) == assessments.value_after(history, @worth())
+    and (every done in @assessed { holds(done.builder, piece, done.date, :during) })
     and every name: Text {
-      total_of(assessed, :assessed(name))
-        == if rest == :delivered(name) { 0 } else { credits.get(name) else 0 }
+      assessments.earned_by(name, @assessed)
+        == assessments.work_by(name, @worth(), history, @worth(), piece)
     }
+}
+
+// A rest has its milestone's credit, and until delivery it's just the remainder.
+spec fn Progress.has_rest(self, rest: Part) -> Bool {
+  rest.credit == @rest and (@rest is :delivered(_) or rest.francs == @remainder)
+}
+
+spec fn is_division(parts: [Part], progress: Progress) -> Bool {
+  rest = parts.last() else return false
+  assessed = parts[..parts.size - 1]
+  progress.has_rest(rest)
+    and parts.sum(part => part.francs) == progress.worth()
+    and (every part in parts { part.milestone == progress.milestone.name })
+    and (every part in assessed { part.credit is :assessed(_) and part.francs > 0 })
+    and every name: Text {
+      work = assessments.earned_by(name, progress.assessed)
+      total_of(assessed, :assessed(name)) == if rest.credit == :delivered(name) { 0 } else { work }
+    }
+}
+
+spec fn are_divisions(groups: [[Part]], parts: [Part], milestones: [Progress]) -> Bool {
+  groups.size == milestones.size
+    and are_grouped(parts, groups)
+    and every i, progress in milestones { is_division(groups[i], progress) }
+}
+
+// Whether there's a Progress for each of the piece's milestones, and the valuation has its rest.
+pub spec fn ValuedPiece.matches(self, piece: Piece) -> Bool {
+  rests = rests_of(@valuation.parts)
+  @milestones.size == piece.milestones.size == rests.size and every i, progress in @milestones {
+    progress.milestone == piece.milestones[i] and progress.has_rest(rests[i])
+  }
 }

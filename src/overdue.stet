@@ -1,7 +1,7 @@
 // Lists the milestones that are late and still count as promised. They change no amount.
 import time { Date }
 import ./agreement { Piece }
-import ./equipment { Valuation }
+import ./equipment { Progress, Valuation, ValuedPiece }
 import ./money { Francs }
 
 // `francs` is what the present builder still promises, which leaves out assessed work.
@@ -19,27 +19,6 @@ pub spec fn is_overdue(entry: OverdueMilestone, piece: Piece, valued: Valuation,
   }
 }
 
-fn in_piece(piece: Piece, valued: Valuation, on: Date) -> List<OverdueMilestone> {
-  claim every entry: OverdueMilestone { result.has(entry) == is_overdue(entry, piece, valued, on) }
-
-  // Milestones may share a name, so each is matched with its rest by position.
-  rests = valued.parts.filter(part => part.credit is not :assessed(_))
-  var found = List<OverdueMilestone>()
-  for i, milestone in piece.milestones {
-    if milestone.due < on and rests[i].credit is :promised(builder) {
-      found.push(OverdueMilestone {
-        piece: piece.name,
-        milestone: milestone.name,
-        builder,
-        due: milestone.due,
-        francs: rests[i].francs,
-      })
-    }
-  }
-
-  found
-}
-
 pub spec fn are_all_overdue(
   entries: [OverdueMilestone],
   pieces: [Piece],
@@ -51,13 +30,25 @@ pub spec fn are_all_overdue(
   }
 }
 
-// Returns what's overdue at the end of the day `on`, in the agreement's order.
-pub fn in_all(pieces: [Piece], valuations: [Valuation], on: Date) -> List<OverdueMilestone> {
-  require valuations.size == pieces.size
-  claim are_all_overdue(result, pieces, valuations, on)
+// Returns what's overdue of a piece at the end of the day `on`, in the order of its milestones.
+pub fn in_piece(piece: Piece, valued: ValuedPiece, on: Date) -> List<OverdueMilestone> {
+  proved require valued.matches(piece)
+  claim every entry: OverdueMilestone {
+    result.has(entry) == is_overdue(entry, piece, valued.valuation, on)
+  }
 
   var found = List<OverdueMilestone>()
-  for i, piece in pieces { found.append(in_piece(piece, valuations[i], on)) }
+  for Progress { milestone, remainder, rest, .. } in valued.milestones {
+    if milestone.due < on and rest is :promised(builder) {
+      found.push(OverdueMilestone {
+        piece: piece.name,
+        milestone: milestone.name,
+        builder,
+        due: milestone.due,
+        francs: remainder,
+      })
+    }
+  }
 
   found
 }

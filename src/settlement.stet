@@ -88,12 +88,10 @@ pub fn settle(agreement: Agreement, on: Date) -> Settlement fails Problem {
   validation.check(agreement, on)
 
   last_days = agreement.last_days(on)
-  places = agreement.places()
-  valuations = agreement.equipment.map(piece => equipment.value(piece, on, last_days, places))
+  (valuations, late) = value_pieces(agreement, on, last_days)
   credits = equipment.totals(valuations)
   fees = equipment.net_fees(valuations)
   unassessed = missing.in_all(agreement.equipment, on, last_days)
-  late = overdue.in_all(agreement.equipment, valuations, on)
   contributions = agreement.members.map(member => contribution(member, credits, fees, on))
 
   stakes = stakes_of(agreement, contributions, on)
@@ -126,6 +124,30 @@ pub fn settle(agreement: Agreement, on: Date) -> Settlement fails Problem {
     unassessed,
     overdue: late,
   }
+}
+
+// Returns each piece's valuation, and the milestones that are overdue.
+fn value_pieces(
+  agreement: Agreement,
+  on: Date,
+  last_days: Map<Text, Date>,
+) -> (List<Valuation>, List<OverdueMilestone>) {
+  proved require every piece in agreement.equipment { equipment.can_value(piece) }
+  claim are_valuations_of(result.0, agreement.equipment, on, last_days)
+  claim overdue.are_all_overdue(result.1, agreement.equipment, result.0, on)
+
+  places = agreement.places()
+  var valuations = List<Valuation>(), late = List<OverdueMilestone>()
+  for i, piece in agreement.equipment {
+    invariant are_valuations_of(valuations, agreement.equipment[..i], on, last_days)
+    invariant overdue.are_all_overdue(late, agreement.equipment[..i], valuations, on)
+
+    valued = equipment.value(piece, on, last_days, places)
+    late.append(overdue.in_piece(piece, valued, on))
+    valuations.push(take valued.valuation)
+  }
+
+  (valuations, late)
 }
 
 fn contribution(

@@ -37,9 +37,7 @@ pub spec fn credits_each_piece_once(settled: Settlement, agreement: Agreement) -
 pub spec fn values_milestones(settled: Settlement, agreement: Agreement, on: Date) -> Bool {
   settled.equipment.size == agreement.equipment.size and any last_days: Map<Text, Date> {
     agreement.are_last_days(last_days, on) and every i, piece in agreement.equipment {
-      rests = equipment.rests_of(settled.equipment[i].parts)
       equipment.is_valuation_of(settled.equipment[i], piece, on, last_days)
-        and equipment.are_rests_of(rests, piece.milestones, piece, on, last_days)
     }
   }
 }
@@ -394,6 +392,20 @@ pub proof fn no_request_is_brought_forward(
 }
 
 // The rest are steps toward those rules.
+
+spec fn are_valuations_of(
+  valuations: [Valuation],
+  pieces: [Piece],
+  on: Date,
+  last_days: Map<Text, Date>,
+) -> Bool {
+  valuations.size == pieces.size and every i, valuation in valuations {
+    valuation.parts.sum(part => part.francs) == pieces[i].value
+      and equipment.is_valuation_of(valuation, pieces[i], on, last_days)
+      and equipment.has_fees_of(valuation, pieces[i], on)
+      and equipment.overdraws_nobody(valuation)
+  }
+}
 
 spec fn is_notice_of(found: Notice?, member: Member, agreement: Agreement, on: Date) -> Bool {
   notice = found else return not has_given_notice(member, on)
