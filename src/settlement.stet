@@ -85,10 +85,11 @@ pub fn settle(agreement: Agreement, on: Date) -> Settlement fails Problem {
   claim if succeeds { states_balances(result, agreement, on) }
   claim if succeeds { follows_calls(result, agreement, on) }
 
-  validation.check(agreement, on)
+  places = agreement.places()
+  validation.check(agreement, places, on)
 
   last_days = agreement.last_days(on)
-  (valuations, late) = value_pieces(agreement, on, last_days)
+  (valuations, late) = value_pieces(agreement.equipment, on, last_days, places)
   credits = equipment.totals(valuations)
   fees = equipment.net_fees(valuations)
   unassessed = missing.in_all(agreement.equipment, on, last_days)
@@ -128,19 +129,19 @@ pub fn settle(agreement: Agreement, on: Date) -> Settlement fails Problem {
 
 // Returns each piece's valuation, and the milestones that are overdue.
 fn value_pieces(
-  agreement: Agreement,
+  pieces: [Piece],
   on: Date,
   last_days: Map<Text, Date>,
+  places: Map<Text, Int>,
 ) -> (List<Valuation>, List<OverdueMilestone>) {
-  proved require every piece in agreement.equipment { equipment.can_value(piece) }
-  claim are_valuations_of(result.0, agreement.equipment, on, last_days)
-  claim overdue.are_all_overdue(result.1, agreement.equipment, result.0, on)
+  proved require every piece in pieces { equipment.can_value(piece) }
+  claim are_valuations_of(result.0, pieces, on, last_days)
+  claim overdue.are_all_overdue(result.1, pieces, result.0, on)
 
-  places = agreement.places()
   var valuations = List<Valuation>(), late = List<OverdueMilestone>()
-  for i, piece in agreement.equipment {
-    invariant are_valuations_of(valuations, agreement.equipment[..i], on, last_days)
-    invariant overdue.are_all_overdue(late, agreement.equipment[..i], valuations, on)
+  for i, piece in pieces {
+    invariant are_valuations_of(valuations, pieces[..i], on, last_days)
+    invariant overdue.are_all_overdue(late, pieces[..i], valuations, on)
 
     valued = equipment.value(piece, on, last_days, places)
     late.append(overdue.in_piece(piece, valued, on))

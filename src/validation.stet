@@ -54,11 +54,11 @@ pub Problem is Shown {
 }
 
 // `on` is the day to be settled. It only matters to a reassignment to a member that has left.
-pub fn check(agreement: Agreement, on: Date) fails Problem {
+pub fn check(agreement: Agreement, places: Map<Text, Int>, on: Date) fails Problem {
+  proved require are_places_of(places, agreement.members)
   claim succeeds == is_valid(agreement, on)
 
   if agreement.end < agreement.start { fail :ends_before_start }
-  places = agreement.places()
   check_members(agreement, places)
   check_payments(agreement)
   check_formula(agreement)

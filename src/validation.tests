@@ -3,8 +3,10 @@ import ./samples { assessment, day, magnet, member, three_members }
 import ./settlement { settle }
 import ./worked { coil, obligations_on, parts, settled_on }
 
+fn check_on(agreement: Agreement, on: Date) { check(agreement, agreement.places(), on) }
+
 // All but one kind of mistake is refused on any day, even before it counts.
-fn check_at_start(agreement: Agreement) { check(agreement, agreement.start) }
+fn check_at_start(agreement: Agreement) { check_on(agreement, agreement.start) }
 
 test "a sound agreement passes" { check_at_start(three_members()) }
 
@@ -82,10 +84,10 @@ test "a piece can't pass to a member that has left" {
   var agreement = Agreement { ..three_members(), equipment: [magnet()] }
   agreement.members[0].notice_given = day("2027-03-01")
   agreement.equipment[0].reassignments = [Reassignment { date: day("2027-06-01"), to: "A" }]
-  check(agreement, day("2027-06-02"))
+  check_on(agreement, day("2027-06-02"))
   agreement.equipment[0].reassignments[0].date = day("2027-06-02")
-  check(agreement, day("2027-06-01"))
-  expect check(agreement, day("2027-06-02")) fails :builder_has_left("magnet", "A")
+  check_on(agreement, day("2027-06-01"))
+  expect check_on(agreement, day("2027-06-02")) fails :builder_has_left("magnet", "A")
 }
 
 test "a planned handover to a member that will have left is only refused from its own date" {
