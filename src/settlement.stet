@@ -81,7 +81,6 @@ pub fn settle(agreement: Agreement, on: Date) -> Settlement fails Problem {
   claim if succeeds { funds_all_it_can(result, agreement, on) }
   claim if succeeds { charges_for_notice(result, agreement, on) }
   claim if succeeds { divides_gaps_fairly(result, agreement, on) }
-  claim if succeeds { asks_only_for_debts(result, agreement, on) }
   claim if succeeds { states_balances(result, agreement, on) }
   claim if succeeds { follows_calls(result, agreement, on) }
 

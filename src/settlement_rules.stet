@@ -171,6 +171,11 @@ pub spec fn days_through(last_day: Date, agreement: Agreement) -> Int {
   time.days_between(agreement.start, min(last_day, agreement.end)) + 1
 }
 
+// What a member had paid by the end of a day, less its refunds.
+pub spec fn net_cash(member: Member, day: Date) -> Int {
+  member.payments.sum(payment => if payment.date <= day { payment.francs } else { 0 })
+}
+
 pub spec fn equipment_in(contribution: Contribution) -> Int {
   contribution.delivered + contribution.assessed + contribution.promised + contribution.fees
 }
@@ -180,9 +185,8 @@ pub spec fn equipment_in(contribution: Contribution) -> Int {
 pub spec fn has_arrears(member: Member, francs: Int, share: Int, agreement: Agreement) -> Bool {
   given = member.notice_given else return false
   share_less_pieces = share - arrears.value_held(member.name, agreement.equipment, given)
-  paid = member.payments.sum(payment => if payment.date <= given { payment.francs } else { 0 })
   portion = arrears.portion_before(given, agreement.calls)
-  arrears.are_arrears(francs, share_less_pieces, portion, paid)
+  arrears.are_arrears(francs, share_less_pieces, portion, net_cash(member, given))
 }
 
 // What a member has yet to pay of its arrears at notice. Refunds don't count in this.
@@ -206,7 +210,7 @@ pub spec fn what_stays_in(
   on: Date,
 ) -> Int {
   given = member.notice_given else return 0
-  at_notice = member.payments.sum(payment => if payment.date <= given { payment.francs } else { 0 })
+  at_notice = net_cash(member, given)
   unpaid = unpaid_arrears(arrears_at_notice, member, on)
   equipment_in(contribution) + min(at_notice + arrears_at_notice, contribution.paid + unpaid)
 }
@@ -292,19 +296,6 @@ pub spec fn divides_gaps_fairly(settled: Settlement, agreement: Agreement, on: D
     and every member in all { fairness.bears_its_part(member, all) }
 }
 
-// 6. A request never takes a member's payments and equipment past its obligation.
-pub spec fn asks_only_for_debts(settled: Settlement, agreement: Agreement, on: Date) -> Bool {
-  settled.accounts.size == agreement.members.size and every i, member in agreement.members {
-    account = settled.accounts[i]
-    paid = member.payments.sum(payment => if payment.date <= on { payment.francs } else { 0 })
-    if account.request is some(request) {
-      request.francs + paid + equipment_in(account.contribution) <= account.obligation
-    } else {
-      true
-    }
-  }
-}
-
 pub spec fn is_balanced(account: Account) -> Bool {
   Contribution { delivered, assessed, promised, fees, paid } = account.contribution
   delivered + assessed + promised + fees + paid + account.cash_owed
@@ -317,8 +308,7 @@ pub spec fn is_balanced(account: Account) -> Bool {
 pub spec fn states_balances(settled: Settlement, agreement: Agreement, on: Date) -> Bool {
   settled.accounts.size == agreement.members.size and every i, member in agreement.members {
     account = settled.accounts[i]
-    paid = member.payments.sum(payment => if payment.date <= on { payment.francs } else { 0 })
-    account.contribution.paid == paid and is_balanced(account)
+    account.contribution.paid == net_cash(member, on) and is_balanced(account)
   }
 }
 
@@ -361,9 +351,21 @@ pub spec fn has_right_request(account: Account, calls: [Call], on: Date) -> Bool
   }
 }
 
-// So that rule 6 can't be kept by asking for nothing, this gives each request's amount and date.
+// This gives each request's amount and date, so rule 6 can't be kept by asking for nothing.
 pub spec fn follows_calls(settled: Settlement, agreement: Agreement, on: Date) -> Bool {
   every account in settled.accounts { has_right_request(account, agreement.calls, on) }
+}
+
+// 6. By what `settle` claims, a request never takes a member's payments and equipment past its
+//    obligation.
+pub proof fn only_debts_are_asked_for(settled: Settlement, agreement: Agreement, on: Date) {
+  require states_balances(settled, agreement, on), follows_calls(settled, agreement, on)
+  claim every i, account in settled.accounts {
+    if account.request is some(request) {
+      request.francs + net_cash(agreement.members[i], on) + equipment_in(account.contribution)
+        <= account.obligation
+    }
+  }
 }
 
 // 9. These are one member's accounts in two settlements, with what `settle` claims of each. If
@@ -443,13 +445,11 @@ spec fn is_account_of(
   position: Position,
   contribution: Contribution,
 ) -> Bool {
-  debt = position.obligation - equipment_in(contribution) - contribution.paid
   account.member == member.name
     and account.contribution == contribution
     and account.share == stake.share
     and account.cap == stake.cap
     and account.obligation == position.obligation
-    and (if account.request is some(request) { request.francs <= debt } else { true })
     and account.departure?.last_day == stake.notice?.last_day
     and (account.departure is not some(departure)
       or (departure.obligation_at_notice == stake.share + position.increase
