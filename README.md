@@ -105,7 +105,7 @@ as it was.
 
 ## What's proved
 The proofs run from the `Agreement` that `settle` is given to the `Settlement` that it returns
-(src/settlement_rules.stet). For every settlement:
+(src/settlement_rules/). For every settlement:
 - **Shares.** Each is what the formula gives, somewhere between rounding every division down and
   rounding every one up. They add up to the budget.
 - **Equipment.** Credit for one piece never totals more than its agreed value, however many builders

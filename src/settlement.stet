@@ -1,5 +1,10 @@
 // `settle` turns an agreement into what everyone owes on a given day.
-part settlement_rules
+//
+// The files in settlement_rules/ state what it claims, and are listed here in the order of the
+// numbered rules in NOTES.md. Each rule compares the settlement with the agreement itself, and
+// calls none of the code that worked it out.
+part settlement_rules/credit, settlement_rules/obligations, settlement_rules/departures
+part settlement_rules/requests, settlement_rules/pieces, settlement_rules/steps
 
 import json { Json }
 import time { Date }
@@ -69,13 +74,8 @@ pub fn settle(agreement: Agreement, on: Date) -> Settlement fails Problem {
   claim if succeeds { validation.is_valid(agreement, on) }
   claim if validation.is_valid(agreement, on) and has_countable_caps(agreement) { succeeds }
   claim if succeeds { result.on == on and result.budget == agreement.budget }
-  claim if succeeds { follows_formula(result, agreement) }
   claim if succeeds { credits_each_piece_once(result, agreement) }
-  claim if succeeds { values_milestones(result, agreement, on) }
-  claim if succeeds { moves_fees(result, agreement, on) }
-  claim if succeeds { keeps_fees_within_pieces(result) }
-  claim if succeeds { lists_missing_assessments(result, agreement, on) }
-  claim if succeeds { lists_overdue_milestones(result, agreement, on) }
+  claim if succeeds { follows_formula(result, agreement) }
   claim if succeeds { keeps_to_caps(result, agreement) }
   claim if succeeds { covers_budget(result, agreement) }
   claim if succeeds { funds_all_it_can(result, agreement, on) }
@@ -83,6 +83,11 @@ pub fn settle(agreement: Agreement, on: Date) -> Settlement fails Problem {
   claim if succeeds { divides_gaps_fairly(result, agreement, on) }
   claim if succeeds { states_balances(result, agreement, on) }
   claim if succeeds { follows_calls(result, agreement, on) }
+  claim if succeeds { values_milestones(result, agreement, on) }
+  claim if succeeds { lists_missing_assessments(result, agreement, on) }
+  claim if succeeds { lists_overdue_milestones(result, agreement, on) }
+  claim if succeeds { moves_fees(result, agreement, on) }
+  claim if succeeds { keeps_fees_within_pieces(result) }
 
   places = agreement.places()
   validation.check(agreement, places, on)
