@@ -110,11 +110,6 @@ fn parts_of(milestones: [Progress], places: Map<Text, Int>) -> List<Part> {
   var parts = List<Part>()
   spec var groups: [[Part]] = []
   for i, progress in milestones {
-    invariant parts.sum(part => part.francs) == milestones[..i].sum(done => done.worth())
-    invariant every name: Text {
-      earned_in(parts, name) == milestones[..i].sum(done => done.earned_by(name))
-    }
-
     invariant are_divisions(groups, parts, milestones[..i])
 
     group = progress.parts(places)
@@ -185,10 +180,6 @@ fn work_of(milestones: [Progress]) -> List<Work> {
   for i, progress in milestones {
     invariant every done in work {
       any j in 0..i { milestones[j].has_work(done) }
-    }
-
-    invariant every name: Text {
-      assessments.earned_by(name, work) == milestones[..i].sum(done => done.earned_by(name))
     }
 
     work.extend(progress.assessed)

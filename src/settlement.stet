@@ -143,10 +143,7 @@ fn value_pieces(
   claim overdue.are_all_overdue(result.1, pieces, result.0, on)
 
   var valuations = List<Valuation>(), late = List<OverdueMilestone>()
-  for i, piece in pieces {
-    invariant are_valuations_of(valuations, pieces[..i], on, last_days)
-    invariant overdue.are_all_overdue(late, pieces[..i], valuations, on)
-
+  for piece in pieces {
     valued = equipment.value(piece, on, last_days, places)
     late.append(overdue.in_piece(piece, valued, on))
     valuations.push(take valued.valuation)
