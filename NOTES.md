@@ -68,13 +68,14 @@ README.md explains the terms and gives the main rules. These are the ones that i
   handover's day, as far as that work still stands, plus the earlier fees that it got for the piece,
   less those that it gave. Promised credit never pays a fee. Nor does later work, even if the old
   builder gets the piece back.
+- A fee moves even if there's nothing to restart, as when the whole piece has been delivered.
 - If an assessment takes away work that paid a fee, the old builder loses what it had kept first,
   and then the fee shrinks, as may a later fee that was paid out of it.
 
 ### Withdrawals
 - A notice period ends on the same day of the month as it began, or on the last day of a shorter
   month.
-- The notice charge is for the days from the project's start to the end of the notice period.
+- The notice charge counts days from the project's start, and not from the day of notice.
 - The obligation at notice includes what the member took on from earlier withdrawals, and is worked
   out afresh in each settlement. It moves with what earlier leavers owe, as when one is refunded,
   misses a delivery or delivers late, even after the member has left. Its cap still holds.

@@ -4,6 +4,7 @@ import server/scenarios { CommandResult, run_command, start_command }
 const example: Str = embed "../../examples/detector.json"
 const example_report: Str = embed "../../examples/detector.txt"
 const example_settlement: Str = embed "../../examples/settlement.json"
+const readme: Str = embed "../../README.md"
 
 fn with_tool(scene: fn()) {
   scenarios.run(main, autostart: false, files: [("in", example)], scene)
@@ -26,6 +27,8 @@ test "without --json, it prints tables" with scenarios {
     expect run_command("in --on 2027-01-06") == CommandResult { stdout: example_report }
   })
 }
+
+test "README.md shows the tables as they're printed" { expect readme.contains(example_report) }
 
 // Other programs read these names, and decoding with the same types wouldn't notice a new one.
 test "the JSON keeps its field names and layout" with scenarios {
