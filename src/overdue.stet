@@ -9,11 +9,16 @@ pub data OverdueMilestone { piece: Text, milestone: Text, builder: Text, due: Da
 
 // Whether the entry is for a milestone of this piece that was due before `on`, and whose rest is
 // still promised.
-pub spec fn is_overdue(entry: OverdueMilestone, piece: Piece, valued: Valuation, on: Date) -> Bool {
+pub spec fn is_overdue(
+  entry: OverdueMilestone,
+  piece: Piece,
+  valuation: Valuation,
+  on: Date,
+) -> Bool {
   entry.piece == piece.name and entry.due < on and any i, milestone in piece.milestones {
     entry.milestone == milestone.name
       and entry.due == milestone.due
-      and equipment.rests_of(valued.parts).get(i) is some(rest)
+      and equipment.rests_of(valuation.parts).get(i) is some(rest)
       and rest.credit == :promised(entry.builder)
       and rest.francs == entry.francs
   }

@@ -21,7 +21,7 @@ type Fraction = Int where 0 <= it <= 99
 type Cuts = [(Percentage, Fraction); 2]
 
 // How complete a milestone is, in tens of percent and then in tenths and hundredths of one.
-type Progress = (Tens, Fraction)
+type Completion = (Tens, Fraction)
 type Tens = Int where 0 <= it <= 10
 
 data MemberPlan {
@@ -39,7 +39,7 @@ data PiecePlan {
   cuts: Cuts,
   milestones: [(Day, Day?); 3],     // When each is due, and when it's delivered.
   handovers: [(Day, Few, u8)?; 3],  // When, to whom, and for what fee.
-  assessments: [[(Day, Progress)?; 4]; 3],
+  assessments: [[(Day, Completion)?; 4]; 3],
 }
 
 pub data Plan {
@@ -89,7 +89,7 @@ fn member_from(plan: MemberPlan, index: Int) -> Member {
 }
 
 // This leaves out the assessments that validation refuses.
-fn assessments_from(plan: [(Day, Progress)?], delivered: Day?) -> List<Assessment> {
+fn assessments_from(plan: [(Day, Completion)?], delivered: Day?) -> List<Assessment> {
   var assessments = List<Assessment>()
   for entry in plan {
     some((assessed, (tens, fraction))) = entry else continue
